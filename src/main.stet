@@ -1,0 +1,31 @@
+// Reads the settings and starts the listener.
+import cli
+import net
+import tasks
+import server/listener
+import ./cell { Cell }
+import ./policy { Policy }
+import ./station { SharedStation, Station }
+import ./talk
+
+// A simulated mobile cell, which hands sessions to and from its neighbors.
+data Options is cli.Cli {
+  listen: net.Address,  // where neighbors connect
+  policy: Policy,
+}
+
+// The exit code is 2 for a bad setting, and 1 for any other failure.
+fn main() {
+  Options { listen: address, policy } = cli.read<Options>("cell")
+  with SharedStation = Station(Cell(policy)) {
+    has_listened = listener.serve(
+      address.host,
+      address.port,
+      talk.options,
+      port => Console.line("listening on {address.line_with_port(port)}"),
+      connection => talk.handle_connection(edit connection),
+      talk.send_goodbye,
+    )
+    if not has_listened { tasks.quit(1) }
+  }
+}

@@ -1,0 +1,59 @@
+// These tests run the real main on a simulated network and clock.
+import tasks
+import server/scenarios { checkpoint, send_sigterm, write_bytes }
+
+with scenarios
+
+// Starts a cell with three places, one of which is kept for handovers.
+fn with_cell(scenario: fn()) {
+  scenarios.run(
+    main,
+    settings: ["--listen", "127.0.0.1:8090", "--capacity", "3", "--handover-room", "1"],
+    scenario,
+  )
+}
+
+// Sends a line on the named connection, and returns the reply. This takes 100 ms.
+fn send(connection: Str, line: Str) -> Text {
+  write_bytes(connection, "{line}\n", 1s).bytes().utf8_lossy().trim_end()
+}
+
+test "new calls are admitted until only the handover room is left" {
+  with_cell(() => {
+    expect send("bole", "call abebe") == "serving abebe"
+    expect send("piassa", "call abebe") == "refused duplicate"
+    expect send("piassa", "call hana") == "serving hana"
+    expect send("bole", "call dawit") == "refused full"
+  })
+}
+
+test "calls that come at once can't take the handover room" {
+  with_cell(() => {
+    replies = simulate(only: [], () => {
+      tasks.map(["bole", "piassa", "merkato"], name => send(name, "call from-{name}"))
+    })
+
+    expect replies.count(reply => reply.starts_with("serving")) == 2
+    expect replies.has("refused full")
+  })
+}
+
+test "a bad line closes the connection, and the lines after it aren't run" {
+  with_cell(() => {
+    reply = write_bytes("bole", "dial abebe\ncall abebe\n", 1s)
+    expect reply.bytes() == "error bad_request\n" and reply.is_closed()
+    expect send("piassa", "call {"x".repeat(4_096)}") == "error too_long"
+    expect send("merkato", "call abebe") == "serving abebe"
+  })
+}
+
+test "a shutdown doesn't wait for an idle neighbor" {
+  with_cell(() => {
+    expect send("bole", "call abebe") == "serving abebe"
+    since = checkpoint()
+    send_sigterm()
+    expect since.exit_codes() == [0]
+    elapsed_ms = checkpoint().at - since.at
+    expect elapsed_ms < 1000
+  })
+}

@@ -1,0 +1,11 @@
+// The settings of one run of the cell. Each field is a flag, and its comment is the flag's help.
+import cli
+
+pub type Capacity = Int where 1 <= it <= 100_000
+
+pub data Policy {
+  capacity: Capacity = 100,  // how many sessions and reservations the cell can hold
+  handover_room: Size = 10,  // how many of those places new calls have to leave free
+} where handover_room <= capacity, "--handover-room is above --capacity"
+
+pub Policy is cli.Cli

@@ -1,0 +1,28 @@
+// Handles one connection: it reads each line, parses it, and sends the reply.
+import net
+import server/listener
+import ./protocol
+import ./station { SharedStation }
+
+const max_line_size = 4_096
+
+pub const options: listener.Options = listener.Options { idle_timeout: 10m, shutdown_timeout: 4s }
+
+pub fn handle_connection(edit connection: listener.Connection) {
+  loop {
+    connection.mark_idle()  // A shutdown doesn't wait for a connection that is between requests.
+    line = connection.read_line(max_line_size)
+
+    // A bad line closes the connection, since the client may be speaking some other protocol.
+    request = protocol.parse_request(line) else return connection.send("error bad_request\n")
+    connection.send("{SharedStation.respond(request)}\n")
+  }
+}
+
+pub fn send_goodbye(socket: net.Conn, reason: listener.EndReason) {
+  match reason {
+    :full => _ = Net.write(socket, "error busy\n")
+    :too_long => _ = Net.write(socket, "error too_long\n")
+    :draining | :idle | :stopped(_) | :closed | :aborted => {}
+  }
+}

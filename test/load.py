@@ -1,0 +1,74 @@
+#!/usr/bin/env python3
+"""Runs the built cell over real sockets, at its largest capacity, with many neighbors at once."""
+import os
+import socket
+import subprocess
+import time
+from collections import Counter
+from concurrent.futures import ThreadPoolExecutor
+
+CAPACITY = 100_000
+HANDOVER_ROOM = 10_000
+NAMES = [f"n{i}" for i in range(20)]
+BATCH = 200  # Lines sent before reading their replies, few enough that neither side blocks.
+PORT = int(os.environ["PORT"])
+
+
+class Neighbor:
+    def __init__(self, name):
+        self.name = name
+        self.socket = socket.create_connection(("127.0.0.1", PORT), timeout=60)
+        self.replies = self.socket.makefile()
+
+    def read(self):
+        return self.replies.readline().rstrip("\n")
+
+    def ask_all(self, lines):
+        replies = []
+        for start in range(0, len(lines), BATCH):
+            batch = lines[start : start + BATCH]
+            self.socket.sendall("".join(f"{line}\n" for line in batch).encode())
+            replies += [self.read() for _ in batch]
+        return replies
+
+    def ask(self, line):
+        return self.ask_all([line])[0]
+
+
+def all_at_once(label, neighbors, lines_for):
+    """Has each neighbor send its lines, and counts the replies by their first word."""
+    start = time.monotonic()
+    with ThreadPoolExecutor(len(neighbors)) as pool:
+        batches = pool.map(lambda neighbor: neighbor.ask_all(lines_for(neighbor.name)), neighbors)
+    counts = Counter(reply.split()[0] for batch in batches for reply in batch)
+    print(f"{label}: {dict(counts)} in {time.monotonic() - start:.1f}s")
+    return counts
+
+
+def ids(prefix, name, total):
+    """Returns one neighbor's share of `total` session ids, each of the largest size."""
+    return [f"{prefix}-{name}-{i}-".ljust(64, "x") for i in range(total // len(NAMES))]
+
+
+def fill(neighbors):
+    calls = CAPACITY - HANDOVER_ROOM
+    counts = all_at_once("calls", neighbors, lambda n: [f"call {s}" for s in ids("call", n, calls)])
+    assert counts == {"serving": calls}
+    assert neighbors[0].ask("call one-more") == "refused full"
+
+
+def main():
+    command = [os.environ["PROGRAM"], "--listen", f"127.0.0.1:{PORT}"]
+    command += ["--capacity", str(CAPACITY), "--handover-room", str(HANDOVER_ROOM)]
+    server = subprocess.Popen(command, stdout=subprocess.PIPE)
+    try:
+        assert server.stdout.readline().startswith(b"listening on")
+        neighbors = [Neighbor(name) for name in NAMES]
+        fill(neighbors)
+        server.terminate()
+        assert server.wait(10) == 0
+    finally:
+        server.kill()
+
+
+main()
