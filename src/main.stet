@@ -2,8 +2,10 @@
 import cli
 import net
 import tasks
+import server/config
 import server/listener
 import ./cell { Cell }
+import ./names { Neighbor }
 import ./policy { Policy }
 import ./station { SharedStation, Station }
 import ./talk
@@ -14,16 +16,27 @@ data Options is cli.Cli {
   policy: Policy,
 }
 
+fn neighbors_of(tokens: config.Tokens) -> List<Neighbor> {
+  tokens.names().map(name => {
+    Neighbor.of(name) else fail config.exit_error(
+      2,
+      "NEIGHBORS has the name {name}, which isn't 1 to 64 letters, digits or + - . : _",
+    )
+  })
+}
+
 // The exit code is 2 for a bad setting, and 1 for any other failure.
 fn main() {
   Options { listen: address, policy } = cli.read<Options>("cell")
+  tokens = config.tokens_from_env("NEIGHBORS")
+  _neighbors = neighbors_of(tokens)
   with SharedStation = Station(Cell(policy)) {
     has_listened = listener.serve(
       address.host,
       address.port,
       talk.options,
       port => Console.line("listening on {address.line_with_port(port)}"),
-      connection => talk.handle_connection(edit connection),
+      connection => talk.handle_connection(edit connection, tokens),
       talk.send_goodbye,
     )
     if not has_listened { tasks.quit(1) }

@@ -1,15 +1,31 @@
 // These tests run the real main on a simulated network and clock.
 import tasks
-import server/scenarios { checkpoint, send_sigterm, write_bytes }
+import server/scenarios { checkpoint, send_sigterm, start, write_bytes }
 
 with scenarios
 
-// Starts a cell with three places, one of which is kept for handovers.
+const neighbor_names: List<Text> = ["bole", "merkato", "piassa"]
+
+fn token_of(name: Str) -> Text { "{name}-0123456789abcdef" }
+
+fn neighbors_setting() -> Text {
+  "NEIGHBORS={neighbor_names.map(name => "{name}:{token_of(name)}").join(",")}"
+}
+
+// Starts a cell with three places, one of which is kept for handovers. Each neighbor is signed in
+// on a connection that has its name.
 fn with_cell(scenario: fn()) {
+  neighbors = neighbors_setting()
   scenarios.run(
     main,
-    settings: ["--listen", "127.0.0.1:8090", "--capacity", "3", "--handover-room", "1"],
-    scenario,
+    settings: [neighbors, "--listen=127.0.0.1:8090", "--capacity=3", "--handover-room=1"],
+    () => {
+      for name in neighbor_names {
+        expect send(name, "hello {token_of(name)}") == "welcome {name}"
+      }
+
+      scenario()
+    },
   )
 }
 
@@ -30,12 +46,39 @@ test "new calls are admitted until only the handover room is left" {
 test "calls that come at once can't take the handover room" {
   with_cell(() => {
     replies = simulate(only: [], () => {
-      tasks.map(["bole", "piassa", "merkato"], name => send(name, "call from-{name}"))
+      tasks.map(neighbor_names, name => send(name, "call from-{name}"))
     })
 
     expect replies.count(reply => reply.starts_with("serving")) == 2
     expect replies.has("refused full")
   })
+}
+
+test "a stranger can't do anything" {
+  with_cell(() => {
+    (greeting, answer) = each(("", "error hello_first\n"), ("hello bole\n", "error bad_token\n"))
+    reply = write_bytes("stranger", "{greeting}call abebe\ncall abebe\n", 1s)
+    expect reply.bytes() == answer and reply.is_closed()
+    expect send("bole", "call abebe") == "serving abebe"
+  })
+}
+
+test "a bad setting stops the cell from starting" {
+  (neighbors, flag) = each(
+    ("NEIGHBORS=a=b:0123456789abcdef", "--capacity=10"),
+    ("NEIGHBORS=bole:0123456789abcdef", "--capacity=9"),
+    ("OTHER=1", "--capacity=10"),
+  )
+  scenarios.run(
+    main,
+    autostart: false,
+    settings: [neighbors, "--listen=127.0.0.1:8090", flag],
+    () => {
+      since = checkpoint()
+      start([])
+      expect since.exit_codes() == [2]
+    },
+  )
 }
 
 test "a bad line closes the connection, and the lines after it aren't run" {

@@ -3,6 +3,12 @@ import ./names { SessionId }
 
 pub type Request = | call(SessionId)
 
+// Returns the token from a connection's first line, or none if that isn't a greeting.
+pub fn parse_hello(line: [u8]) -> Text? {
+  ["hello", token] = (try line.utf8()).words().list() else return none
+  token
+}
+
 // Returns none if the line isn't a request.
 pub fn parse_request(line: [u8]) -> Request? {
   match (try line.utf8()).words().list() {

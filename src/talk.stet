@@ -1,6 +1,9 @@
 // Handles one connection: it reads each line, parses it, and sends the reply.
 import net
+import server/auth_throttle
+import server/config
 import server/listener
+import ./names { Neighbor }
 import ./protocol
 import ./station { SharedStation }
 
@@ -8,7 +11,8 @@ const max_line_size = 4_096
 
 pub const options: listener.Options = listener.Options { idle_timeout: 10m, shutdown_timeout: 4s }
 
-pub fn handle_connection(edit connection: listener.Connection) {
+pub fn handle_connection(edit connection: listener.Connection, tokens: config.Tokens) {
+  _caller = sign_in(edit connection, tokens) else return
   loop {
     connection.mark_idle()  // A shutdown doesn't wait for a connection that is between requests.
     line = connection.read_line(max_line_size)
@@ -17,6 +21,26 @@ pub fn handle_connection(edit connection: listener.Connection) {
     request = protocol.parse_request(line) else return connection.send("error bad_request\n")
     connection.send("{SharedStation.respond(request)}\n")
   }
+}
+
+// Answers the first line, and returns the neighbor whose token it has.
+fn sign_in(edit connection: listener.Connection, tokens: config.Tokens) -> Neighbor? {
+  connection.mark_idle()
+  token = protocol.parse_hello(connection.read_line(max_line_size)) else {
+    connection.send("error hello_first\n")
+    return none
+  }
+
+  match auth_throttle.verify_token_text(connection.socket, token, tokens) {
+    :valid(name) => {
+      connection.send("welcome {name}\n")
+      return Neighbor.of(name) else panic("main checked every token's name")
+    }
+    :invalid => connection.send("error bad_token\n")
+    :try_later => connection.send("error busy\n")
+  }
+
+  none
 }
 
 pub fn send_goodbye(socket: net.Conn, reason: listener.EndReason) {

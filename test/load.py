@@ -1,6 +1,7 @@
 #!/usr/bin/env python3
 """Runs the built cell over real sockets, at its largest capacity, with many neighbors at once."""
 import os
+import secrets
 import socket
 import subprocess
 import time
@@ -10,6 +11,7 @@ from concurrent.futures import ThreadPoolExecutor
 CAPACITY = 100_000
 HANDOVER_ROOM = 10_000
 NAMES = [f"n{i}" for i in range(20)]
+TOKENS = {name: secrets.token_hex(16) for name in NAMES}
 BATCH = 200  # Lines sent before reading their replies, few enough that neither side blocks.
 PORT = int(os.environ["PORT"])
 
@@ -19,6 +21,7 @@ class Neighbor:
         self.name = name
         self.socket = socket.create_connection(("127.0.0.1", PORT), timeout=60)
         self.replies = self.socket.makefile()
+        assert self.ask(f"hello {TOKENS[name]}") == f"welcome {name}"
 
     def read(self):
         return self.replies.readline().rstrip("\n")
@@ -60,7 +63,8 @@ def fill(neighbors):
 def main():
     command = [os.environ["PROGRAM"], "--listen", f"127.0.0.1:{PORT}"]
     command += ["--capacity", str(CAPACITY), "--handover-room", str(HANDOVER_ROOM)]
-    server = subprocess.Popen(command, stdout=subprocess.PIPE)
+    tokens = ",".join(f"{name}:{token}" for name, token in TOKENS.items())
+    server = subprocess.Popen(command, env={"NEIGHBORS": tokens}, stdout=subprocess.PIPE)
     try:
         assert server.stdout.readline().startswith(b"listening on")
         neighbors = [Neighbor(name) for name in NAMES]
