@@ -1,6 +1,6 @@
 // These tests run the real main on a simulated network and clock.
 import tasks
-import server/scenarios { checkpoint, send_sigterm, start, write_bytes }
+import server/scenarios { checkpoint, send_sigterm, start, wait, write_bytes }
 
 with scenarios
 
@@ -51,6 +51,52 @@ test "calls that come at once can't take the handover room" {
 
     expect replies.count(reply => reply.starts_with("serving")) == 2
     expect replies.has("refused full")
+  })
+}
+
+test "a handover can take the room that calls can't, and no more" {
+  with_cell(() => {
+    expect send("bole", "call abebe\ncall hana") == "serving abebe\nserving hana"
+    expect send("bole", "offer dawit") == "reserved dawit 5000"
+    expect send("piassa", "offer meron") == "refused full"
+    expect send("piassa", "session dawit") == "expected dawit bole"
+    expect send("bole", "status").starts_with("status active=2 reserved=1 free=0")
+
+    expect send("bole", "arrive dawit") == "serving dawit"
+    expect send("bole", "status").starts_with("status active=3 reserved=0 free=0")
+  })
+}
+
+test "a reservation belongs to the neighbor that asked for it" {
+  with_cell(() => {
+    expect send("bole", "offer dawit") == "reserved dawit 5000"
+    expect send("piassa", "offer dawit") == "refused duplicate"
+    expect send("piassa", "call dawit") == "refused duplicate"
+    expect send("piassa", "arrive dawit") == "refused no_reservation"
+    expect send("piassa", "cancel dawit") == "refused no_reservation"
+    expect send("bole", "cancel dawit") == "canceled dawit"
+    expect send("bole", "session dawit") == "unknown dawit"
+  })
+}
+
+test "a reservation runs out, unless the offer is repeated" {
+  with_cell(() => {
+    _ = send("bole", "offer dawit\noffer meron")
+    wait(3s)
+    expect send("bole", "offer meron") == "reserved meron 5000"
+    wait(3s)
+    expect send("bole", "arrive dawit") == "refused no_reservation"
+    expect send("bole", "arrive meron") == "serving meron"
+  })
+}
+
+test "of the offers that come at once for the last place, one gets it" {
+  with_cell(() => {
+    _ = send("bole", "call abebe\ncall hana")
+    replies =
+      simulate(only: [], () => tasks.map(neighbor_names, name => send(name, "offer {name}")))
+    expect replies.count(reply => reply.starts_with("reserved")) == 1
+    expect replies.count(reply => reply == "refused full") == 2
   })
 }
 

@@ -5,23 +5,57 @@
 must only panic explicitly
 
 import ./cell { Cell }
+import ./names { Neighbor, SessionId }
 import ./protocol { Request }
+
+// Looking for what has expired visits the whole cell, so it isn't done for every request.
+const sweep_interval = 10ms
 
 pub shared port SharedStation = Station { respond }
 
-pub type Station { cell: Cell }
+pub type Station { cell: Cell, next_sweep: MonotonicTime = MonotonicTime.distant_past() }
 
 pub fn Station.new(take cell: Cell) -> Station { Station { cell } }
 
-fn Station.respond(edit self, request: Request) -> Text {
-  carry_out(edit @cell, request) catch refusal { "refused {refusal.name}" }
+// Callers only see the cell through its replies, so it needs no timer of its own.
+fn Station.respond(edit self, caller: Neighbor, request: Request, now: MonotonicTime) -> Text {
+  if now >= @next_sweep {
+    @cell.expire(now)
+    @next_sweep = now + sweep_interval
+  }
+
+  carry_out(edit @cell, caller, request, now) catch refusal { "refused {refusal.name}" }
 }
 
-fn carry_out(edit cell: Cell, request: Request) -> Text {
+fn carry_out(edit cell: Cell, caller: Neighbor, request: Request, now: MonotonicTime) -> Text {
   match request {
     :call(id) => {
       cell.admit_call(id)
       "serving {id}"
     }
+    :offer(id) => {
+      cell.reserve(caller, id, now)
+      "reserved {id} {cell.policy.reservation_timeout.ms()}"
+    }
+    :arrive(id) => {
+      cell.admit_arrival(caller, id)
+      "serving {id}"
+    }
+    :cancel(id) => {
+      cell.cancel_reservation(caller, id)
+      "canceled {id}"
+    }
+    :session(id) => describe_session(cell, id)
+    :status => describe_cell(cell)
   }
+}
+
+fn describe_session(cell: Cell, id: SessionId) -> Text {
+  if cell.sessions.has(id) { return "serving {id}" }
+  if cell.reservations.get(id) is some(reservation) { return "expected {id} {reservation.source}" }
+  "unknown {id}"
+}
+
+fn describe_cell(cell: Cell) -> Text {
+  "status active={cell.sessions.size} reserved={cell.reservations.size} free={cell.free_places()}"
 }

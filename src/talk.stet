@@ -12,14 +12,14 @@ const max_line_size = 4_096
 pub const options: listener.Options = listener.Options { idle_timeout: 10m, shutdown_timeout: 4s }
 
 pub fn handle_connection(edit connection: listener.Connection, tokens: config.Tokens) {
-  _caller = sign_in(edit connection, tokens) else return
+  caller = sign_in(edit connection, tokens) else return
   loop {
     connection.mark_idle()  // A shutdown doesn't wait for a connection that is between requests.
     line = connection.read_line(max_line_size)
 
     // A bad line closes the connection, since the client may be speaking some other protocol.
     request = protocol.parse_request(line) else return connection.send("error bad_request\n")
-    connection.send("{SharedStation.respond(request)}\n")
+    connection.send("{SharedStation.respond(caller, request, Clock.monotonic())}\n")
   }
 }
 

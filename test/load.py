@@ -59,10 +59,21 @@ def fill(neighbors):
     assert counts == {"serving": calls}
     assert neighbors[0].ask("call one-more") == "refused full"
 
+    # Twice as many offers as there's room for.
+    def each_offer(verb):
+        return lambda n: [f"{verb} {s}" for s in ids("offer", n, 2 * HANDOVER_ROOM)]
+
+    counts = all_at_once("offers", neighbors, each_offer("offer"))
+    assert counts == {"reserved": HANDOVER_ROOM, "refused": HANDOVER_ROOM}
+    counts = all_at_once("arrivals", neighbors, each_offer("arrive"))
+    assert counts == {"serving": HANDOVER_ROOM, "refused": HANDOVER_ROOM}
+    assert neighbors[0].ask("status").startswith(f"status active={CAPACITY} reserved=0 free=0")
+
 
 def main():
     command = [os.environ["PROGRAM"], "--listen", f"127.0.0.1:{PORT}"]
     command += ["--capacity", str(CAPACITY), "--handover-room", str(HANDOVER_ROOM)]
+    command += ["--reservation-timeout", "1h"]
     tokens = ",".join(f"{name}:{token}" for name, token in TOKENS.items())
     server = subprocess.Popen(command, env={"NEIGHBORS": tokens}, stdout=subprocess.PIPE)
     try:
