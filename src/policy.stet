@@ -2,6 +2,7 @@
 import cli
 
 pub type Capacity = Int where 1 <= it <= 100_000
+pub type Decibels = Int where 0 <= it <= 200
 pub type Timeout = Duration where it > 0s, "must be above 0"
 
 pub data Policy {
