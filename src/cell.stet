@@ -1,21 +1,30 @@
 // The cell: whom it serves, and every way in which that can change. Nothing here waits or reads the
 // clock. A request that's refused changes nothing, so each method makes its checks first.
 import ./names { Neighbor, SessionId }
-import ./policy { Policy }
+import ./policy { Decibels, Policy }
+import ./signals { Report, Tracker }
 
 // Why the cell turned a request down. Callers see these names.
 pub type Refusal =
-  | full            // There's no room for this kind of session.
-  | duplicate       // The cell already has a session or a reservation with this id.
-  | no_reservation  // The caller has no reservation with this id.
+  | full              // There's no room for this kind of session.
+  | duplicate         // The cell already has a session or a reservation with this id.
+  | no_reservation    // The caller has no reservation with this id.
+  | unknown_session   // The cell doesn't serve this session.
+  | unknown_neighbor  // The request names a cell that isn't a neighbor.
+  | stale_report      // The cell has already had this report, or a later one.
+  | no_move           // This session isn't moving to the caller.
 
 // A place that's held for a session that a neighbor has offered.
 pub data Reservation { source: Neighbor, expires: MonotonicTime }
 
-pub data Session {}
+// A request that a neighbor take a session.
+pub data Move { target: Neighbor, expires: MonotonicTime }
+
+pub data Session { tracker: Tracker = Tracker(), move: Move? = none }
 
 pub type Cell {
   pub readonly policy: Policy,
+  pub readonly thresholds: Map<Neighbor, Decibels>,
   pub readonly sessions: Map<SessionId, Session> = Map(),
   pub readonly reservations: Map<SessionId, Reservation> = Map(),
 }
@@ -25,7 +34,21 @@ pub type Cell {
   // No phone takes two places.
   claim every id, _ in @reservations { not @sessions.has(id) }
 
-pub fn Cell.new(policy: Policy) -> Cell { Cell { policy } }
+  // **Release.** No other method ends a session, and these say when they do.
+  claim every method except [confirm_move] {
+    every id, _ in old @sessions { @sessions.has(id) }
+  }
+
+  // Only a signal report starts a move.
+  claim every method except [hear_report] {
+    every id, session in @sessions {
+      session.move is none or session.move == (old @sessions).get(id)?.move
+    }
+  }
+
+pub fn Cell.new(policy: Policy, neighbors: [Neighbor]) -> Cell {
+  Cell { policy, thresholds: Map.of(neighbors, neighbor => (neighbor, policy.threshold)) }
+}
 
 pub fn Cell.free_places(self) -> Int {
   claim result + @sessions.size + @reservations.size == @policy.capacity
@@ -101,6 +124,67 @@ spec fn keeps_other_reservations(before: Cell, after: Cell, id: SessionId) -> Bo
   }
 }
 
+// ## Moving on
+
+// Returns the neighbor that the phone should move to, if any. Until that move is settled, each
+// report repeats it.
+pub fn Cell.hear_report(edit self, id: SessionId, report: Report, now: MonotonicTime) -> Neighbor? {
+  // **Spikes.** A phone is only sent to a neighbor that has stayed stronger for the time to
+  // trigger.
+  claim if succeeds and old @target_of(id) is none and result is some(target) {
+    signals.has_stayed_stronger(@sessions[id].tracker.history, target, @policy.time_to_trigger)
+  }
+
+  claim if succeeds {
+    identical(@sessions[id].tracker.history, (old @sessions)[id].tracker.history + [report])
+  }
+
+  claim if succeeds { result == @target_of(id) } else { identical(self, old self) }
+
+  edit session = @sessions.get(id) else fail Refusal.unknown_session
+  if report.levels.any((name, _) => not @thresholds.has(name)) { fail Refusal.unknown_neighbor }
+  if session.tracker.is_stale(report) { fail Refusal.stale_report }
+
+  session.tracker.record(report, @thresholds)
+  if session.move is none and session.tracker.best_target(@policy.time_to_trigger) is some(best) {
+    session.move = Move { target: best, expires: now + @policy.move_timeout }
+  }
+
+  session.move?.target
+}
+
+pub fn Cell.confirm_move(edit self, caller: Neighbor, id: SessionId) {
+  // Only the cell that a session was sent to can release it, and it releases no other.
+  claim succeeds == ((old @sessions).get(id)?.move?.target == caller)
+  claim if succeeds { not @sessions.has(id) } else { identical(self, old self) }
+  claim every other, _ in old @sessions { other == id or @sessions.has(other) }
+
+  @check_moving_to(caller, id)
+  @sessions.swap_remove(id)
+}
+
+pub fn Cell.decline_move(edit self, caller: Neighbor, id: SessionId) {
+  @check_moving_to(caller, id)
+  @sessions[id].abandon_move()
+}
+
+pub fn Cell.target_of(self, id: SessionId) -> Neighbor? { @sessions.get(id)?.move?.target }
+
+// Returns the sessions that are waiting for this neighbor to take them, in no particular order.
+pub fn Cell.moves_to(self, target: Neighbor) -> List<SessionId> {
+  @sessions.filter_map((id, session) => if session.move?.target == target { id } else { none })
+}
+
+fn Cell.check_moving_to(self, caller: Neighbor, id: SessionId) {
+  if not @sessions.has(id) { fail Refusal.unknown_session }
+  if @target_of(id) != caller { fail Refusal.no_move }
+}
+
+// The target loses its lead, so that the next best neighbor gets a turn.
+fn Session.abandon_move(edit self) {
+  if @move.take() is some(move) { @tracker.forget_lead(move.target) }
+}
+
 // ## Time
 
 // Ends whatever has run out of time.
@@ -110,4 +194,7 @@ pub fn Cell.expire(edit self, now: MonotonicTime) {
   }
 
   @reservations.retain((_, reservation) => now < reservation.expires)
+  for _, edit session in @sessions {
+    if session.move is some(move) and now >= move.expires { session.abandon_move() }
+  }
 }

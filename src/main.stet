@@ -29,8 +29,7 @@ fn neighbors_of(tokens: config.Tokens) -> List<Neighbor> {
 fn main() {
   Options { listen: address, policy } = cli.read<Options>("cell")
   tokens = config.tokens_from_env("NEIGHBORS")
-  _neighbors = neighbors_of(tokens)
-  with SharedStation = Station(Cell(policy)) {
+  with SharedStation = Station(Cell(policy, neighbors_of(tokens))) {
     has_listened = listener.serve(
       address.host,
       address.port,

@@ -100,6 +100,73 @@ test "of the offers that come at once for the last place, one gets it" {
   })
 }
 
+// Reports three times that `target` is 20 dB stronger, which is enough to move the phone.
+fn start_move(id: Str, target: Str) {
+  reports = [0, 250, 500].map(ms => "report {id} {ms} -100 {target}=-80")
+  expect send("merkato", reports.join("\n")) == "stay {id}\nstay {id}\nmove {id} {target}"
+}
+
+test "a session keeps its place until its new cell confirms" {
+  with_cell(() => {
+    _ = send("bole", "call abebe\ncall hana")
+    expect send("bole", "confirm abebe") == "refused no_move"
+    start_move("abebe", "bole")
+    expect send("bole", "moves") == "moves 1\nmove abebe bole"
+    expect send("piassa", "moves") == "moves 0"
+    expect send("piassa", "report abebe 750 -70") == "move abebe bole"
+    expect send("piassa", "confirm abebe") == "refused no_move"
+    expect send("piassa", "decline abebe") == "refused no_move"
+    expect send("piassa", "session abebe") == "moving abebe bole"
+    expect send("piassa", "call dawit") == "refused full"
+
+    expect send("bole", "confirm abebe") == "released abebe"
+    expect send("bole", "confirm abebe") == "refused unknown_session"
+    expect send("piassa", "call dawit") == "serving dawit"
+  })
+}
+
+test "a move that isn't confirmed in time is withdrawn, and the session stays" {
+  with_cell(() => {
+    _ = send("bole", "call abebe")
+    start_move("abebe", "bole")
+    wait(5s)
+    expect send("bole", "confirm abebe") == "refused no_move"
+    expect send("bole", "session abebe") == "serving abebe"
+  })
+}
+
+test "when a neighbor declines, the next best gets the phone" {
+  with_cell(() => {
+    _ = send("bole", "call abebe")
+    for ms in [0, 250, 500] {
+      _ = send("bole", "report abebe {ms} -100 piassa=-90 bole=-80")
+    }
+
+    expect send("bole", "decline abebe") == "serving abebe"
+    expect send("bole", "report abebe 750 -100 piassa=-90 bole=-80") == "move abebe piassa"
+  })
+}
+
+test "one spike moves nothing, even if every neighbor passes it along" {
+  with_cell(() => {
+    _ = send("bole", "call abebe")
+    expect send("bole", "report abebe 40 -100 bole=-40") == "stay abebe"
+    for name in neighbor_names {
+      wait(400ms)
+      expect send(name, "report abebe 40 -100 bole=-40") == "refused stale_report"
+    }
+  })
+}
+
+test "a report has to be about a session and neighbors that the cell knows" {
+  with_cell(() => {
+    _ = send("bole", "call abebe\noffer hana")
+    expect send("bole", "report hana 0 -100") == "refused unknown_session"
+    expect send("bole", "report abebe 0 -100 gondar=-80") == "refused unknown_neighbor"
+    expect send("bole", "report abebe 0 -100") == "stay abebe"
+  })
+}
+
 test "a stranger can't do anything" {
   with_cell(() => {
     (greeting, answer) = each(("", "error hello_first\n"), ("hello bole\n", "error bad_token\n"))

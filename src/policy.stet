@@ -5,10 +5,16 @@ pub type Capacity = Int where 1 <= it <= 100_000
 pub type Decibels = Int where 0 <= it <= 200
 pub type Timeout = Duration where it > 0s, "must be above 0"
 
+// The lower limit keeps any setting from letting a spike through.
+pub type TimeToTrigger = Duration where it >= 100ms, "must be at least 100ms"
+
 pub data Policy {
-  capacity: Capacity = 100,           // how many sessions and reservations the cell can hold
-  handover_room: Size = 10,           // how many of those places new calls have to leave free
-  reservation_timeout: Timeout = 5s,  // how long room is held for an offered session
+  capacity: Capacity = 100,                // how many sessions and reservations the cell can hold
+  handover_room: Size = 10,                // how many of those places new calls have to leave free
+  reservation_timeout: Timeout = 5s,       // how long room is held for an offered session
+  move_timeout: Timeout = 5s,              // how long a neighbor has to confirm a move
+  time_to_trigger: TimeToTrigger = 500ms,  // how long a neighbor has to lead before a move
+  threshold: Decibels = 3,                 // how many dB a neighbor's lead has to exceed
 } where handover_room <= capacity, "--handover-room is above --capacity"
 
 pub Policy is cli.Cli

@@ -1,11 +1,19 @@
 // Reads a caller's line. README.md describes the protocol.
-import ./names { SessionId }
+import ./names { Neighbor, SessionId }
+import ./signals { Dbm, Report }
+
+// A phone's clock, in milliseconds. This is about as much as a Duration holds.
+type PhoneTime = Int where 0 <= it <= 1_000_000_000_000_000
 
 pub type Request =
   | call(SessionId)
   | offer(SessionId)
   | arrive(SessionId)
   | cancel(SessionId)
+  | report(SessionId, Report)
+  | moves
+  | confirm(SessionId)
+  | decline(SessionId)
   | session(SessionId)
   | status
 
@@ -17,13 +25,35 @@ pub fn parse_hello(line: [u8]) -> Text? {
 
 // Returns none if the line isn't a request.
 pub fn parse_request(line: [u8]) -> Request? {
-  match (try line.utf8()).words().list() {
+  words = (try line.utf8()).words().list()
+  match words {
     ["call", id] => :call(try SessionId.of(id))
     ["offer", id] => :offer(try SessionId.of(id))
     ["arrive", id] => :arrive(try SessionId.of(id))
     ["cancel", id] => :cancel(try SessionId.of(id))
+    ["report", id, at, serving, ..] =>
+      :report(try SessionId.of(id), try parse_report(at, serving, words[4..]))
+    ["moves"] => :moves
+    ["confirm", id] => :confirm(try SessionId.of(id))
+    ["decline", id] => :decline(try SessionId.of(id))
     ["session", id] => :session(try SessionId.of(id))
     ["status"] => :status
     else => none
   }
 }
+
+// Each measurement is NEIGHBOR=DBM, and no neighbor may have two.
+fn parse_report(at: Str, serving: Str, measurements: [Str]) -> Report? {
+  var levels = Map<Neighbor, Dbm>()
+  for measurement in measurements {
+    (name, level) = measurement.cut('=')
+    neighbor = try Neighbor.of(name)
+    if levels.has(neighbor) { return none }
+    levels[neighbor] = try parse_level(try level)
+  }
+
+  ms = try PhoneTime.of(try at.parse_digits(10))
+  Report { at: Duration.from_ms(ms), serving: try parse_level(serving), levels }
+}
+
+fn parse_level(word: Str) -> Dbm? { Dbm.of(try word.to_int()) }

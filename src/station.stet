@@ -45,12 +45,36 @@ fn carry_out(edit cell: Cell, caller: Neighbor, request: Request, now: Monotonic
       cell.cancel_reservation(caller, id)
       "canceled {id}"
     }
+    :report(id, report) => {
+      if cell.hear_report(id, report, now) is some(target) {
+        "move {id} {target}"
+      } else {
+        "stay {id}"
+      }
+    }
+    :moves => listing("moves", cell.moves_to(caller).map(id => "move {id} {caller}"))
+    :confirm(id) => {
+      cell.confirm_move(caller, id)
+      "released {id}"
+    }
+    :decline(id) => {
+      cell.decline_move(caller, id)
+      "serving {id}"
+    }
     :session(id) => describe_session(cell, id)
     :status => describe_cell(cell)
   }
 }
 
+// A listing is a line with its title and size, and then its lines in sorted order.
+fn listing(title: Str, take lines: List<Text>) -> Text {
+  lines.sort()
+  lines.insert(0, "{title} {lines.size}")
+  lines.join("\n")
+}
+
 fn describe_session(cell: Cell, id: SessionId) -> Text {
+  if cell.target_of(id) is some(target) { return "moving {id} {target}" }
   if cell.sessions.has(id) { return "serving {id}" }
   if cell.reservations.get(id) is some(reservation) { return "expected {id} {reservation.source}" }
   "unknown {id}"
