@@ -3,6 +3,7 @@
 import ./names { Neighbor, SessionId }
 import ./policy { Decibels, Policy }
 import ./signals { Report, Tracker }
+import ./verdicts { Reconnection }
 
 // Why the cell turned a request down. Callers see these names.
 pub type Refusal =
@@ -20,13 +21,16 @@ pub data Reservation { source: Neighbor, expires: MonotonicTime }
 // A request that a neighbor take a session.
 pub data Move { target: Neighbor, expires: MonotonicTime }
 
-pub data Session { tracker: Tracker = Tracker(), move: Move? = none }
+pub data Session { last_heard: MonotonicTime, tracker: Tracker = Tracker(), move: Move? = none }
 
 pub type Cell {
   pub readonly policy: Policy,
   pub readonly thresholds: Map<Neighbor, Decibels>,
   pub readonly sessions: Map<SessionId, Session> = Map(),
   pub readonly reservations: Map<SessionId, Reservation> = Map(),
+  pub readonly admitted: Int = 0,
+  pub readonly moved: Int = 0,
+  pub readonly lost: Int = 0,
 }
   // **Capacity.** The cell never holds or promises more than it can carry.
   claim @sessions.size + @reservations.size <= @policy.capacity
@@ -34,10 +38,18 @@ pub type Cell {
   // No phone takes two places.
   claim every id, _ in @reservations { not @sessions.has(id) }
 
+  // No other method touches a reservation, and these say when they do.
+  claim every method except [reserve, admit_arrival, cancel_reservation, expire] {
+    identical(@reservations, old @reservations)
+  }
+
   // **Release.** No other method ends a session, and these say when they do.
-  claim every method except [confirm_move] {
+  claim every method except [confirm_move, drop, expire] {
     every id, _ in old @sessions { @sessions.has(id) }
   }
+
+  // Every session is accounted for.
+  claim @admitted == @sessions.size + @moved + @lost and @moved >= 0 and @lost >= 0
 
   // Only a signal report starts a move.
   claim every method except [hear_report] {
@@ -58,13 +70,11 @@ pub fn Cell.free_places(self) -> Int {
 
 // ## Admission
 
-pub fn Cell.admit_call(edit self, id: SessionId) {
+pub fn Cell.admit_call(edit self, id: SessionId, now: MonotonicTime) {
   // **Handover room.** After a new call, all of the room that's kept for handovers is still free.
   claim if succeeds {
     @sessions.has(id) and @free_places() >= @policy.handover_room
   }
-
-  claim identical(@reservations, old @reservations)
 
   // A call is only turned away for that reason, or if its id is in use.
   claim succeeds == (not old @holds(id) and old @free_places() > @policy.handover_room)
@@ -72,7 +82,8 @@ pub fn Cell.admit_call(edit self, id: SessionId) {
 
   if @holds(id) { fail Refusal.duplicate }
   if @free_places() <= @policy.handover_room { fail Refusal.full }
-  @sessions[id] = Session {}
+  @sessions[id] = Session { last_heard: now }
+  @admitted += 1
 }
 
 // Holds a place for a session that `source` wants to hand over. Repeating an offer renews it.
@@ -93,14 +104,15 @@ pub fn Cell.reserve(edit self, source: Neighbor, id: SessionId, now: MonotonicTi
   @reservations[id] = Reservation { source, expires: now + @policy.reservation_timeout }
 }
 
-pub fn Cell.admit_arrival(edit self, source: Neighbor, id: SessionId) {
+pub fn Cell.admit_arrival(edit self, source: Neighbor, id: SessionId, now: MonotonicTime) {
   // **Promises.** A phone that has a reservation gets in, however full the cell is.
   claim succeeds == ((old @reservations).get(id)?.source == source)
   claim if succeeds { @sessions.has(id) } else { identical(self, old self) }
   claim keeps_other_reservations(old self, self, id)
 
   @cancel_reservation(source, id)
-  @sessions[id] = Session {}
+  @sessions[id] = Session { last_heard: now }
+  @admitted += 1
 }
 
 pub fn Cell.cancel_reservation(edit self, source: Neighbor, id: SessionId) {
@@ -139,12 +151,17 @@ pub fn Cell.hear_report(edit self, id: SessionId, report: Report, now: Monotonic
     identical(@sessions[id].tracker.history, (old @sessions)[id].tracker.history + [report])
   }
 
-  claim if succeeds { result == @target_of(id) } else { identical(self, old self) }
+  claim if succeeds {
+    result == @target_of(id) and @sessions[id].last_heard == now
+  } else {
+    identical(self, old self)
+  }
 
   edit session = @sessions.get(id) else fail Refusal.unknown_session
   if report.levels.any((name, _) => not @thresholds.has(name)) { fail Refusal.unknown_neighbor }
   if session.tracker.is_stale(report) { fail Refusal.stale_report }
 
+  session.last_heard = now
   session.tracker.record(report, @thresholds)
   if session.move is none and session.tracker.best_target(@policy.time_to_trigger) is some(best) {
     session.move = Move { target: best, expires: now + @policy.move_timeout }
@@ -161,6 +178,7 @@ pub fn Cell.confirm_move(edit self, caller: Neighbor, id: SessionId) {
 
   @check_moving_to(caller, id)
   @sessions.swap_remove(id)
+  @moved += 1
 }
 
 pub fn Cell.decline_move(edit self, caller: Neighbor, id: SessionId) {
@@ -185,15 +203,45 @@ fn Session.abandon_move(edit self) {
   if @move.take() is some(move) { @tracker.forget_lead(move.target) }
 }
 
-// ## Time
+// ## Losses
 
-// Ends whatever has run out of time.
+// A caller says that a phone's link has dropped. The session is lost, unless the phone found this
+// cell again.
+pub fn Cell.drop(edit self, id: SessionId, reconnection: Reconnection, now: MonotonicTime) {
+  claim every other, _ in old @sessions {
+    @sessions.has(other) == (fails or other != id or reconnection is :here)
+  }
+
+  claim if fails { identical(self, old self) }
+
+  if reconnection is :at(name) and not @thresholds.has(name) { fail Refusal.unknown_neighbor }
+  if not @sessions.has(id) { fail Refusal.unknown_session }
+  if reconnection is :here {
+    @sessions[id].abandon_move()
+    @sessions[id].last_heard = now
+  } else {
+    @sessions.swap_remove(id)
+    @lost += 1
+  }
+}
+
+// Ends whatever has run out of time, and declares the silent sessions lost.
 pub fn Cell.expire(edit self, now: MonotonicTime) {
   claim every id, reservation in old @reservations {
-    @reservations.has(id) == (now < reservation.expires)
+    @reservations.get(id) == if now < reservation.expires { some(reservation) } else { none }
+  }
+
+  // A move that runs out doesn't end its session.
+  claim every id, session in old @sessions {
+    @sessions.has(id) == (now - session.last_heard < @policy.silence_timeout)
   }
 
   @reservations.retain((_, reservation) => now < reservation.expires)
+
+  served = @sessions.size
+  @sessions.retain((_, session) => now - session.last_heard < @policy.silence_timeout)
+  @lost += served - @sessions.size
+
   for _, edit session in @sessions {
     if session.move is some(move) and now >= move.expires { session.abandon_move() }
   }

@@ -1,6 +1,6 @@
 // These tests run the real main on a simulated network and clock.
 import tasks
-import server/scenarios { checkpoint, send_sigterm, start, wait, write_bytes }
+import server/scenarios { checkpoint, close, send_sigterm, start, wait, write_bytes }
 
 with scenarios
 
@@ -164,6 +164,43 @@ test "a report has to be about a session and neighbors that the cell knows" {
     expect send("bole", "report hana 0 -100") == "refused unknown_session"
     expect send("bole", "report abebe 0 -100 gondar=-80") == "refused unknown_neighbor"
     expect send("bole", "report abebe 0 -100") == "stay abebe"
+  })
+}
+
+test "a drop frees the session's place, unless the phone found this cell again" {
+  with_cell(() => {
+    _ = send("bole", "call abebe")
+    expect send("bole", "drop abebe at gondar") == "refused unknown_neighbor"
+    expect send("bole", "drop abebe here") == "serving abebe"
+    expect send("bole", "drop abebe") == "lost abebe"
+    expect send("bole", "drop abebe") == "refused unknown_session"
+    expect send("bole", "status") == "status active=0 reserved=0 free=3 admitted=1 moved=0 lost=1"
+  })
+}
+
+test "a session outlives its caller's connection, and is lost after a minute of silence" {
+  with_cell(() => {
+    _ = send("bole", "call abebe\ncall hana")
+    close("bole")
+    wait(59s)
+    expect send("piassa", "report hana 0 -90") == "stay hana"
+    expect send("piassa", "session abebe") == "serving abebe"
+    wait(1s)
+    expect send("piassa", "session abebe\nsession hana") == "unknown abebe\nserving hana"
+    expect send("piassa", "status").ends_with("lost=1")
+  })
+}
+
+test "a session that's confirmed and dropped at once ends just once" {
+  with_cell(() => {
+    _ = send("bole", "call abebe")
+    start_move("abebe", "bole")
+    (confirmed, _) = simulate(only: [], () => {
+      tasks.all(() => send("bole", "confirm abebe"), () => send("piassa", "drop abebe"))
+    })
+
+    ending = if confirmed == "released abebe" { "moved=1 lost=0" } else { "moved=0 lost=1" }
+    expect send("bole", "status") == "status active=0 reserved=0 free=3 admitted=1 {ending}"
   })
 }
 

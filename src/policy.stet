@@ -13,6 +13,7 @@ pub data Policy {
   handover_room: Size = 10,                // how many of those places new calls have to leave free
   reservation_timeout: Timeout = 5s,       // how long room is held for an offered session
   move_timeout: Timeout = 5s,              // how long a neighbor has to confirm a move
+  silence_timeout: Timeout = 60s,          // how long a session may go without a report
   time_to_trigger: TimeToTrigger = 500ms,  // how long a neighbor has to lead before a move
   threshold: Decibels = 3,                 // how many dB a neighbor's lead has to exceed
 } where handover_room <= capacity, "--handover-room is above --capacity"

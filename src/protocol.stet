@@ -1,6 +1,7 @@
 // Reads a caller's line. README.md describes the protocol.
 import ./names { Neighbor, SessionId }
 import ./signals { Dbm, Report }
+import ./verdicts { Reconnection }
 
 // A phone's clock, in milliseconds. This is about as much as a Duration holds.
 type PhoneTime = Int where 0 <= it <= 1_000_000_000_000_000
@@ -14,6 +15,7 @@ pub type Request =
   | moves
   | confirm(SessionId)
   | decline(SessionId)
+  | drop(SessionId, Reconnection)
   | session(SessionId)
   | status
 
@@ -36,6 +38,9 @@ pub fn parse_request(line: [u8]) -> Request? {
     ["moves"] => :moves
     ["confirm", id] => :confirm(try SessionId.of(id))
     ["decline", id] => :decline(try SessionId.of(id))
+    ["drop", id] => :drop(try SessionId.of(id), :nowhere)
+    ["drop", id, "here"] => :drop(try SessionId.of(id), :here)
+    ["drop", id, "at", name] => :drop(try SessionId.of(id), :at(try Neighbor.of(name)))
     ["session", id] => :session(try SessionId.of(id))
     ["status"] => :status
     else => none

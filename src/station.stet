@@ -30,7 +30,7 @@ fn Station.respond(edit self, caller: Neighbor, request: Request, now: Monotonic
 fn carry_out(edit cell: Cell, caller: Neighbor, request: Request, now: MonotonicTime) -> Text {
   match request {
     :call(id) => {
-      cell.admit_call(id)
+      cell.admit_call(id, now)
       "serving {id}"
     }
     :offer(id) => {
@@ -38,7 +38,7 @@ fn carry_out(edit cell: Cell, caller: Neighbor, request: Request, now: Monotonic
       "reserved {id} {cell.policy.reservation_timeout.ms()}"
     }
     :arrive(id) => {
-      cell.admit_arrival(caller, id)
+      cell.admit_arrival(caller, id, now)
       "serving {id}"
     }
     :cancel(id) => {
@@ -61,6 +61,10 @@ fn carry_out(edit cell: Cell, caller: Neighbor, request: Request, now: Monotonic
       cell.decline_move(caller, id)
       "serving {id}"
     }
+    :drop(id, reconnection) => {
+      cell.drop(id, reconnection, now)
+      if cell.sessions.has(id) { "serving {id}" } else { "lost {id}" }
+    }
     :session(id) => describe_session(cell, id)
     :status => describe_cell(cell)
   }
@@ -82,4 +86,5 @@ fn describe_session(cell: Cell, id: SessionId) -> Text {
 
 fn describe_cell(cell: Cell) -> Text {
   "status active={cell.sessions.size} reserved={cell.reservations.size} free={cell.free_places()}"
+    + " admitted={cell.admitted} moved={cell.moved} lost={cell.lost}"
 }
