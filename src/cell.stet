@@ -3,7 +3,7 @@
 import ./names { Neighbor, SessionId }
 import ./policy { Decibels, Policy }
 import ./signals { Report, Tracker }
-import ./verdicts { Reconnection }
+import ./verdicts { Reconnection, Verdict }
 
 // Why the cell turned a request down. Callers see these names.
 pub type Refusal =
@@ -21,13 +21,22 @@ pub data Reservation { source: Neighbor, expires: MonotonicTime }
 // A request that a neighbor take a session.
 pub data Move { target: Neighbor, expires: MonotonicTime }
 
-pub data Session { last_heard: MonotonicTime, tracker: Tracker = Tracker(), move: Move? = none }
+pub data Session {
+  last_heard: MonotonicTime,
+  arrived: MonotonicTime?,  // This is none for a call that began here.
+  tracker: Tracker = Tracker(),
+  move: Move? = none,
+}
+
+// A session that has moved on, but whose drop or return would still be blamed on that move.
+pub data Departure { target: Neighbor, expires: MonotonicTime }
 
 pub type Cell {
   pub readonly policy: Policy,
   pub readonly thresholds: Map<Neighbor, Decibels>,
   pub readonly sessions: Map<SessionId, Session> = Map(),
   pub readonly reservations: Map<SessionId, Reservation> = Map(),
+  pub readonly departures: Map<SessionId, Departure> = Map(),
   pub readonly admitted: Int = 0,
   pub readonly moved: Int = 0,
   pub readonly lost: Int = 0,
@@ -70,7 +79,7 @@ pub fn Cell.free_places(self) -> Int {
 
 // ## Admission
 
-pub fn Cell.admit_call(edit self, id: SessionId, now: MonotonicTime) {
+pub fn Cell.admit_call(edit self, id: SessionId, now: MonotonicTime) -> Verdict? {
   // **Handover room.** After a new call, all of the room that's kept for handovers is still free.
   claim if succeeds {
     @sessions.has(id) and @free_places() >= @policy.handover_room
@@ -82,8 +91,7 @@ pub fn Cell.admit_call(edit self, id: SessionId, now: MonotonicTime) {
 
   if @holds(id) { fail Refusal.duplicate }
   if @free_places() <= @policy.handover_room { fail Refusal.full }
-  @sessions[id] = Session { last_heard: now }
-  @admitted += 1
+  @admit(id, now, arrived: none)
 }
 
 // Holds a place for a session that `source` wants to hand over. Repeating an offer renews it.
@@ -104,15 +112,19 @@ pub fn Cell.reserve(edit self, source: Neighbor, id: SessionId, now: MonotonicTi
   @reservations[id] = Reservation { source, expires: now + @policy.reservation_timeout }
 }
 
-pub fn Cell.admit_arrival(edit self, source: Neighbor, id: SessionId, now: MonotonicTime) {
+pub fn Cell.admit_arrival(
+  edit self,
+  source: Neighbor,
+  id: SessionId,
+  now: MonotonicTime,
+) -> Verdict? {
   // **Promises.** A phone that has a reservation gets in, however full the cell is.
   claim succeeds == ((old @reservations).get(id)?.source == source)
   claim if succeeds { @sessions.has(id) } else { identical(self, old self) }
   claim keeps_other_reservations(old self, self, id)
 
   @cancel_reservation(source, id)
-  @sessions[id] = Session { last_heard: now }
-  @admitted += 1
+  @admit(id, now, arrived: now)
 }
 
 pub fn Cell.cancel_reservation(edit self, source: Neighbor, id: SessionId) {
@@ -122,6 +134,17 @@ pub fn Cell.cancel_reservation(edit self, source: Neighbor, id: SessionId) {
 
   if not @is_reserved_by(source, id) { fail Refusal.no_reservation }
   @reservations.swap_remove(id)
+}
+
+// Starts serving a session. Returns a verdict if that's a quick return.
+fn Cell.admit(edit self, id: SessionId, now: MonotonicTime, arrived: MonotonicTime?) -> Verdict? {
+  proved require @free_places() > 0 and not @holds(id)
+
+  @sessions[id] = Session { last_heard: now, arrived }
+  @admitted += 1
+
+  departure = try @departures.swap_remove(id)
+  :mistimed(:quick_return, departure.target)
 }
 
 fn Cell.holds(self, id: SessionId) -> Bool { @sessions.has(id) or @reservations.has(id) }
@@ -170,7 +193,7 @@ pub fn Cell.hear_report(edit self, id: SessionId, report: Report, now: Monotonic
   session.move?.target
 }
 
-pub fn Cell.confirm_move(edit self, caller: Neighbor, id: SessionId) {
+pub fn Cell.confirm_move(edit self, caller: Neighbor, id: SessionId, now: MonotonicTime) {
   // Only the cell that a session was sent to can release it, and it releases no other.
   claim succeeds == ((old @sessions).get(id)?.move?.target == caller)
   claim if succeeds { not @sessions.has(id) } else { identical(self, old self) }
@@ -179,6 +202,7 @@ pub fn Cell.confirm_move(edit self, caller: Neighbor, id: SessionId) {
   @check_moving_to(caller, id)
   @sessions.swap_remove(id)
   @moved += 1
+  @departures[id] = Departure { target: caller, expires: now + @policy.settling_time }
 }
 
 pub fn Cell.decline_move(edit self, caller: Neighbor, id: SessionId) {
@@ -207,7 +231,12 @@ fn Session.abandon_move(edit self) {
 
 // A caller says that a phone's link has dropped. The session is lost, unless the phone found this
 // cell again.
-pub fn Cell.drop(edit self, id: SessionId, reconnection: Reconnection, now: MonotonicTime) {
+pub fn Cell.drop(
+  edit self,
+  id: SessionId,
+  reconnection: Reconnection,
+  now: MonotonicTime,
+) -> Verdict {
   claim every other, _ in old @sessions {
     @sessions.has(other) == (fails or other != id or reconnection is :here)
   }
@@ -215,14 +244,24 @@ pub fn Cell.drop(edit self, id: SessionId, reconnection: Reconnection, now: Mono
   claim if fails { identical(self, old self) }
 
   if reconnection is :at(name) and not @thresholds.has(name) { fail Refusal.unknown_neighbor }
-  if not @sessions.has(id) { fail Refusal.unknown_session }
+  if not @sessions.has(id) {
+    target = @departures.get(id)?.target else fail Refusal.unknown_session
+    @departures.swap_remove(id)  // A move is only judged once.
+    return verdicts.judge_drop_after_move(target, reconnection)
+  }
+
+  edit session = @sessions[id]
+  has_just_arrived = session.arrived is some(arrived) and now - arrived < @policy.settling_time
+  verdict = verdicts.judge_drop(session.move?.target, has_just_arrived, reconnection)
   if reconnection is :here {
-    @sessions[id].abandon_move()
-    @sessions[id].last_heard = now
+    session.abandon_move()
+    session.last_heard = now
   } else {
     @sessions.swap_remove(id)
     @lost += 1
   }
+
+  verdict
 }
 
 // Ends whatever has run out of time, and declares the silent sessions lost.
@@ -237,6 +276,7 @@ pub fn Cell.expire(edit self, now: MonotonicTime) {
   }
 
   @reservations.retain((_, reservation) => now < reservation.expires)
+  @departures.retain((_, departure) => now < departure.expires)
 
   served = @sessions.size
   @sessions.retain((_, session) => now - session.last_heard < @policy.silence_timeout)

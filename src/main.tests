@@ -171,8 +171,8 @@ test "a drop frees the session's place, unless the phone found this cell again" 
   with_cell(() => {
     _ = send("bole", "call abebe")
     expect send("bole", "drop abebe at gondar") == "refused unknown_neighbor"
-    expect send("bole", "drop abebe here") == "serving abebe"
-    expect send("bole", "drop abebe") == "lost abebe"
+    expect send("bole", "drop abebe here") == "serving abebe coverage"
+    expect send("bole", "drop abebe") == "lost abebe coverage"
     expect send("bole", "drop abebe") == "refused unknown_session"
     expect send("bole", "status") == "status active=0 reserved=0 free=3 admitted=1 moved=0 lost=1"
   })
@@ -201,6 +201,42 @@ test "a session that's confirmed and dropped at once ends just once" {
 
     ending = if confirmed == "released abebe" { "moved=1 lost=0" } else { "moved=0 lost=1" }
     expect send("bole", "status") == "status active=0 reserved=0 free=3 admitted=1 {ending}"
+  })
+}
+
+// Admits a call, and hands it to `target`.
+fn hand_out(id: Str, target: Str) {
+  expect send(target, "call {id}") == "serving {id}"
+  start_move(id, target)
+  expect send(target, "confirm {id}") == "released {id}"
+}
+
+test "a drop soon after a move is blamed on that move, once" {
+  with_cell(() => {
+    hand_out("abebe", "bole")
+    expect send("piassa", "session abebe") == "departed abebe bole"
+    expect send("bole", "drop abebe here") == "lost abebe too_early bole"
+    expect send("piassa", "drop abebe here") == "refused unknown_session"
+    expect send("bole", "call abebe") == "serving abebe"
+  })
+}
+
+test "a phone that's handed back is a quick return only within the settling time" {
+  with_cell(() => {
+    (away, reply) = each((4s, "serving abebe quick_return bole"), (5s, "serving abebe"))
+    hand_out("abebe", "bole")
+    wait(away)
+    expect send("bole", "offer abebe") == "reserved abebe 5000"
+    expect send("bole", "arrive abebe") == reply
+  })
+}
+
+test "a drop is its last cell's fault until an arrival has settled" {
+  with_cell(() => {
+    (stay, verdict) = each((4s, "bad_arrival"), (5s, "too_late bole"))
+    _ = send("bole", "offer abebe\narrive abebe")
+    wait(stay)
+    expect send("bole", "drop abebe at bole") == "lost abebe {verdict}"
   })
 }
 

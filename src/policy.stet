@@ -14,6 +14,7 @@ pub data Policy {
   reservation_timeout: Timeout = 5s,       // how long room is held for an offered session
   move_timeout: Timeout = 5s,              // how long a neighbor has to confirm a move
   silence_timeout: Timeout = 60s,          // how long a session may go without a report
+  settling_time: Timeout = 5s,             // how long a handover is blamed for a drop or a return
   time_to_trigger: TimeToTrigger = 500ms,  // how long a neighbor has to lead before a move
   threshold: Decibels = 3,                 // how many dB a neighbor's lead has to exceed
 } where handover_room <= capacity, "--handover-room is above --capacity"

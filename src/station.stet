@@ -7,6 +7,7 @@ must only panic explicitly
 import ./cell { Cell }
 import ./names { Neighbor, SessionId }
 import ./protocol { Request }
+import ./verdicts { Verdict }
 
 // Looking for what has expired visits the whole cell, so it isn't done for every request.
 const sweep_interval = 10ms
@@ -29,18 +30,12 @@ fn Station.respond(edit self, caller: Neighbor, request: Request, now: Monotonic
 
 fn carry_out(edit cell: Cell, caller: Neighbor, request: Request, now: MonotonicTime) -> Text {
   match request {
-    :call(id) => {
-      cell.admit_call(id, now)
-      "serving {id}"
-    }
+    :call(id) => with_verdict("serving {id}", cell.admit_call(id, now))
     :offer(id) => {
       cell.reserve(caller, id, now)
       "reserved {id} {cell.policy.reservation_timeout.ms()}"
     }
-    :arrive(id) => {
-      cell.admit_arrival(caller, id, now)
-      "serving {id}"
-    }
+    :arrive(id) => with_verdict("serving {id}", cell.admit_arrival(caller, id, now))
     :cancel(id) => {
       cell.cancel_reservation(caller, id)
       "canceled {id}"
@@ -54,7 +49,7 @@ fn carry_out(edit cell: Cell, caller: Neighbor, request: Request, now: Monotonic
     }
     :moves => listing("moves", cell.moves_to(caller).map(id => "move {id} {caller}"))
     :confirm(id) => {
-      cell.confirm_move(caller, id)
+      cell.confirm_move(caller, id, now)
       "released {id}"
     }
     :decline(id) => {
@@ -62,11 +57,20 @@ fn carry_out(edit cell: Cell, caller: Neighbor, request: Request, now: Monotonic
       "serving {id}"
     }
     :drop(id, reconnection) => {
-      cell.drop(id, reconnection, now)
-      if cell.sessions.has(id) { "serving {id}" } else { "lost {id}" }
+      verdict = cell.drop(id, reconnection, now)
+      with_verdict(if cell.sessions.has(id) { "serving {id}" } else { "lost {id}" }, verdict)
     }
     :session(id) => describe_session(cell, id)
     :status => describe_cell(cell)
+  }
+}
+
+fn with_verdict(reply: Str, verdict: Verdict?) -> Text {
+  match verdict {
+    none => reply
+    some(:mistimed(fault, neighbor)) => "{reply} {fault.name} {neighbor}"
+    some(:coverage) => "{reply} coverage"
+    some(:bad_arrival) => "{reply} bad_arrival"
   }
 }
 
@@ -81,6 +85,7 @@ fn describe_session(cell: Cell, id: SessionId) -> Text {
   if cell.target_of(id) is some(target) { return "moving {id} {target}" }
   if cell.sessions.has(id) { return "serving {id}" }
   if cell.reservations.get(id) is some(reservation) { return "expected {id} {reservation.source}" }
+  if cell.departures.get(id) is some(departure) { return "departed {id} {departure.target}" }
   "unknown {id}"
 }
 

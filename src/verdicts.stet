@@ -1,5 +1,55 @@
-// What a dropped session says about the handovers around it.
+// What a dropped session or a quick return says about the timing of this cell's handovers.
 import ./names { Neighbor }
 
 // Where a phone found service again after its link dropped.
 pub type Reconnection = nowhere | here | at(Neighbor)
+
+pub type Fault =
+  | too_late      // The phone dropped before it was handed to the neighbor, and then went there.
+  | too_early     // The phone dropped on being handed to the neighbor, and came back here.
+  | wrong_cell    // The phone dropped on being handed to the neighbor, and went to another.
+  | quick_return  // The phone was handed to the neighbor, and was soon admitted here again.
+
+pub type Verdict =
+  | mistimed(Fault, Neighbor)
+  | coverage     // No other cell would have done better.
+  | bad_arrival  // The phone had only just been handed here, so the fault is its last cell's.
+
+// Judges the drop of a session that this cell still had. `target` is where it had been told to go.
+pub fn judge_drop(
+  target: Neighbor?,
+  has_just_arrived: Bool,
+  reconnection: Reconnection,
+) -> Verdict {
+  // A cell is only blamed for being late to the neighbor that the phone went on to choose, and for
+  // being hasty to one that it didn't.
+  claim if result is :mistimed(fault, neighbor) {
+    if fault is :too_late {
+      reconnection == :at(neighbor)
+    } else {
+      target == neighbor and reconnection != :at(neighbor)
+    }
+  }
+
+  if target is some(chosen) and reconnection != :at(chosen) {
+    return judge_drop_after_move(chosen, reconnection)
+  }
+
+  match reconnection {
+    :at(found) => if has_just_arrived { :bad_arrival } else { :mistimed(:too_late, found) }
+    :here | :nowhere => :coverage
+  }
+}
+
+// Judges the drop of a session that was just sent to `target`.
+pub fn judge_drop_after_move(target: Neighbor, reconnection: Reconnection) -> Verdict {
+  claim if result is :mistimed(fault, neighbor) {
+    fault is not :too_late and neighbor == target and reconnection != :at(target)
+  }
+
+  match reconnection {
+    :here => :mistimed(:too_early, target)
+    :at(found) => if found == target { :coverage } else { :mistimed(:wrong_cell, target) }
+    :nowhere => :coverage
+  }
+}
