@@ -1,8 +1,9 @@
 // The cell: whom it serves, and every way in which that can change. Nothing here waits or reads the
 // clock. A request that's refused changes nothing, so each method makes its checks first.
 import ./names { Neighbor, SessionId }
-import ./policy { Decibels, Policy }
+import ./policy { Policy }
 import ./signals { Report, Tracker }
+import ./tuning { Tuner }
 import ./verdicts { Reconnection, Verdict }
 
 // Why the cell turned a request down. Callers see these names.
@@ -33,7 +34,7 @@ pub data Departure { target: Neighbor, expires: MonotonicTime }
 
 pub type Cell {
   pub readonly policy: Policy,
-  pub readonly thresholds: Map<Neighbor, Decibels>,
+  pub readonly tuner: Tuner,
   pub readonly sessions: Map<SessionId, Session> = Map(),
   pub readonly reservations: Map<SessionId, Reservation> = Map(),
   pub readonly departures: Map<SessionId, Departure> = Map(),
@@ -67,8 +68,26 @@ pub type Cell {
     }
   }
 
+  // Phones are only sent to neighbors.
+  claim every _, session in @sessions {
+    if session.move is some(move) { @tuner.knows(move.target) }
+  }
+  claim every _, departure in @departures { @tuner.knows(departure.target) }
+
+  // **Limits.** No threshold ever leaves the set limits.
+  claim every _, threshold in @tuner.thresholds {
+    @policy.min_threshold <= threshold <= @policy.max_threshold
+  }
+
+  // No other method moves a threshold, and these move it as their verdict says.
+  claim every method except [admit_call, admit_arrival, admit, drop] {
+    identical(@tuner, old @tuner)
+  }
+
+  claim every method { @policy == old @policy }
+
 pub fn Cell.new(policy: Policy, neighbors: [Neighbor]) -> Cell {
-  Cell { policy, thresholds: Map.of(neighbors, neighbor => (neighbor, policy.threshold)) }
+  Cell { policy, tuner: Tuner(policy, neighbors) }
 }
 
 pub fn Cell.free_places(self) -> Int {
@@ -88,6 +107,7 @@ pub fn Cell.admit_call(edit self, id: SessionId, now: MonotonicTime) -> Verdict?
   // A call is only turned away for that reason, or if its id is in use.
   claim succeeds == (not old @holds(id) and old @free_places() > @policy.handover_room)
   claim if fails { identical(self, old self) }
+  claim if succeeds { tuning.moves_as_told(old @tuner, @tuner, result, @policy) }
 
   if @holds(id) { fail Refusal.duplicate }
   if @free_places() <= @policy.handover_room { fail Refusal.full }
@@ -122,6 +142,7 @@ pub fn Cell.admit_arrival(
   claim succeeds == ((old @reservations).get(id)?.source == source)
   claim if succeeds { @sessions.has(id) } else { identical(self, old self) }
   claim keeps_other_reservations(old self, self, id)
+  claim if succeeds { tuning.moves_as_told(old @tuner, @tuner, result, @policy) }
 
   @cancel_reservation(source, id)
   @admit(id, now, arrived: now)
@@ -144,7 +165,9 @@ fn Cell.admit(edit self, id: SessionId, now: MonotonicTime, arrived: MonotonicTi
   @admitted += 1
 
   departure = try @departures.swap_remove(id)
-  :mistimed(:quick_return, departure.target)
+  verdict = Verdict.mistimed(:quick_return, departure.target)
+  @tuner.learn(verdict, @policy)
+  verdict
 }
 
 fn Cell.holds(self, id: SessionId) -> Bool { @sessions.has(id) or @reservations.has(id) }
@@ -181,11 +204,11 @@ pub fn Cell.hear_report(edit self, id: SessionId, report: Report, now: Monotonic
   }
 
   edit session = @sessions.get(id) else fail Refusal.unknown_session
-  if report.levels.any((name, _) => not @thresholds.has(name)) { fail Refusal.unknown_neighbor }
+  if report.levels.any((name, _) => not @tuner.knows(name)) { fail Refusal.unknown_neighbor }
   if session.tracker.is_stale(report) { fail Refusal.stale_report }
 
   session.last_heard = now
-  session.tracker.record(report, @thresholds)
+  session.tracker.record(report, @tuner.thresholds)
   if session.move is none and session.tracker.best_target(@policy.time_to_trigger) is some(best) {
     session.move = Move { target: best, expires: now + @policy.move_timeout }
   }
@@ -242,26 +265,39 @@ pub fn Cell.drop(
   }
 
   claim if fails { identical(self, old self) }
+  claim if succeeds { tuning.moves_as_told(old @tuner, @tuner, result, @policy) }
 
-  if reconnection is :at(name) and not @thresholds.has(name) { fail Refusal.unknown_neighbor }
+  if reconnection is :at(name) and not @tuner.knows(name) { fail Refusal.unknown_neighbor }
+  verdict = @judge_drop(id, reconnection, now) else fail Refusal.unknown_session
+  @tuner.learn(verdict, @policy)
+
   if not @sessions.has(id) {
-    target = @departures.get(id)?.target else fail Refusal.unknown_session
     @departures.swap_remove(id)  // A move is only judged once.
-    return verdicts.judge_drop_after_move(target, reconnection)
-  }
-
-  edit session = @sessions[id]
-  has_just_arrived = session.arrived is some(arrived) and now - arrived < @policy.settling_time
-  verdict = verdicts.judge_drop(session.move?.target, has_just_arrived, reconnection)
-  if reconnection is :here {
-    session.abandon_move()
-    session.last_heard = now
+  } else if reconnection is :here {
+    @sessions[id].abandon_move()
+    @sessions[id].last_heard = now
   } else {
     @sessions.swap_remove(id)
     @lost += 1
   }
 
   verdict
+}
+
+// Returns none unless the cell has this session, or has only just released it.
+fn Cell.judge_drop(
+  self,
+  id: SessionId,
+  reconnection: Reconnection,
+  now: MonotonicTime,
+) -> Verdict? {
+  if @sessions.get(id) is some(session) {
+    has_just_arrived = session.arrived is some(arrived) and now - arrived < @policy.settling_time
+    return verdicts.judge_drop(session.move?.target, has_just_arrived, reconnection)
+  }
+
+  departure = try @departures.get(id)
+  verdicts.judge_drop_after_move(departure.target, reconnection)
 }
 
 // Ends whatever has run out of time, and declares the silent sessions lost.

@@ -240,6 +240,37 @@ test "a drop is its last cell's fault until an arrival has settled" {
   })
 }
 
+test "after a late handover, phones move to that neighbor sooner" {
+  with_cell(() => {
+    _ = send("bole", "call abebe\ncall hana")
+    for ms in [0, 250, 500] {
+      expect send("bole", "report abebe {ms} -100 bole=-97") == "stay abebe"
+    }
+
+    expect send("bole", "drop abebe at bole") == "lost abebe too_late bole"
+
+    replies = [0, 250, 500].map(ms => send("bole", "report hana {ms} -100 piassa=-97 bole=-97"))
+    expect replies == ["stay hana", "stay hana", "move hana bole"]
+  })
+}
+
+test "each neighbor's threshold stops at its limit" {
+  with_cell(() => {
+    for _ in 0..9 {
+      hand_out("abebe", "bole")
+      expect send("bole", "call abebe") == "serving abebe quick_return bole"
+      expect send("piassa", "drop abebe at piassa") == "lost abebe too_late piassa"
+    }
+
+    expect send("bole", "neighbors").lines() == [
+      "neighbors 3",
+      "neighbor bole threshold=10 too_late=0 too_early=0 wrong_cell=0 quick_return=9",
+      "neighbor merkato threshold=3 too_late=0 too_early=0 wrong_cell=0 quick_return=0",
+      "neighbor piassa threshold=1 too_late=9 too_early=0 wrong_cell=0 quick_return=0",
+    ]
+  })
+}
+
 test "a stranger can't do anything" {
   with_cell(() => {
     (greeting, answer) = each(("", "error hello_first\n"), ("hello bole\n", "error bad_token\n"))
@@ -253,6 +284,9 @@ test "a bad setting stops the cell from starting" {
   (neighbors, flag) = each(
     ("NEIGHBORS=a=b:0123456789abcdef", "--capacity=10"),
     ("NEIGHBORS=bole:0123456789abcdef", "--capacity=9"),
+    ("NEIGHBORS=bole:0123456789abcdef", "--threshold=11"),
+    ("NEIGHBORS=bole:0123456789abcdef", "--time-to-trigger=99ms"),
+    ("NEIGHBORS=bole:0123456789abcdef", "--move-timeout=0s"),
     ("OTHER=1", "--capacity=10"),
   )
   scenarios.run(

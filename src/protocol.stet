@@ -18,6 +18,7 @@ pub type Request =
   | drop(SessionId, Reconnection)
   | session(SessionId)
   | status
+  | neighbors
 
 // Returns the token from a connection's first line, or none if that isn't a greeting.
 pub fn parse_hello(line: [u8]) -> Text? {
@@ -43,6 +44,7 @@ pub fn parse_request(line: [u8]) -> Request? {
     ["drop", id, "at", name] => :drop(try SessionId.of(id), :at(try Neighbor.of(name)))
     ["session", id] => :session(try SessionId.of(id))
     ["status"] => :status
+    ["neighbors"] => :neighbors
     else => none
   }
 }

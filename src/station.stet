@@ -7,7 +7,8 @@ must only panic explicitly
 import ./cell { Cell }
 import ./names { Neighbor, SessionId }
 import ./protocol { Request }
-import ./verdicts { Verdict }
+import ./tuning { Tuner }
+import ./verdicts { Fault, Verdict }
 
 // Looking for what has expired visits the whole cell, so it isn't done for every request.
 const sweep_interval = 10ms
@@ -62,6 +63,7 @@ fn carry_out(edit cell: Cell, caller: Neighbor, request: Request, now: Monotonic
     }
     :session(id) => describe_session(cell, id)
     :status => describe_cell(cell)
+    :neighbors => listing("neighbors", describe_neighbors(cell.tuner))
   }
 }
 
@@ -92,4 +94,11 @@ fn describe_session(cell: Cell, id: SessionId) -> Text {
 fn describe_cell(cell: Cell) -> Text {
   "status active={cell.sessions.size} reserved={cell.reservations.size} free={cell.free_places()}"
     + " admitted={cell.admitted} moved={cell.moved} lost={cell.lost}"
+}
+
+fn describe_neighbors(tuner: Tuner) -> List<Text> {
+  tuner.thresholds.map((neighbor, threshold) => {
+    counts = Fault.all.map(fault => "{fault.name}={tuner.count(neighbor, fault)}")
+    "neighbor {neighbor} threshold={threshold} {counts.join(" ")}"
+  })
 }

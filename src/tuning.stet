@@ -1,0 +1,48 @@
+// Each neighbor's switching threshold, and the faults that have moved it.
+import ./names { Neighbor }
+import ./policy { Decibels, Policy }
+import ./verdicts { Fault, Verdict }
+
+pub type Tuner {
+  pub readonly thresholds: Map<Neighbor, Decibels>,
+  faults: Map<(Neighbor, Fault), Int> = Map(),
+}
+
+pub fn Tuner.new(policy: Policy, neighbors: [Neighbor]) -> Tuner {
+  Tuner { thresholds: Map.of(neighbors, neighbor => (neighbor, policy.threshold)) }
+}
+
+pub fn Tuner.knows(self, neighbor: Neighbor) -> Bool { @thresholds.has(neighbor) }
+
+pub fn Tuner.count(self, neighbor: Neighbor, fault: Fault) -> Int {
+  @faults.get((neighbor, fault)) else 0
+}
+
+pub fn Tuner.learn(edit self, verdict: Verdict, policy: Policy) {
+  proved require if verdict is :mistimed(_, blamed) { @knows(blamed) }
+
+  :mistimed(fault, neighbor) = verdict else return
+  nudged = @thresholds[neighbor] + step(fault)
+  @thresholds[neighbor] = nudged.clamp(policy.min_threshold, policy.max_threshold)
+  @faults.increment((neighbor, fault))
+}
+
+// A lower threshold moves phones sooner.
+table step(fault: Fault) -> Int {
+  :too_late                                  => -1
+  :too_early or :wrong_cell or :quick_return => 1
+}
+
+// Only the blamed neighbor's threshold moves. It falls by 1 dB if the handover was late, and
+// otherwise rises by 1 dB, unless it's at that limit already.
+pub spec fn moves_as_told(before: Tuner, after: Tuner, verdict: Verdict?, policy: Policy) -> Bool {
+  every neighbor, was in before.thresholds {
+    expected = match verdict {
+      some(:mistimed(:too_late, blamed)) if blamed == neighbor => max(was - 1, policy.min_threshold)
+      some(:mistimed(_, blamed)) if blamed == neighbor => min(was + 1, policy.max_threshold)
+      else => was
+    }
+
+    after.thresholds.get(neighbor) is some(threshold) and threshold == expected
+  }
+}
