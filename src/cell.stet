@@ -124,6 +124,10 @@ pub fn Cell.reserve(edit self, source: Neighbor, id: SessionId, now: MonotonicTi
 
   claim if fails { identical(self, old self) }
 
+  // It never displaces another promise.
+  claim if (old @reservations).get(id) is some(held) { succeeds == (held.source == source) }
+  claim keeps_other_reservations(old self, self, id)
+
   if not @is_reserved_by(source, id) {
     if @holds(id) { fail Refusal.duplicate }
     if @free_places() == 0 { fail Refusal.full }
@@ -191,6 +195,12 @@ pub fn Cell.hear_report(edit self, id: SessionId, report: Report, now: Monotonic
   // trigger.
   claim if succeeds and old @target_of(id) is none and result is some(target) {
     signals.has_stayed_stronger(@sessions[id].tracker.history, target, @policy.time_to_trigger)
+  }
+
+  // A report neither redirects a move nor affects any other phone.
+  claim if (old @sessions).get(id)?.move is some(move) { @sessions.get(id)?.move == move }
+  claim every other: SessionId {
+    other == id or identical(@sessions.get(other), (old @sessions).get(other))
   }
 
   claim if succeeds {
