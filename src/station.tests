@@ -1,0 +1,274 @@
+// Compares the station's replies with those of a slow, plain model. The model is written from the
+// protocol's description, keeps every report, and shares no code with the cell.
+import random
+import tasks
+import ./policy { Policy }
+
+const neighbor_names: List<Text> = ["bole", "merkato", "piassa"]
+const phone_names: List<Text> = ["abebe", "dawit", "hana", "meron"]
+
+// The timeouts all differ, so that using the wrong one shows.
+const small_policy = Policy {
+  capacity: 3,
+  handover_room: 1,
+  reservation_timeout: 2s,
+  move_timeout: 3s,
+  settling_time: 4s,
+  silence_timeout: 5s,
+  time_to_trigger: 500ms,
+  threshold: 3,
+  min_threshold: 2,
+  max_threshold: 4,
+}
+
+data Heard { phone_ms: Int, leaders: List<(Text, Int)> }
+
+type Place = away | expected(by: Text) | here | moving(to: Text)
+
+data Phone {
+  place: Place = :away,
+  since_ms: Int = 0,
+  heard_ms: Int = 0,
+  arrived_ms: Int? = none,
+  reports: List<Heard> = [],
+  left_for: Text? = none,
+  left_ms: Int = 0,
+}
+
+data Model {
+  now_ms: Int = 0,
+  phones: Map<Text, Phone> = Map.of(phone_names, name => (name, Phone {})),
+  faults: List<(Text, Text)> = [],  // Each is a neighbor and what it was blamed for.
+  events: List<Text> = [],
+}
+
+fn Model.threshold(self, neighbor: Str) -> Int {
+  var threshold = 3
+  for (blamed, fault) in @faults {
+    if blamed != neighbor { continue }
+    if fault == "too_late" and threshold > 2 { threshold -= 1 }
+    if fault != "too_late" and threshold < 4 { threshold += 1 }
+  }
+
+  threshold
+}
+
+fn Model.serves(self, id: Str) -> Bool { @phones[id].place is :here | :moving(_) }
+fn Model.active(self) -> Int { phone_names.count(id => @serves(id)) }
+fn Model.reserved(self) -> Int { @phones.count((_, phone) => phone.place is :expected(_)) }
+fn Model.free(self) -> Int { 3 - @active() - @reserved() }
+
+fn Model.put(edit self, id: Str, place: Place) {
+  @phones[id].place = place
+  @phones[id].since_ms = @now_ms
+}
+
+fn Model.blame(edit self, fault: Str, neighbor: Str) -> Text {
+  @faults.push((neighbor, fault))
+  "{fault} {neighbor}"
+}
+
+fn Model.withdraw_move(edit self, id: Str) {
+  :moving(target) = @phones[id].place else return
+  for edit heard in @phones[id].reports { heard.leaders.retain(((name, _)) => name != target) }
+  @put(id, :here)
+}
+
+fn Model.lose(edit self, id: Str) {
+  @put(id, :away)
+  @events.push("lost")
+}
+
+fn Model.wait(edit self, ms: Int) {
+  @now_ms += ms
+  for id in phone_names {
+    age = @now_ms - @phones[id].since_ms
+    match @phones[id].place {
+      :expected(_) => if age >= 2_000 { @put(id, :away) }
+      :moving(_) => if age >= 3_000 { @withdraw_move(id) }
+      :away | :here => {}
+    }
+
+    if @now_ms - @phones[id].left_ms >= 4_000 { @phones[id].left_for = none }
+    if @serves(id) and @now_ms - @phones[id].heard_ms >= 5_000 { @lose(id) }
+  }
+}
+
+fn Model.admit(edit self, id: Str, arrived_ms: Int?) -> Text {
+  before = replace(edit @phones[id], Phone { place: :here, heard_ms: @now_ms, arrived_ms })
+  @events.push("admitted")
+  target = before.left_for else return "serving {id}"
+  "serving {id} {@blame("quick_return", target)}"
+}
+
+fn Model.answer(edit self, caller: Str, verb: Str, id: Str) -> Text {
+  match (verb, @phones[id].place) {
+    ("call", :away) => if @free() > 1 { @admit(id, none) } else { "refused full" }
+    ("offer", :away) if @free() == 0 => "refused full"
+    ("offer", :expected(source)) if source != caller => "refused duplicate"
+    ("offer", :away | :expected(_)) => {
+      @put(id, :expected(caller))
+      "reserved {id} 2000"
+    }
+    ("call" | "offer", _) => "refused duplicate"
+    ("arrive", :expected(source)) if source == caller => @admit(id, @now_ms)
+    ("cancel", :expected(source)) if source == caller => {
+      @put(id, :away)
+      "canceled {id}"
+    }
+    ("arrive" | "cancel", _) => "refused no_reservation"
+    ("confirm", :moving(target)) if target == caller => {
+      @phones[id] = Phone { left_for: caller, left_ms: @now_ms }
+      @events.push("moved")
+      "released {id}"
+    }
+    ("decline", :moving(target)) if target == caller => {
+      @withdraw_move(id)
+      "serving {id}"
+    }
+    else => if @serves(id) { "refused no_move" } else { "refused unknown_session" }
+  }
+}
+
+fn has_lasted(reports: [Heard], neighbor: Str) -> Bool {
+  for size in 3..=reports.size {
+    run = reports.last_items(size)
+    has_no_gap = every i in 1..size { 0 < run[i].phone_ms - run[i - 1].phone_ms <= 2_000 }
+    always_leads = run.all(heard => heard.leaders.any(((name, _)) => name == neighbor))
+    if has_no_gap and always_leads and run[size - 1].phone_ms - run[0].phone_ms >= 500 {
+      return true
+    }
+  }
+
+  false
+}
+
+fn Model.report(edit self, id: Str, phone_ms: Int, margins: [(Text, Int)]) -> Text {
+  if not @serves(id) { return "refused unknown_session" }
+  if @phones[id].reports.last() is some(last) and 0 <= last.phone_ms - phone_ms <= 2_000 {
+    return "refused stale_report"
+  }
+
+  leaders = margins.filter(((name, margin)) => margin > @threshold(name))
+  @phones[id].heard_ms = @now_ms
+  @phones[id].reports.push(Heard { phone_ms, leaders })
+  for (name, _) in leaders.sorted_by(((_, margin)) => -margin) {
+    if @phones[id].place is :here and has_lasted(@phones[id].reports, name) {
+      @put(id, :moving(name))
+    }
+  }
+
+  if @phones[id].place is :moving(target) { "move {id} {target}" } else { "stay {id}" }
+}
+
+// `found` is a neighbor, "here" or "".
+fn Model.drop(edit self, id: Str, found: Str) -> Text {
+  is_new = @phones[id].arrived_ms is some(ms) and @now_ms - ms < 4_000
+  sent_to = if @phones[id].place is :moving(target) { some(target) } else { @phones[id].left_for }
+  if not @serves(id) and sent_to is none { return "refused unknown_session" }
+
+  verdict = match (sent_to, found) {
+    (_, "") | (none, "here") => "coverage"
+    (some(target), "here") => @blame("too_early", target)
+    (some(target), _) if target != found => @blame("wrong_cell", target)
+    _ if not @serves(id) => "coverage"
+    else => if is_new { "bad_arrival" } else { @blame("too_late", found) }
+  }
+
+  if not @serves(id) {
+    @phones[id].left_for = none
+  } else if found == "here" {
+    @withdraw_move(id)
+    @phones[id].heard_ms = @now_ms
+    return "serving {id} {verdict}"
+  } else {
+    @lose(id)
+  }
+
+  "lost {id} {verdict}"
+}
+
+fn Model.status(self) -> Text {
+  totals =
+    ["admitted", "moved", "lost"].map(kind => "{kind}={@events.count(event => event == kind)}")
+  "status active={@active()} reserved={@reserved()} free={@free()} {totals.join(" ")}"
+}
+
+fn Model.neighbors(self) -> Text {
+  var text = "neighbors 3"
+  for name in neighbor_names {
+    text += "\nneighbor {name} threshold={@threshold(name)}"
+    for kind in ["too_late", "too_early", "wrong_cell", "quick_return"] {
+      text += " {kind}={@faults.count(((blamed, fault)) => blamed == name and fault == kind)}"
+    }
+  }
+
+  text
+}
+
+fn pick<T: Copy>(edit rng: random.Rng, choices: [T]) -> T { choices[rng.below(choices.size)] }
+
+// Makes up a request and runs it. Returns its line and the model's reply.
+fn Model.random_request(edit self, edit rng: random.Rng, caller: Str) -> (Text, Text) {
+  id = pick(edit rng, phone_names)
+  match rng.below(20) {
+    0 => {
+      found: Text = pick(edit rng, ["", "here", "bole", "piassa"])
+      ending = if neighbor_names.has(found) { "at {found}" } else { found }
+      ("drop {id} {ending}", @drop(id, found))
+    }
+    1..=9 => {
+      verb = pick(edit rng, [
+        "call", "offer", "arrive", "arrive", "cancel", "confirm", "confirm", "decline",
+      ])
+      ("{verb} {id}", @answer(caller, verb, id))
+    }
+    else => {
+      step = if rng.below(5) > 0 {
+        250
+      } else {
+        pick(edit rng, [-2_001, -2_000, 0, 1, 249, 2_000, 2_001])
+      }
+
+      phone_ms = (@phones[id].reports.last()?.phone_ms else 10_000_000) + step
+      margins = neighbor_names.map(name => (name, 2 + rng.below(5)))
+      levels = margins.map(((name, margin)) => "{name}={margin - 100}")
+      ("report {id} {phone_ms} -100 {levels.join(" ")}", @report(id, phone_ms, margins))
+    }
+  }
+}
+
+fn Station.ask(edit self, caller: Str, line: Str) -> Text {
+  request = protocol.parse_request(line) else panic("the test sends only requests")
+  @respond(Neighbor(caller), request, Clock.monotonic())
+}
+
+// Returns each word that appeared in a reply.
+fn compare_with_model(seed: u64, requests: Int) -> Set<Text> {
+  var station = Station(Cell(small_policy, neighbor_names.map(name => Neighbor(name))))
+  var model = Model {}, rng = random.new(seed), words = Set<Text>()
+  for _ in 0..requests {
+    if rng.below(5) == 0 {
+      _ = tasks.sleep(500ms)
+      model.wait(500)
+    }
+
+    caller = pick(edit rng, neighbor_names)
+    (line, reply) = model.random_request(edit rng, caller)
+    expect (line, station.ask(caller, line)) == (line, reply)
+    expect station.ask(caller, "status") == model.status()
+    for word in reply.words() { words.add(word) }
+  }
+
+  expect station.ask("bole", "neighbors") == model.neighbors()
+  words
+}
+
+test "every reply matches the model's" (seed: u64) { _ = compare_with_model(seed, 300) }
+
+test "a long run matches too, and reaches every verdict" {
+  words = compare_with_model(1, 20_000)
+  for word in "too_late too_early wrong_cell quick_return coverage bad_arrival full".words() {
+    expect words.has(word)
+  }
+}
