@@ -70,16 +70,46 @@ def fill(neighbors):
     assert neighbors[0].ask("status").startswith(f"status active={CAPACITY} reserved=0 free=0")
 
 
+def hand_over(neighbors):
+    """Moves every call to one neighbor, with reports that are as long as a line may be."""
+    calls = CAPACITY - HANDOVER_ROOM
+    target = neighbors[0]
+    levels = " ".join(f"{name}={-60 if name == target.name else -80}" for name in NAMES)
+    for ms, reply in [(0, "stay"), (250, "stay"), (500, "move")]:
+
+        def reports(name):
+            return [f"report {s} {ms} -100 {levels}".ljust(4096) for s in ids("call", name, calls)]
+
+        assert all_at_once("reports", neighbors, reports) == {reply: calls}
+
+    start = time.monotonic()
+    while count := int(target.ask("moves").split()[1]):
+        moving = [target.read().split()[1] for _ in range(count)]
+        assert target.ask_all([f"confirm {s}" for s in moving]) == [f"released {s}" for s in moving]
+    print(f"confirmations: {time.monotonic() - start:.1f}s")
+    assert target.ask("status").endswith(f"free={calls} admitted={CAPACITY} moved={calls} lost=0")
+
+    def drops(name):
+        return [f"drop {s} here" for s in ids("call", name, calls)]
+
+    assert all_at_once("drops", neighbors, drops) == {"lost": calls}
+    assert target.ask("neighbors") == f"neighbors {len(NAMES)}"
+    listing = [target.read() for _ in NAMES]
+    assert f"{target.name} threshold=10 too_late=0 too_early={calls} " in listing[0]
+
+
 def main():
     command = [os.environ["PROGRAM"], "--listen", f"127.0.0.1:{PORT}"]
     command += ["--capacity", str(CAPACITY), "--handover-room", str(HANDOVER_ROOM)]
-    command += ["--reservation-timeout", "1h"]
+    for flag in ["--reservation-timeout", "--move-timeout", "--silence-timeout", "--settling-time"]:
+        command += [flag, "1h"]  # So that the results don't depend on the machine's speed.
     tokens = ",".join(f"{name}:{token}" for name, token in TOKENS.items())
     server = subprocess.Popen(command, env={"NEIGHBORS": tokens}, stdout=subprocess.PIPE)
     try:
         assert server.stdout.readline().startswith(b"listening on")
         neighbors = [Neighbor(name) for name in NAMES]
         fill(neighbors)
+        hand_over(neighbors)
         server.terminate()
         assert server.wait(10) == 0
     finally:
