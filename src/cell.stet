@@ -245,9 +245,15 @@ pub fn Cell.decline_move(edit self, caller: Neighbor, id: SessionId) {
 
 pub fn Cell.target_of(self, id: SessionId) -> Neighbor? { @sessions.get(id)?.move?.target }
 
-// Returns the sessions that are waiting for this neighbor to take them, in no particular order.
+// Returns the sessions that are waiting for this neighbor to take them, the most urgent first.
 pub fn Cell.moves_to(self, target: Neighbor) -> List<SessionId> {
-  @sessions.filter_map((id, session) => if session.move?.target == target { id } else { none })
+  var waiting = List<(MonotonicTime, SessionId)>()
+  for id, session in @sessions {
+    if session.move is some(move) and move.target == target { waiting.push((move.expires, id)) }
+  }
+
+  waiting.sort_by(((expires, _)) => expires)
+  waiting.map(((_, id)) => id)
 }
 
 fn Cell.check_moving_to(self, caller: Neighbor, id: SessionId) {

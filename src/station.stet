@@ -13,6 +13,8 @@ import ./verdicts { Fault, Verdict }
 // Looking for what has expired visits the whole cell, so it isn't done for every request.
 const sweep_interval = 10ms
 
+const max_listed_moves = 1_000
+
 pub shared port SharedStation = Station { respond }
 
 pub type Station { cell: Cell, next_sweep: MonotonicTime = MonotonicTime.distant_past() }
@@ -20,10 +22,13 @@ pub type Station { cell: Cell, next_sweep: MonotonicTime = MonotonicTime.distant
 pub fn Station.new(take cell: Cell) -> Station { Station { cell } }
 
 // Callers only see the cell through its replies, so it needs no timer of its own.
-fn Station.respond(edit self, caller: Neighbor, request: Request, now: MonotonicTime) -> Text {
+fn Station.respond(edit self, caller: Neighbor, request: Request) -> Text {
+  now = Clock.monotonic()
   if now >= @next_sweep {
     @cell.expire(now)
-    @next_sweep = now + sweep_interval
+
+    // This counts from the end of the sweep, or a slow one would make the next one due at once.
+    @next_sweep = Clock.monotonic() + sweep_interval
   }
 
   carry_out(edit @cell, caller, request, now) catch refusal { "refused {refusal.name}" }
@@ -48,7 +53,10 @@ fn carry_out(edit cell: Cell, caller: Neighbor, request: Request, now: Monotonic
         "stay {id}"
       }
     }
-    :moves => listing("moves", cell.moves_to(caller).map(id => "move {id} {caller}"))
+    :moves => {
+      waiting = cell.moves_to(caller)
+      listing("moves", waiting.first_items(max_listed_moves).map(id => "move {id} {caller}"))
+    }
     :confirm(id) => {
       cell.confirm_move(caller, id, now)
       "released {id}"
@@ -63,7 +71,7 @@ fn carry_out(edit cell: Cell, caller: Neighbor, request: Request, now: Monotonic
     }
     :session(id) => describe_session(cell, id)
     :status => describe_cell(cell)
-    :neighbors => listing("neighbors", describe_neighbors(cell.tuner))
+    :neighbors => listing("neighbors", describe_neighbors(cell.tuner).sorted())
   }
 }
 
@@ -76,9 +84,8 @@ fn with_verdict(reply: Str, verdict: Verdict?) -> Text {
   }
 }
 
-// A listing is a line with its title and size, and then its lines in sorted order.
+// A listing begins with a line that has its title and size.
 fn listing(title: Str, take lines: List<Text>) -> Text {
-  lines.sort()
   lines.insert(0, "{title} {lines.size}")
   lines.join("\n")
 }

@@ -240,7 +240,7 @@ fn Model.random_request(edit self, edit rng: random.Rng, caller: Str) -> (Text, 
 
 fn Station.ask(edit self, caller: Str, line: Str) -> Text {
   request = protocol.parse_request(line) else panic("the test sends only requests")
-  @respond(Neighbor(caller), request, Clock.monotonic())
+  @respond(Neighbor(caller), request)
 }
 
 // Returns each word that appeared in a reply.
@@ -271,4 +271,17 @@ test "a long run matches too, and reaches every verdict" {
   for word in "too_late too_early wrong_cell quick_return coverage bad_arrival full".words() {
     expect words.has(word)
   }
+}
+
+test "a neighbor is told of its thousand most urgent moves" {
+  var station = Station(Cell(Policy { capacity: 2_000 }, [Neighbor("bole")]))
+  for id in 0..=1_000 { _ = station.ask("bole", "call {id}") }
+  for id in reverse 0..1_001 {
+    for ms in [0, 250, 500] { _ = station.ask("bole", "report {id} {ms} -100 bole=-80") }
+    _ = tasks.sleep(1ms)
+  }
+
+  lines = station.ask("bole", "moves").lines().map(line => Text(line))
+  expect lines[0] == "moves 1000"
+  expect lines[1..] == List.filled_by(1_000, i => "move {1_000 - i} bole")
 }

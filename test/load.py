@@ -7,6 +7,7 @@ import subprocess
 import time
 from collections import Counter
 from concurrent.futures import ThreadPoolExecutor
+from contextlib import contextmanager
 
 CAPACITY = 100_000
 HANDOVER_ROOM = 10_000
@@ -98,22 +99,39 @@ def hand_over(neighbors):
     assert f"{target.name} threshold=10 too_late=0 too_early={calls} " in listing[0]
 
 
-def main():
+def run_out_of_memory(neighbors):
+    """A cell that's short of memory turns new work away, and keeps the sessions that it has."""
+    levels = " ".join(f"{name}=-80" for name in NAMES)
+
+    def calls_and_reports(name):
+        sessions = ids("call", name, CAPACITY // 2)
+        return [line for s in sessions for line in [f"call {s}", f"report {s} 0 -100 {levels}"]]
+
+    counts = all_at_once("short of memory", neighbors, calls_and_reports)
+    assert counts["serving"] > 0 and counts["refused"] > 0
+    assert neighbors[0].ask("status").startswith(f"status active={counts['serving']} ")
+
+
+@contextmanager
+def running_cell(**environment):
     command = [os.environ["PROGRAM"], "--listen", f"127.0.0.1:{PORT}"]
     command += ["--capacity", str(CAPACITY), "--handover-room", str(HANDOVER_ROOM)]
     for flag in ["--reservation-timeout", "--move-timeout", "--silence-timeout", "--settling-time"]:
         command += [flag, "1h"]  # So that the results don't depend on the machine's speed.
     tokens = ",".join(f"{name}:{token}" for name, token in TOKENS.items())
-    server = subprocess.Popen(command, env={"NEIGHBORS": tokens}, stdout=subprocess.PIPE)
+    server = subprocess.Popen(command, env={"NEIGHBORS": tokens, **environment}, stdout=subprocess.PIPE)
     try:
         assert server.stdout.readline().startswith(b"listening on")
-        neighbors = [Neighbor(name) for name in NAMES]
-        fill(neighbors)
-        hand_over(neighbors)
+        yield [Neighbor(name) for name in NAMES]
         server.terminate()
         assert server.wait(10) == 0
     finally:
         server.kill()
 
 
-main()
+with running_cell() as everyone:
+    fill(everyone)
+    hand_over(everyone)
+
+with running_cell(STET_MEMORY="64M") as everyone:
+    run_out_of_memory(everyone)
