@@ -12,3 +12,17 @@
 4. The cell keeps my session until the cell that I was sent to confirms it, or it's declared lost.
 5. One brief signal spike never moves my phone.
 6. A neighbor's threshold never leaves the set limits. It falls only when a handover came too late, and rises only when one came too soon.
+
+## Other rules
+- Repeating an offer renews its reservation, and takes no second place.
+- A phone that has only a reservation isn't served yet, so its reports are refused.
+- Once a move is asked for, each report repeats it until it's settled, even if the signal recovers, since the target may already be acting on it.
+- A confirmation that comes after the move's timeout is refused, and the session stays here.
+- If two neighbors are equally strong, the phone goes to the one that its last report lists first.
+- A report that leaves a neighbor out ends that neighbor's lead.
+- A report is stale if its time is that of the last one, or up to 2 s before. One from further back is taken as a reset of the phone's clock, and every lead starts again.
+- Only an admission, an accepted report or `drop ID here` restarts a session's silence timer. A session that's lost to silence gets no verdict.
+- `drop ID here` withdraws a pending move. For a phone that was already released it only gives a verdict, and the phone needs a `call` or an `offer` to get back in.
+- A completed move is judged at most once, by the first drop or return that follows it. A return counts whether it comes by a handover or as a new call.
+- A fault is counted even if the threshold is already at its limit.
+- A timeout never ends early, and may end about 10 ms late.
