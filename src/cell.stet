@@ -68,6 +68,23 @@ pub type Cell {
     }
   }
 
+  // Nothing else adds to a phone's reports, or takes from them.
+  claim every method except [hear_report] {
+    every id, session in @sessions {
+      match (old @sessions).get(id) {
+        some(was) => identical(session.tracker.history, was.tracker.history)
+        none => session.tracker.history.size == 0
+      }
+    }
+  }
+
+  // A session's silence counts from its admission, or from the last report or drop.
+  claim every method except [hear_report, drop] {
+    every id, session in @sessions {
+      if (old @sessions).get(id) is some(was) { session.last_heard == was.last_heard }
+    }
+  }
+
   // Phones are only sent to neighbors.
   claim every _, session in @sessions {
     if session.move is some(move) { @tuner.knows(move.target) }
@@ -101,11 +118,11 @@ pub fn Cell.free_places(self) -> Int {
 pub fn Cell.admit_call(edit self, id: SessionId, now: MonotonicTime) -> Verdict? {
   // **Handover room.** After a new call, all of the room that's kept for handovers is still free.
   claim if succeeds {
-    @sessions.has(id) and @free_places() >= @policy.handover_room
+    @sessions.get(id)?.last_heard == now and @free_places() >= @policy.handover_room
   }
 
   // A call is only turned away for that reason, or if its id is in use.
-  claim succeeds == (not old @holds(id) and old @free_places() > @policy.handover_room)
+  claim succeeds == (is_unused(old self, id) and old @free_places() > @policy.handover_room)
   claim if fails { identical(self, old self) }
   claim if succeeds { tuning.moves_as_told(old @tuner, @tuner, result, @policy) }
 
@@ -117,7 +134,7 @@ pub fn Cell.admit_call(edit self, id: SessionId, now: MonotonicTime) -> Verdict?
 // Holds a place for a session that `source` wants to hand over. Repeating an offer renews it.
 pub fn Cell.reserve(edit self, source: Neighbor, id: SessionId, now: MonotonicTime) {
   // A handover may take any place that's free.
-  claim if not old @holds(id) { succeeds == (old @free_places() > 0) }
+  claim if is_unused(old self, id) { succeeds == (old @free_places() > 0) }
   claim if succeeds {
     @reservations.get(id) == Reservation { source, expires: now + @policy.reservation_timeout }
   }
@@ -144,7 +161,7 @@ pub fn Cell.admit_arrival(
 ) -> Verdict? {
   // **Promises.** A phone that has a reservation gets in, however full the cell is.
   claim succeeds == ((old @reservations).get(id)?.source == source)
-  claim if succeeds { @sessions.has(id) } else { identical(self, old self) }
+  claim if succeeds { @sessions.get(id)?.last_heard == now } else { identical(self, old self) }
   claim keeps_other_reservations(old self, self, id)
   claim if succeeds { tuning.moves_as_told(old @tuner, @tuner, result, @policy) }
 
@@ -176,6 +193,11 @@ fn Cell.admit(edit self, id: SessionId, now: MonotonicTime, arrived: MonotonicTi
 
 fn Cell.holds(self, id: SessionId) -> Bool { @sessions.has(id) or @reservations.has(id) }
 
+// The claims use this in place of `holds`, so that a slip there can't change them too.
+spec fn is_unused(cell: Cell, id: SessionId) -> Bool {
+  cell.sessions.get(id) is none and cell.reservations.get(id) is none
+}
+
 fn Cell.is_reserved_by(self, source: Neighbor, id: SessionId) -> Bool {
   @reservations.get(id)?.source == source
 }
@@ -193,7 +215,7 @@ spec fn keeps_other_reservations(before: Cell, after: Cell, id: SessionId) -> Bo
 pub fn Cell.hear_report(edit self, id: SessionId, report: Report, now: MonotonicTime) -> Neighbor? {
   // **Spikes.** A phone is only sent to a neighbor that has stayed stronger for the time to
   // trigger.
-  claim if succeeds and old @target_of(id) is none and result is some(target) {
+  claim if succeeds and (old @sessions).get(id)?.move is none and result is some(target) {
     signals.has_stayed_stronger(@sessions[id].tracker.history, target, @policy.time_to_trigger)
   }
 
@@ -239,6 +261,9 @@ pub fn Cell.confirm_move(edit self, caller: Neighbor, id: SessionId, now: Monoto
 }
 
 pub fn Cell.decline_move(edit self, caller: Neighbor, id: SessionId) {
+  claim succeeds == ((old @sessions).get(id)?.move?.target == caller)
+  claim if succeeds { @sessions[id].move is none } else { identical(self, old self) }
+
   @check_moving_to(caller, id)
   @sessions[id].abandon_move()
 }
@@ -278,6 +303,11 @@ pub fn Cell.drop(
 ) -> Verdict {
   claim every other, _ in old @sessions {
     @sessions.has(other) == (fails or other != id or reconnection is :here)
+  }
+
+  claim every other, session in @sessions {
+    session.last_heard
+      == if succeeds and other == id { now } else { (old @sessions)[other].last_heard }
   }
 
   claim if fails { identical(self, old self) }
