@@ -4,6 +4,7 @@
 // line rules that out, here and in the modules that this one imports.
 must only panic explicitly
 
+import server/config
 import ./cell { Cell }
 import ./names { Neighbor, SessionId }
 import ./protocol { Request }
@@ -31,6 +32,9 @@ fn Station.respond(edit self, caller: Neighbor, request: Request) -> Text {
     @next_sweep = Clock.monotonic() + sweep_interval
   }
 
+  // This comes after the sweep, since that may be the only thing that can free any memory.
+  adds_data = request is :call(_) | :offer(_) | :report(_, _)
+  if adds_data and not config.has_memory_for_growth() { return "refused out_of_memory" }
   carry_out(edit @cell, caller, request, now) catch refusal { "refused {refusal.name}" }
 }
 

@@ -4,7 +4,7 @@ import server/auth_throttle
 import server/config
 import server/listener
 import ./names { Neighbor }
-import ./protocol { Request }
+import ./protocol
 import ./station { SharedStation }
 
 const max_line_size = 4_096
@@ -19,14 +19,8 @@ pub fn handle_connection(edit connection: listener.Connection, tokens: config.To
 
     // A bad line closes the connection, since the client may be speaking some other protocol.
     request = protocol.parse_request(line) else return connection.send("error bad_request\n")
-    connection.send("{respond(caller, request)}\n")
+    connection.send("{SharedStation.respond(caller, request)}\n")
   }
-}
-
-fn respond(caller: Neighbor, request: Request) -> Text {
-  adds_data = request is :call(_) | :offer(_) | :report(_, _)
-  if adds_data and not config.has_memory_for_growth() { return "refused out_of_memory" }
-  SharedStation.respond(caller, request)
 }
 
 // Answers the first line, and returns the neighbor whose token it has.

@@ -14,6 +14,7 @@ HANDOVER_ROOM = 10_000
 NAMES = [f"n{i}" for i in range(20)]
 TOKENS = {name: secrets.token_hex(16) for name in NAMES}
 BATCH = 200  # Lines sent before reading their replies, few enough that neither side blocks.
+SHORT_SILENCE = 10  # Seconds, which is many times what it takes to use up the memory.
 PORT = int(os.environ["PORT"])
 
 
@@ -112,12 +113,20 @@ def run_out_of_memory(neighbors):
     assert neighbors[0].ask("status").startswith(f"status active={counts['serving']} ")
 
 
+def recover_memory(neighbors):
+    """Silent sessions give their memory back, even if the cell is sent nothing but new calls."""
+    run_out_of_memory(neighbors)
+    time.sleep(SHORT_SILENCE + 0.1)
+    assert neighbors[0].ask("call one-more") == "serving one-more"
+
+
 @contextmanager
-def running_cell(**environment):
+def running_cell(silence_timeout="1h", **environment):
     command = [os.environ["PROGRAM"], "--listen", f"127.0.0.1:{PORT}"]
     command += ["--capacity", str(CAPACITY), "--handover-room", str(HANDOVER_ROOM)]
-    for flag in ["--reservation-timeout", "--move-timeout", "--silence-timeout", "--settling-time"]:
+    for flag in ["--reservation-timeout", "--move-timeout", "--settling-time"]:
         command += [flag, "1h"]  # So that the results don't depend on the machine's speed.
+    command += ["--silence-timeout", silence_timeout]
     tokens = ",".join(f"{name}:{token}" for name, token in TOKENS.items())
     server = subprocess.Popen(command, env={"NEIGHBORS": tokens, **environment}, stdout=subprocess.PIPE)
     try:
@@ -135,3 +144,6 @@ with running_cell() as everyone:
 
 with running_cell(STET_MEMORY="64M") as everyone:
     run_out_of_memory(everyone)
+
+with running_cell(f"{SHORT_SILENCE}s", STET_MEMORY="64M") as everyone:
+    recover_memory(everyone)
