@@ -16,6 +16,11 @@ const sweep_interval = 10ms
 
 const max_listed_moves = 1_000
 
+// An arrival or a confirmation is never refused for lack of memory, though it adds a record. So
+// this much is kept free for each phone that has a place. A session's record is the larger of the
+// two.
+const spare_bytes_per_place = 256
+
 pub shared port SharedStation = Station { respond }
 
 pub type Station { cell: Cell, next_sweep: MonotonicTime = MonotonicTime.distant_past() }
@@ -34,8 +39,13 @@ fn Station.respond(edit self, caller: Neighbor, request: Request) -> Text {
 
   // This comes after the sweep, since that may be the only thing that can free any memory.
   adds_data = request is :call(_) | :offer(_) | :report(_, _)
-  if adds_data and not config.has_memory_for_growth() { return "refused out_of_memory" }
+  if adds_data and is_short_of_memory(@cell) { return "refused out_of_memory" }
   carry_out(edit @cell, caller, request, now) catch refusal { "refused {refusal.name}" }
+}
+
+fn is_short_of_memory(cell: Cell) -> Bool {
+  places = cell.sessions.size + cell.reservations.size
+  not config.has_memory_for_growth(places * spare_bytes_per_place)
 }
 
 fn carry_out(edit cell: Cell, caller: Neighbor, request: Request, now: MonotonicTime) -> Text {

@@ -100,8 +100,7 @@ def hand_over(neighbors):
     assert f"{target.name} threshold=10 too_late=0 too_early={calls} " in listing[0]
 
 
-def run_out_of_memory(neighbors):
-    """A cell that's short of memory turns new work away, and keeps the sessions that it has."""
+def use_up_memory(neighbors):
     levels = " ".join(f"{name}=-80" for name in NAMES)
 
     def calls_and_reports(name):
@@ -109,8 +108,41 @@ def run_out_of_memory(neighbors):
         return [line for s in sessions for line in [f"call {s}", f"report {s} 0 -100 {levels}"]]
 
     counts = all_at_once("short of memory", neighbors, calls_and_reports)
+    assert neighbors[0].ask("call one-more") == "refused out_of_memory"
+    return counts
+
+
+def run_out_of_memory(neighbors):
+    """A cell that's short of memory turns new work away, and keeps the sessions that it has."""
+    counts = use_up_memory(neighbors)
     assert counts["serving"] > 0 and counts["refused"] > 0
     assert neighbors[0].ask("status").startswith(f"status active={counts['serving']} ")
+
+
+def arrive_when_short(neighbors):
+    """Every phone that was promised a place gets in, though memory has run out since."""
+
+    def each_offer(verb):
+        return lambda n: [f"{verb} {s}" for s in ids("offer", n, 70_000)]
+
+    promised = all_at_once("offers", neighbors, each_offer("offer"))["reserved"]
+    assert promised > 10_000
+    use_up_memory(neighbors)
+    assert all_at_once("arrivals", neighbors, each_offer("arrive"))["serving"] == promised
+    assert " reserved=0 " in neighbors[0].ask("status")
+
+
+def confirm_when_short(neighbors):
+    """Every move that was asked for can be confirmed, though memory has run out since."""
+    moves = 20_000
+
+    def each_session(*lines):
+        return lambda n: [line.format(s=s, n=n) for s in ids("move", n, moves) for line in lines]
+
+    reports = [f"report {{s}} {ms} -100 {{n}}=-80" for ms in [0, 250, 500]]
+    assert all_at_once("moves", neighbors, each_session("call {s}", *reports))["move"] == moves
+    use_up_memory(neighbors)
+    assert all_at_once("confirmations", neighbors, each_session("confirm {s}")) == {"released": moves}
 
 
 def recover_memory(neighbors):
@@ -142,8 +174,9 @@ with running_cell() as everyone:
     fill(everyone)
     hand_over(everyone)
 
-with running_cell(STET_MEMORY="64M") as everyone:
-    run_out_of_memory(everyone)
+for scenario in [run_out_of_memory, arrive_when_short, confirm_when_short]:
+    with running_cell(STET_MEMORY="64M") as everyone:
+        scenario(everyone)
 
 with running_cell(f"{SHORT_SILENCE}s", STET_MEMORY="64M") as everyone:
     recover_memory(everyone)
