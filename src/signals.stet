@@ -8,6 +8,7 @@ const min_reports = 3
 const max_report_gap = 2s
 
 pub type Dbm = Int where -200 <= it <= 0
+pub type Thresholds = Map<Neighbor, Decibels>
 
 // What a phone measured at one moment. The time is by the phone's own clock, so that one spike
 // doesn't look like several when it's delayed, or when more than one neighbor passes it along.
@@ -52,13 +53,24 @@ pub fn Tracker.is_stale(self, report: Report) -> Bool {
   @latest is some(latest) and 0s <= latest - report.at <= max_report_gap
 }
 
-pub fn Tracker.record(edit self, report: Report, thresholds: Map<Neighbor, Decibels>) {
+fn Report.is_led_by(self, neighbor: Neighbor, level: Dbm, thresholds: Thresholds) -> Bool {
+  thresholds.get(neighbor) is some(threshold) and level - @serving > threshold
+}
+
+// Only such a report makes a tracker take more memory.
+pub fn Tracker.has_new_leader(self, report: Report, thresholds: Thresholds) -> Bool {
+  report.levels.any((neighbor, level) => {
+    report.is_led_by(neighbor, level, thresholds) and not @leads.has(neighbor)
+  })
+}
+
+pub fn Tracker.record(edit self, report: Report, thresholds: Thresholds) {
   claim identical(@history, old @history + [report])
 
   follows_on = @latest is some(latest) and 0s < report.at - latest <= max_report_gap
   var leads = Map<Neighbor, Lead>()
   for neighbor, level in report.levels {
-    if thresholds.get(neighbor) is some(threshold) and level - report.serving > threshold {
+    if report.is_led_by(neighbor, level, thresholds) {
       leads[neighbor] = if follows_on and @leads.get(neighbor) is some(lead) {
         Lead { since: lead.since, reports: lead.reports + 1, level }
       } else {

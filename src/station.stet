@@ -17,8 +17,7 @@ const sweep_interval = 10ms
 const max_listed_moves = 1_000
 
 // An arrival or a confirmation is never refused for lack of memory, though it adds a record. So
-// this much is kept free for each phone that has a place. A session's record is the larger of the
-// two.
+// this much, which is more than a session's record, is kept free for each phone that has a place.
 const spare_bytes_per_place = 256
 
 pub shared port SharedStation = Station { respond }
@@ -38,14 +37,38 @@ fn Station.respond(edit self, caller: Neighbor, request: Request) -> Text {
   }
 
   // This comes after the sweep, since that may be the only thing that can free any memory.
-  adds_data = request is :call(_) | :offer(_) | :report(_, _)
-  if adds_data and is_short_of_memory(@cell) { return "refused out_of_memory" }
-  carry_out(edit @cell, caller, request, now) catch refusal { "refused {refusal.name}" }
+  answer(edit @cell, caller, request, now, is_short: is_short_of_memory(@cell))
 }
 
 fn is_short_of_memory(cell: Cell) -> Bool {
   places = cell.sessions.size + cell.reservations.size
   not config.has_memory_for_growth(places * spare_bytes_per_place)
+}
+
+fn answer(
+  edit cell: Cell,
+  caller: Neighbor,
+  request: Request,
+  now: MonotonicTime,
+  is_short: Bool,
+) -> Text {
+  if is_short and needs_memory(cell, request) { return "refused out_of_memory" }
+  carry_out(edit cell, caller, request, now) catch refusal { "refused {refusal.name}" }
+}
+
+// Other offers and reports have to be taken, or a promise would lapse, and a phone that's still
+// reporting would be declared lost.
+fn needs_memory(cell: Cell, request: Request) -> Bool {
+  match request {
+    :call(_) => true
+    :offer(id) => not cell.reservations.has(id)
+    :report(id, report) => {
+      cell.sessions.get(id) is some(session)
+        and session.tracker.has_new_leader(report, cell.tuner.thresholds)
+    }
+    :arrive(_) | :cancel(_) | :confirm(_) | :decline(_) | :drop(_, _) => false
+    :moves | :session(_) | :status | :neighbors => false
+  }
 }
 
 fn carry_out(edit cell: Cell, caller: Neighbor, request: Request, now: MonotonicTime) -> Text {

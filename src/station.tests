@@ -285,3 +285,39 @@ test "a neighbor is told of its thousand most urgent moves" {
   expect lines[0] == "moves 1000"
   expect lines[1..] == List.filled_by(1_000, i => "move {1_000 - i} bole")
 }
+
+fn Station.ask_when_short(edit self, caller: Str, line: Str) -> Text {
+  request = protocol.parse_request(line) else panic("the test sends only requests")
+  answer(edit @cell, Neighbor(caller), request, Clock.monotonic(), is_short: true)
+}
+
+fn default_station() -> Station {
+  Station(Cell(Policy {}, neighbor_names.map(name => Neighbor(name))))
+}
+
+test "a cell that's short of memory takes on nothing new, and keeps its promises" {
+  var station = default_station()
+  _ = station.ask("bole", "offer dawit")
+  expect station.ask_when_short("bole", each("call hana", "offer hana")) == "refused out_of_memory"
+
+  _ = tasks.sleep(3s)
+  expect station.ask_when_short("bole", "offer dawit") == "reserved dawit 5000"
+  _ = tasks.sleep(3s)
+  expect station.ask("bole", "session dawit") == "expected dawit bole"
+  expect station.ask_when_short("bole", "arrive dawit") == "serving dawit"
+}
+
+test "a cell that's short of memory still hears a phone, and finishes a handover" {
+  var station = default_station()
+  _ = station.ask("bole", "call abebe")
+  _ = tasks.sleep(40s)
+  expect station.ask_when_short("bole", "report abebe 0 -100 bole=-97") == "stay abebe"
+  _ = tasks.sleep(40s)
+  expect station.ask("bole", "report abebe 250 -100 bole=-80") == "stay abebe"
+
+  expect station.ask_when_short("bole", "report abebe 500 -100 bole=-80 piassa=-80")
+    == "refused out_of_memory"
+  expect station.ask_when_short("bole", "report abebe 500 -100 bole=-80") == "stay abebe"
+  expect station.ask_when_short("bole", "report abebe 750 -100 bole=-80") == "move abebe bole"
+  expect station.ask_when_short("bole", "confirm abebe") == "released abebe"
+}

@@ -128,20 +128,22 @@ def arrive_when_short(neighbors):
     promised = all_at_once("offers", neighbors, each_offer("offer"))["reserved"]
     assert promised > 10_000
     use_up_memory(neighbors)
+    assert all_at_once("renewals", neighbors, each_offer("offer"))["reserved"] == promised
     assert all_at_once("arrivals", neighbors, each_offer("arrive"))["serving"] == promised
     assert " reserved=0 " in neighbors[0].ask("status")
 
 
 def confirm_when_short(neighbors):
-    """Every move that was asked for can be confirmed, though memory has run out since."""
+    """Every handover that's under way can be finished, though memory has run out since."""
     moves = 20_000
 
     def each_session(*lines):
         return lambda n: [line.format(s=s, n=n) for s in ids("move", n, moves) for line in lines]
 
     reports = [f"report {{s}} {ms} -100 {{n}}=-80" for ms in [0, 250, 500]]
-    assert all_at_once("moves", neighbors, each_session("call {s}", *reports))["move"] == moves
+    assert all_at_once("leads", neighbors, each_session("call {s}", reports[0]))["stay"] == moves
     use_up_memory(neighbors)
+    assert all_at_once("moves", neighbors, each_session(*reports[1:]))["move"] == moves
     assert all_at_once("confirmations", neighbors, each_session("confirm {s}")) == {"released": moves}
 
 
