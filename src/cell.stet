@@ -2,7 +2,7 @@
 // clock. A request that's refused changes nothing, so each method makes its checks first.
 import ./names { Neighbor, SessionId }
 import ./policy { Policy }
-import ./signals { Report, Tracker }
+import ./signals { Heard, Report, Tracker }
 import ./tuning { Tuner }
 import ./verdicts { Reconnection, Verdict }
 
@@ -213,10 +213,14 @@ spec fn keeps_other_reservations(before: Cell, after: Cell, id: SessionId) -> Bo
 // Returns the neighbor that the phone should move to, if any. Until that move is settled, each
 // report repeats it.
 pub fn Cell.hear_report(edit self, id: SessionId, report: Report, now: MonotonicTime) -> Neighbor? {
-  // **Spikes.** A phone is only sent to a neighbor that has stayed stronger for the time to
-  // trigger.
+  // **Spikes.** A phone is only sent to a neighbor whose lead has lasted for the time to trigger.
   claim if succeeds and (old @sessions).get(id)?.move is none and result is some(target) {
-    signals.has_stayed_stronger(@sessions[id].tracker.history, target, @policy.time_to_trigger)
+    signals.has_lasting_lead(@sessions[id].tracker.history, target, @policy.time_to_trigger)
+  }
+
+  // So one brief spike never moves it, however high that is and however often it's reported.
+  claim if succeeds and (old @sessions).get(id)?.move is none and result is some(target) {
+    not signals.is_one_spike(@sessions[id].tracker.history, target, @policy.time_to_trigger)
   }
 
   // A report neither redirects a move nor affects any other phone.
@@ -226,7 +230,8 @@ pub fn Cell.hear_report(edit self, id: SessionId, report: Report, now: Monotonic
   }
 
   claim if succeeds {
-    identical(@sessions[id].tracker.history, (old @sessions)[id].tracker.history + [report])
+    heard = Heard { report, thresholds: @tuner.thresholds }
+    identical(@sessions[id].tracker.history, (old @sessions)[id].tracker.history + [heard])
   }
 
   claim if succeeds {

@@ -17,31 +17,62 @@ pub data Report { at: Duration, serving: Dbm, levels: Map<Neighbor, Dbm> }
 // The latest reports, in each of which one neighbor beat this cell by more than its threshold.
 data Lead { since: Duration, reports: Int, level: Dbm }
 
+// A report that was accepted, and the thresholds at that moment.
+pub data Heard { report: Report, thresholds: Thresholds }
+
 pub type Tracker {
   latest: Duration? = none,
   leads: Map<Neighbor, Lead> = Map(),
-  pub readonly history: ProofOnly<List<Report>> = proof_only([]),
+  pub readonly history: ProofOnly<List<Heard>> = proof_only([]),
 }
-  claim @latest == @history.last()?.at
+  claim @latest == @history.last()?.report.at
   claim every neighbor, lead in @leads {
     1 <= lead.reports <= @history.size
-      and @history[@history.size - lead.reports].at == lead.since
-      and is_stronger_from(@history, @history.size - lead.reports, neighbor)
+      and @history[@history.size - lead.reports].report.at == lead.since
+      and has_led_from(@history, @history.size - lead.reports, neighbor)
   }
 
-spec fn is_stronger_from(history: [Report], first: Int, neighbor: Neighbor) -> Bool {
+// The claims have their own numbers and tests, so that a slip in the code can't change them too.
+spec fn leads_in(heard: Heard, neighbor: Neighbor) -> Bool {
+  heard.report.levels.get(neighbor) is some(level)
+    and heard.thresholds.get(neighbor) is some(threshold)
+    and level > heard.report.serving + threshold
+}
+
+// There's no gap of over 2 s between the two, and the phone's clock wasn't reset.
+spec fn is_soon_after(earlier: Heard, later: Heard) -> Bool {
+  earlier.report.at < later.report.at and later.report.at - earlier.report.at <= 2s
+}
+
+spec fn has_led_from(history: [Heard], first: Int, neighbor: Neighbor) -> Bool {
   every i in 0..history.size {
-    i < first or (history[i].levels.get(neighbor) is some(level) and level > history[i].serving)
+    (i < first or leads_in(history[i], neighbor))
+      and (i <= first or i == 0 or is_soon_after(history[i - 1], history[i]))
   }
 }
 
-// The neighbor was stronger than this cell in each of the last three reports or more, and those
-// cover at least `time`.
-pub spec fn has_stayed_stronger(history: [Report], neighbor: Neighbor, time: Duration) -> Bool {
+// The neighbor beat its threshold in each of the last three reports or more, and those cover at
+// least `time` without a break.
+pub spec fn has_lasting_lead(history: [Heard], neighbor: Neighbor, time: Duration) -> Bool {
   any first in 0..history.size {
     history.size - first >= 3
-      and history[history.size - 1].at - history[first].at >= time
-      and is_stronger_from(history, first, neighbor)
+      and history[history.size - 1].report.at - history[first].report.at >= time
+      and has_led_from(history, first, neighbor)
+  }
+}
+
+spec fn is_stronger(report: Report, neighbor: Neighbor) -> Bool {
+  report.levels.get(neighbor) is some(level) and level > report.serving
+}
+
+// Whenever the neighbor was stronger than this cell, it was within one stretch shorter than `time`.
+pub spec fn is_one_spike(history: [Heard], neighbor: Neighbor, time: Duration) -> Bool {
+  every a in history {
+    every b in history {
+      if is_stronger(a.report, neighbor) and is_stronger(b.report, neighbor) {
+        b.report.at - a.report.at < time
+      }
+    }
   }
 }
 
@@ -65,7 +96,7 @@ pub fn Tracker.has_new_leader(self, report: Report, thresholds: Thresholds) -> B
 }
 
 pub fn Tracker.record(edit self, report: Report, thresholds: Thresholds) {
-  claim identical(@history, old @history + [report])
+  claim identical(@history, old @history + [Heard { report, thresholds }])
 
   follows_on = @latest is some(latest) and 0s < report.at - latest <= max_report_gap
   var leads = Map<Neighbor, Lead>()
@@ -81,12 +112,12 @@ pub fn Tracker.record(edit self, report: Report, thresholds: Thresholds) {
 
   @leads = leads
   @latest = report.at
-  @history = proof_only(@history + [report])
+  @history = proof_only(@history + [Heard { report, thresholds }])
 }
 
 // Returns the strongest neighbor whose lead has lasted. A tie goes to the first in the last report.
 pub fn Tracker.best_target(self, time_to_trigger: Duration) -> Neighbor? {
-  claim if result is some(target) { has_stayed_stronger(@history, target, time_to_trigger) }
+  claim if result is some(target) { has_lasting_lead(@history, target, time_to_trigger) }
 
   latest = try @latest
   lasting = @leads.entry_list().filter(entry => {

@@ -67,3 +67,9 @@ test "a spike can't take over another neighbor's move" {
   for ms in [0, 250] { _ = tracker.hear(ms, [(bole, 5), (piassa, 0)]) }
   expect tracker.hear(500, [(bole, 5), (piassa, 40)]) == bole
 }
+
+test "separate spikes don't add up to a lead" {
+  expect first_move([(0, 100), (3_000, 100), (6_000, 100), (9_000, 100)]) is none
+  expect first_move([(5_000, 100), (5_001, 100), (0, 100), (5_500, 100)]) is none
+  expect first_move(List.filled_by(20, i => (i * 250, if i % 3 == 2 { -5 } else { 100 }))) is none
+}
