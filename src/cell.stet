@@ -215,13 +215,24 @@ spec fn keeps_other_reservations(before: Cell, after: Cell, id: SessionId) -> Bo
 pub fn Cell.hear_report(edit self, id: SessionId, report: Report, now: MonotonicTime) -> Neighbor? {
   // **Spikes.** A phone is only sent to a neighbor whose lead has lasted for the time to trigger.
   claim if succeeds and (old @sessions).get(id)?.move is none and result is some(target) {
-    signals.has_lasting_lead(@sessions[id].tracker.history, target, @policy.time_to_trigger)
+    @sessions[id].tracker.has_lasting_lead(target, @policy.time_to_trigger)
   }
 
   // So one brief spike never moves it, however high that is and however often it's reported.
   claim if succeeds and (old @sessions).get(id)?.move is none and result is some(target) {
     not signals.is_one_spike(@sessions[id].tracker.history, target, @policy.time_to_trigger)
   }
+
+  // A lead that has lasted does start a move, and the strongest such neighbor gets the phone.
+  claim if succeeds and (old @sessions).get(id)?.move is none {
+    @sessions[id].tracker.is_best_choice(result, @policy.time_to_trigger)
+  }
+
+  // A report is only refused for these reasons.
+  claim succeeds
+    == ((old @sessions).get(id) is some(was)
+      and (every name, _ in report.levels { @tuner.thresholds.has(name) })
+      and not signals.is_repeated(was.tracker.history, report))
 
   // A report neither redirects a move nor affects any other phone.
   claim if (old @sessions).get(id)?.move is some(move) { @sessions.get(id)?.move == move }
@@ -232,6 +243,7 @@ pub fn Cell.hear_report(edit self, id: SessionId, report: Report, now: Monotonic
   claim if succeeds {
     heard = Heard { report, thresholds: @tuner.thresholds }
     identical(@sessions[id].tracker.history, (old @sessions)[id].tracker.history + [heard])
+      and identical(@sessions[id].tracker.restarts, (old @sessions)[id].tracker.restarts)
   }
 
   claim if succeeds {

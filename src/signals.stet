@@ -20,16 +20,38 @@ data Lead { since: Duration, reports: Int, level: Dbm }
 // A report that was accepted, and the thresholds at that moment.
 pub data Heard { report: Report, thresholds: Thresholds }
 
+// How many reports had been heard when a neighbor last had to start its lead again.
+pub spec data Restart { after: Int }
+
 pub type Tracker {
   latest: Duration? = none,
   leads: Map<Neighbor, Lead> = Map(),
   pub readonly history: ProofOnly<List<Heard>> = proof_only([]),
+  pub readonly restarts: ProofOnly<SpecMap<Neighbor, Restart>> = proof_only(SpecMap()),
 }
   claim @latest == @history.last()?.report.at
   claim every neighbor, lead in @leads {
     1 <= lead.reports <= @history.size
       and @history[@history.size - lead.reports].report.at == lead.since
       and has_led_from(@history, @history.size - lead.reports, neighbor)
+  }
+
+  // A lead has its neighbor's latest level, and counts only the reports since its restart.
+  claim every _, restart in @restarts { 0 <= restart.after <= @history.size }
+  claim every neighbor, lead in @leads {
+    @history.last()?.report.levels.get(neighbor) == lead.level
+      and @history.size - lead.reports >= @first_counted(neighbor)
+  }
+
+  // No lead is missed or cut short.
+  claim every neighbor: Neighbor {
+    every first in 0..@history.size {
+      if first >= @first_counted(neighbor) and has_led_from(@history, first, neighbor) {
+        @leads.get(neighbor) is some(lead)
+          and lead.reports >= @history.size - first
+          and lead.since <= @history[first].report.at
+      }
+    }
   }
 
 // The claims have their own numbers and tests, so that a slip in the code can't change them too.
@@ -51,13 +73,39 @@ spec fn has_led_from(history: [Heard], first: Int, neighbor: Neighbor) -> Bool {
   }
 }
 
+pub spec fn Tracker.first_counted(self, neighbor: Neighbor) -> Int {
+  @restarts.get(neighbor)?.after else 0
+}
+
 // The neighbor beat its threshold in each of the last three reports or more, and those cover at
-// least `time` without a break.
-pub spec fn has_lasting_lead(history: [Heard], neighbor: Neighbor, time: Duration) -> Bool {
-  any first in 0..history.size {
-    history.size - first >= 3
-      and history[history.size - 1].report.at - history[first].report.at >= time
-      and has_led_from(history, first, neighbor)
+// least `time` without a break. None is from before its lead was last forgotten.
+pub spec fn Tracker.has_lasting_lead(self, neighbor: Neighbor, time: Duration) -> Bool {
+  any first in 0..@history.size {
+    first >= @first_counted(neighbor)
+      and @history.size - first >= 3
+      and @history[@history.size - 1].report.at - @history[first].report.at >= time
+      and has_led_from(@history, first, neighbor)
+  }
+}
+
+// The choice is the strongest of the neighbors whose leads have lasted, or none if there are none.
+pub spec fn Tracker.is_best_choice(self, choice: Neighbor?, time: Duration) -> Bool {
+  every other: Neighbor {
+    if @has_lasting_lead(other, time) {
+      choice is some(chosen)
+        and @history.last() is some(heard)
+        and heard.report.levels.get(chosen) is some(level)
+        and heard.report.levels.get(other) is some(other_level)
+        and level >= other_level
+    }
+  }
+}
+
+// This tracker is `before`, except that the neighbor has to earn its lead again.
+pub spec fn Tracker.has_forgotten(self, before: Tracker, neighbor: Neighbor) -> Bool {
+  every other: Neighbor {
+    @first_counted(other)
+      == if other == neighbor { before.history.size } else { before.first_counted(other) }
   }
 }
 
@@ -74,6 +122,11 @@ pub spec fn is_one_spike(history: [Heard], neighbor: Neighbor, time: Duration) -
       }
     }
   }
+}
+
+// The report's time is that of the last one, or up to 2 s before.
+pub spec fn is_repeated(history: [Heard], report: Report) -> Bool {
+  history.last() is some(last) and report.at <= last.report.at and last.report.at - report.at <= 2s
 }
 
 pub fn Tracker.new() -> Tracker { Tracker {} }
@@ -97,6 +150,7 @@ pub fn Tracker.has_new_leader(self, report: Report, thresholds: Thresholds) -> B
 
 pub fn Tracker.record(edit self, report: Report, thresholds: Thresholds) {
   claim identical(@history, old @history + [Heard { report, thresholds }])
+  claim identical(@restarts, old @restarts)
 
   follows_on = @latest is some(latest) and 0s < report.at - latest <= max_report_gap
   var leads = Map<Neighbor, Lead>()
@@ -110,6 +164,27 @@ pub fn Tracker.record(edit self, report: Report, thresholds: Thresholds) {
     }
   }
 
+  spec history = @history + [Heard { report, thresholds }]
+  prove every neighbor: Neighbor {
+    if leads_in(Heard { report, thresholds }, neighbor) {
+      leads.get(neighbor) is some(lead)
+        and if follows_on and @leads.get(neighbor) is some(was) {
+          lead.reports == was.reports + 1 and lead.since == was.since
+        } else {
+          lead.reports == 1 and lead.since == report.at
+        }
+    }
+  }
+
+  prove every neighbor: Neighbor {
+    every first in 0..history.size {
+      if has_led_from(history, first, neighbor) {
+        leads_in(Heard { report, thresholds }, neighbor)
+          and (first == @history.size or (follows_on and has_led_from(@history, first, neighbor)))
+      }
+    }
+  }
+
   @leads = leads
   @latest = report.at
   @history = proof_only(@history + [Heard { report, thresholds }])
@@ -117,7 +192,8 @@ pub fn Tracker.record(edit self, report: Report, thresholds: Thresholds) {
 
 // Returns the strongest neighbor whose lead has lasted. A tie goes to the first in the last report.
 pub fn Tracker.best_target(self, time_to_trigger: Duration) -> Neighbor? {
-  claim if result is some(target) { has_lasting_lead(@history, target, time_to_trigger) }
+  claim if result is some(target) { @has_lasting_lead(target, time_to_trigger) }
+  claim @is_best_choice(result, time_to_trigger)
 
   latest = try @latest
   lasting = @leads.entry_list().filter(entry => {
@@ -129,7 +205,8 @@ pub fn Tracker.best_target(self, time_to_trigger: Duration) -> Neighbor? {
 
 // Makes a neighbor earn its lead again.
 pub fn Tracker.forget_lead(edit self, neighbor: Neighbor) {
-  claim identical(@history, old @history)
+  claim identical(@history, old @history) and @has_forgotten(old self, neighbor)
 
   @leads.swap_remove(neighbor)
+  @restarts = proof_only(@restarts.with_entry(neighbor, Restart { after: @history.size }))
 }
