@@ -68,6 +68,16 @@ pub type Cell {
     }
   }
 
+  // No other method starts a session.
+  claim every method except [admit_call, admit_arrival, admit] {
+    every id, _ in @sessions { (old @sessions).has(id) }
+  }
+
+  // No other method withdraws a move or changes a session at all, and these say when they do.
+  claim every method except [hear_report, confirm_move, decline_move, drop, expire] {
+    every id, was in old @sessions { identical(@sessions.get(id), was) }
+  }
+
   // Nothing else adds to a phone's reports, or takes from them.
   claim every method except [hear_report] {
     every id, session in @sessions {
@@ -117,9 +127,12 @@ pub fn Cell.free_places(self) -> Int {
 
 pub fn Cell.admit_call(edit self, id: SessionId, now: MonotonicTime) -> Verdict? {
   // **Handover room.** After a new call, all of the room that's kept for handovers is still free.
+  claim if succeeds { @free_places() >= @policy.handover_room }
   claim if succeeds {
-    @sessions.get(id)?.last_heard == now and @free_places() >= @policy.handover_room
+    identical(@sessions.get(id), Session { last_heard: now, arrived: none })
   }
+
+  claim keeps_other_sessions(old self, self, id)
 
   // A call is only turned away for that reason, or if its id is in use.
   claim succeeds == (is_unused(old self, id) and old @free_places() > @policy.handover_room)
@@ -161,7 +174,13 @@ pub fn Cell.admit_arrival(
 ) -> Verdict? {
   // **Promises.** A phone that has a reservation gets in, however full the cell is.
   claim succeeds == ((old @reservations).get(id)?.source == source)
-  claim if succeeds { @sessions.get(id)?.last_heard == now } else { identical(self, old self) }
+  claim if succeeds {
+    identical(@sessions.get(id), Session { last_heard: now, arrived: now })
+  } else {
+    identical(self, old self)
+  }
+
+  claim keeps_other_sessions(old self, self, id)
   claim keeps_other_reservations(old self, self, id)
   claim if succeeds { tuning.moves_as_told(old @tuner, @tuner, result, @policy) }
 
@@ -236,8 +255,11 @@ pub fn Cell.hear_report(edit self, id: SessionId, report: Report, now: Monotonic
 
   // A report neither redirects a move nor affects any other phone.
   claim if (old @sessions).get(id)?.move is some(move) { @sessions.get(id)?.move == move }
-  claim every other: SessionId {
-    other == id or identical(@sessions.get(other), (old @sessions).get(other))
+  claim keeps_other_sessions(old self, self, id)
+
+  // A new move has its whole timeout.
+  claim if succeeds and (old @sessions).get(id)?.move is none and result is some(target) {
+    @sessions[id].move == Move { target, expires: now + @policy.move_timeout }
   }
 
   claim if succeeds {
@@ -247,7 +269,9 @@ pub fn Cell.hear_report(edit self, id: SessionId, report: Report, now: Monotonic
   }
 
   claim if succeeds {
-    result == @target_of(id) and @sessions[id].last_heard == now
+    result == @sessions[id].move?.target
+      and @sessions[id].last_heard == now
+      and @sessions[id].arrived == (old @sessions)[id].arrived
   } else {
     identical(self, old self)
   }
@@ -269,7 +293,7 @@ pub fn Cell.confirm_move(edit self, caller: Neighbor, id: SessionId, now: Monoto
   // Only the cell that a session was sent to can release it, and it releases no other.
   claim succeeds == ((old @sessions).get(id)?.move?.target == caller)
   claim if succeeds { not @sessions.has(id) } else { identical(self, old self) }
-  claim every other, _ in old @sessions { other == id or @sessions.has(other) }
+  claim keeps_other_sessions(old self, self, id)
 
   @check_moving_to(caller, id)
   @sessions.swap_remove(id)
@@ -279,7 +303,13 @@ pub fn Cell.confirm_move(edit self, caller: Neighbor, id: SessionId, now: Monoto
 
 pub fn Cell.decline_move(edit self, caller: Neighbor, id: SessionId) {
   claim succeeds == ((old @sessions).get(id)?.move?.target == caller)
-  claim if succeeds { @sessions[id].move is none } else { identical(self, old self) }
+  claim if succeeds {
+    @sessions[id].is_withdrawn_from((old @sessions)[id])
+  } else {
+    identical(self, old self)
+  }
+
+  claim keeps_other_sessions(old self, self, id)
 
   @check_moving_to(caller, id)
   @sessions[id].abandon_move()
@@ -308,6 +338,20 @@ fn Session.abandon_move(edit self) {
   if @move.take() is some(move) { @tracker.forget_lead(move.target) }
 }
 
+// The session has no move, and only a neighbor that it was moving to has lost its lead.
+spec fn Session.is_withdrawn_from(self, before: Session) -> Bool {
+  @move is none and @arrived == before.arrived and match before.move {
+    some(move) => @tracker.has_forgotten(before.tracker, move.target)
+    none => identical(@tracker, before.tracker)
+  }
+}
+
+pub spec fn keeps_other_sessions(before: Cell, after: Cell, id: SessionId) -> Bool {
+  every other: SessionId {
+    other == id or identical(after.sessions.get(other), before.sessions.get(other))
+  }
+}
+
 // ## Losses
 
 // A caller says that a phone's link has dropped. The session is lost, unless the phone found this
@@ -326,6 +370,13 @@ pub fn Cell.drop(
     session.last_heard
       == if succeeds and other == id { now } else { (old @sessions)[other].last_heard }
   }
+
+  // It withdraws this phone's move, and no other's.
+  claim if succeeds and @sessions.get(id) is some(session) {
+    session.is_withdrawn_from((old @sessions)[id])
+  }
+
+  claim keeps_other_sessions(old self, self, id)
 
   claim if fails { identical(self, old self) }
   claim if succeeds { tuning.moves_as_told(old @tuner, @tuner, result, @policy) }
@@ -374,6 +425,10 @@ pub fn Cell.expire(edit self, now: MonotonicTime) {
     @sessions.has(id) == (now - session.last_heard < @policy.silence_timeout)
   }
 
+  claim every id, session in @sessions {
+    (old @sessions).get(id) is some(was) and session.is_swept_from(was, now)
+  }
+
   @reservations.retain((_, reservation) => now < reservation.expires)
   @departures.retain((_, departure) => now < departure.expires)
 
@@ -381,7 +436,22 @@ pub fn Cell.expire(edit self, now: MonotonicTime) {
   @sessions.retain((_, session) => now - session.last_heard < @policy.silence_timeout)
   @lost += served - @sessions.size
 
-  for _, edit session in @sessions {
-    if session.move is some(move) and now >= move.expires { session.abandon_move() }
+  for _, edit session in @sessions { session.expire_move(now) }
+}
+
+fn Session.expire_move(edit self, now: MonotonicTime) {
+  claim @is_swept_from(old self, now)
+
+  if @move is some(move) and now >= move.expires { @abandon_move() }
+}
+
+// A move is withdrawn when its own time is up, and no sooner.
+spec fn Session.is_swept_from(self, before: Session, now: MonotonicTime) -> Bool {
+  opaque
+
+  if before.move is some(move) and now >= move.expires {
+    @is_withdrawn_from(before)
+  } else {
+    identical(self, before)
   }
 }

@@ -135,6 +135,19 @@ test "a move that isn't confirmed in time is withdrawn, and the session stays" {
   })
 }
 
+test "a move outlasts whatever happens to another phone's" {
+  with_cell(() => {
+    _ = send("bole", "call abebe\ncall hana")
+    start_move("hana", "bole")
+    wait(2s)
+    start_move("abebe", "bole")
+    _ = send("bole", each("confirm hana", "decline hana", "drop hana", "drop hana here", "status"))
+    wait(4s)  // Hana's move runs out here, if it's still pending.
+    expect send("bole", "moves") == "moves 1\nmove abebe bole"
+    expect send("bole", "confirm abebe") == "released abebe"
+  })
+}
+
 test "when a neighbor declines, the next best gets the phone" {
   with_cell(() => {
     _ = send("bole", "call abebe")
