@@ -4,7 +4,7 @@ import ./names { Neighbor, SessionId }
 import ./policy { Policy }
 import ./signals { Heard, Report, Tracker }
 import ./tuning { Tuner }
-import ./verdicts { Reconnection, Verdict }
+import ./verdicts { Progress, Reconnection, Verdict }
 
 // Why the cell turned a request down. Callers see these names.
 pub type Refusal =
@@ -60,6 +60,9 @@ pub type Cell {
 
   // Every session is accounted for.
   claim @admitted == @sessions.size + @moved + @lost and @moved >= 0 and @lost >= 0
+  claim every method except [confirm_move] { @moved == old @moved }
+  claim every method except [drop, expire] { @lost == old @lost }
+  claim every method except [admit_call, admit_arrival, admit] { @admitted == old @admitted }
 
   // Only a signal report starts a move.
   claim every method except [hear_report] {
@@ -93,6 +96,14 @@ pub type Cell {
     every id, session in @sessions {
       if (old @sessions).get(id) is some(was) { session.last_heard == was.last_heard }
     }
+  }
+
+  // A phone that's served has no earlier move left to judge.
+  claim every id, _ in @departures { not @sessions.has(id) }
+
+  // No other method remembers or forgets a completed move, and these say when they do.
+  claim every method except [admit_call, admit_arrival, admit, confirm_move, drop, expire] {
+    identical(@departures, old @departures)
   }
 
   // Phones are only sent to neighbors.
@@ -137,7 +148,7 @@ pub fn Cell.admit_call(edit self, id: SessionId, now: MonotonicTime) -> Verdict?
   // A call is only turned away for that reason, or if its id is in use.
   claim succeeds == (is_unused(old self, id) and old @free_places() > @policy.handover_room)
   claim if fails { identical(self, old self) }
-  claim if succeeds { tuning.moves_as_told(old @tuner, @tuner, result, @policy) }
+  claim if succeeds { judges_return(old self, self, id, result) }
 
   if @holds(id) { fail Refusal.duplicate }
   if @free_places() <= @policy.handover_room { fail Refusal.full }
@@ -182,7 +193,7 @@ pub fn Cell.admit_arrival(
 
   claim keeps_other_sessions(old self, self, id)
   claim keeps_other_reservations(old self, self, id)
-  claim if succeeds { tuning.moves_as_told(old @tuner, @tuner, result, @policy) }
+  claim if succeeds { judges_return(old self, self, id, result) }
 
   @cancel_reservation(source, id)
   @admit(id, now, arrived: now)
@@ -208,6 +219,26 @@ fn Cell.admit(edit self, id: SessionId, now: MonotonicTime, arrived: MonotonicTi
   verdict = Verdict.mistimed(:quick_return, departure.target)
   @tuner.learn(verdict, @policy)
   verdict
+}
+
+// An admission is a quick return exactly if the phone's move is still remembered. That move is then
+// forgotten, and the verdict is learned from.
+spec fn judges_return(before: Cell, after: Cell, id: SessionId, verdict: Verdict?) -> Bool {
+  is_due = match before.departures.get(id) {
+    some(departure) => verdict == Verdict.mistimed(:quick_return, departure.target)
+    none => verdict is none
+  }
+
+  is_due
+    and not after.departures.has(id)
+    and keeps_other_departures(before, after, id)
+    and tuning.moves_as_told(before.tuner, after.tuner, verdict, before.policy)
+}
+
+pub spec fn keeps_other_departures(before: Cell, after: Cell, id: SessionId) -> Bool {
+  every other: SessionId {
+    other == id or after.departures.get(other) == before.departures.get(other)
+  }
 }
 
 fn Cell.holds(self, id: SessionId) -> Bool { @sessions.has(id) or @reservations.has(id) }
@@ -295,6 +326,14 @@ pub fn Cell.confirm_move(edit self, caller: Neighbor, id: SessionId, now: Monoto
   claim if succeeds { not @sessions.has(id) } else { identical(self, old self) }
   claim keeps_other_sessions(old self, self, id)
 
+  // The move is counted, and is remembered for the settling time.
+  claim if succeeds {
+    @moved == old @moved + 1
+      and @departures.get(id) == Departure { target: caller, expires: now + @policy.settling_time }
+  }
+
+  claim keeps_other_departures(old self, self, id)
+
   @check_moving_to(caller, id)
   @sessions.swap_remove(id)
   @moved += 1
@@ -378,8 +417,29 @@ pub fn Cell.drop(
 
   claim keeps_other_sessions(old self, self, id)
 
-  claim if fails { identical(self, old self) }
+  // Every drop of a phone that the cell has, or has just released, gets the verdict that it's due.
+  claim succeeds
+    == (progress_of(old self, id, now) is not none
+      and if reconnection is :at(name) { @tuner.thresholds.has(name) })
+
+  claim if succeeds and progress_of(old self, id, now) is some(progress) {
+    verdicts.is_due(result, progress, reconnection)
+  }
+
+  // A completed move is judged only once.
+  claim if succeeds { not @departures.has(id) } else { identical(self, old self) }
+  claim keeps_other_departures(old self, self, id)
+
   claim if succeeds { tuning.moves_as_told(old @tuner, @tuner, result, @policy) }
+
+  // Whatever the verdict, it only gets easier to move to a cell that the phone needed and hadn't
+  // been released to, and only gets harder to move to one that it was sent to and didn't end up in.
+  claim every neighbor, was in old @tuner.thresholds {
+    @tuner.thresholds.get(neighbor) is some(threshold)
+      and (threshold >= was or (reconnection == :at(neighbor) and (old @sessions).has(id)))
+      and (threshold <= was
+        or (reconnection != :at(neighbor) and progress_of(old self, id, now)?.sent_to == neighbor))
+  }
 
   if reconnection is :at(name) and not @tuner.knows(name) { fail Refusal.unknown_neighbor }
   verdict = @judge_drop(id, reconnection, now) else fail Refusal.unknown_session
@@ -398,6 +458,19 @@ pub fn Cell.drop(
   verdict
 }
 
+spec fn progress_of(cell: Cell, id: SessionId, now: MonotonicTime) -> Progress? {
+  if cell.departures.get(id) is some(departure) {
+    return Progress { sent_to: departure.target, was_released: true, had_just_arrived: false }
+  }
+
+  session = try cell.sessions.get(id)
+  Progress {
+    sent_to: session.move?.target,
+    was_released: false,
+    had_just_arrived: session.arrived is some(time) and now - time < cell.policy.settling_time,
+  }
+}
+
 // Returns none unless the cell has this session, or has only just released it.
 fn Cell.judge_drop(
   self,
@@ -405,6 +478,11 @@ fn Cell.judge_drop(
   reconnection: Reconnection,
   now: MonotonicTime,
 ) -> Verdict? {
+  claim match progress_of(self, id, now) {
+    some(progress) => result is some(verdict) and verdicts.is_due(verdict, progress, reconnection)
+    none => result is none
+  }
+
   if @sessions.get(id) is some(session) {
     has_just_arrived = session.arrived is some(arrived) and now - arrived < @policy.settling_time
     return verdicts.judge_drop(session.move?.target, has_just_arrived, reconnection)
@@ -416,8 +494,14 @@ fn Cell.judge_drop(
 
 // Ends whatever has run out of time, and declares the silent sessions lost.
 pub fn Cell.expire(edit self, now: MonotonicTime) {
-  claim every id, reservation in old @reservations {
-    @reservations.get(id) == if now < reservation.expires { some(reservation) } else { none }
+  claim every id: SessionId {
+    held = (old @reservations).get(id)
+    @reservations.get(id) == if held is some(record) and now < record.expires { held } else { none }
+  }
+
+  claim every id: SessionId {
+    left = (old @departures).get(id)
+    @departures.get(id) == if left is some(record) and now < record.expires { left } else { none }
   }
 
   // A move that runs out doesn't end its session.

@@ -20,6 +20,7 @@ pub fn Tuner.count(self, neighbor: Neighbor, fault: Fault) -> Int {
 
 pub fn Tuner.learn(edit self, verdict: Verdict, policy: Policy) {
   proved require if verdict is :mistimed(_, blamed) { @knows(blamed) }
+  claim counts_fault(old self, self, verdict)
 
   :mistimed(fault, neighbor) = verdict else return
   nudged = @thresholds[neighbor] + step(fault)
@@ -34,9 +35,9 @@ table step(fault: Fault) -> Int {
 }
 
 // Only the blamed neighbor's threshold moves. It falls by 1 dB if the handover was late, and
-// otherwise rises by 1 dB, unless it's at that limit already.
+// otherwise rises by 1 dB, unless it's at that limit already. The fault is counted either way.
 pub spec fn moves_as_told(before: Tuner, after: Tuner, verdict: Verdict?, policy: Policy) -> Bool {
-  every neighbor, was in before.thresholds {
+  counts_fault(before, after, verdict) and every neighbor, was in before.thresholds {
     expected = match verdict {
       some(:mistimed(:too_late, blamed)) if blamed == neighbor => max(was - 1, policy.min_threshold)
       some(:mistimed(_, blamed)) if blamed == neighbor => min(was + 1, policy.max_threshold)
@@ -44,5 +45,15 @@ pub spec fn moves_as_told(before: Tuner, after: Tuner, verdict: Verdict?, policy
     }
 
     after.thresholds.get(neighbor) is some(threshold) and threshold == expected
+  }
+}
+
+// A count stops at the largest Int, which no run can reach.
+spec fn counts_fault(before: Tuner, after: Tuner, verdict: Verdict?) -> Bool {
+  opaque
+
+  every key: (Neighbor, Fault) {
+    added = if verdict == Verdict.mistimed(key.1, key.0) { 1 } else { 0 }
+    (after.faults.get(key) else 0) == min((before.faults.get(key) else 0) + added, Int.max_value())
   }
 }

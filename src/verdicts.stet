@@ -15,6 +15,25 @@ pub type Verdict =
   | coverage     // No other cell would have done better.
   | bad_arrival  // The phone had only just been handed here, so the fault is its last cell's.
 
+// How far a phone had got when it dropped.
+pub spec data Progress { sent_to: Neighbor?, was_released: Bool, had_just_arrived: Bool }
+
+// README.md's table of verdicts. Each is given exactly when its row applies, which leaves
+// `coverage` for any other drop.
+pub spec fn is_due(verdict: Verdict, progress: Progress, reconnection: Reconnection) -> Bool {
+  Progress { sent_to, was_released, had_just_arrived } = progress
+  went_astray = reconnection is :at(found) and sent_to is some(target) and found != target
+  was_held_back = reconnection is :at(_) and not went_astray and not was_released
+  (verdict is :bad_arrival) == (was_held_back and had_just_arrived) and every neighbor: Neighbor {
+    (verdict == :mistimed(:too_late, neighbor))
+        == (was_held_back and not had_just_arrived and reconnection == :at(neighbor))
+      and (verdict == :mistimed(:too_early, neighbor))
+        == (sent_to == neighbor and reconnection is :here)
+      and (verdict == :mistimed(:wrong_cell, neighbor)) == (sent_to == neighbor and went_astray)
+      and verdict != :mistimed(:quick_return, neighbor)
+  }
+}
+
 // Judges the drop of a session that this cell still had. `target` is where it had been told to go.
 pub fn judge_drop(
   target: Neighbor?,
