@@ -235,7 +235,7 @@ spec fn judges_return(before: Cell, after: Cell, id: SessionId, verdict: Verdict
     and tuning.moves_as_told(before.tuner, after.tuner, verdict, before.policy)
 }
 
-pub spec fn keeps_other_departures(before: Cell, after: Cell, id: SessionId) -> Bool {
+spec fn keeps_other_departures(before: Cell, after: Cell, id: SessionId) -> Bool {
   every other: SessionId {
     other == id or after.departures.get(other) == before.departures.get(other)
   }
@@ -244,7 +244,7 @@ pub spec fn keeps_other_departures(before: Cell, after: Cell, id: SessionId) -> 
 fn Cell.holds(self, id: SessionId) -> Bool { @sessions.has(id) or @reservations.has(id) }
 
 // The claims use this in place of `holds`, so that a slip there can't change them too.
-spec fn is_unused(cell: Cell, id: SessionId) -> Bool {
+pub spec fn is_unused(cell: Cell, id: SessionId) -> Bool {
   cell.sessions.get(id) is none and cell.reservations.get(id) is none
 }
 
@@ -385,7 +385,7 @@ spec fn Session.is_withdrawn_from(self, before: Session) -> Bool {
   }
 }
 
-pub spec fn keeps_other_sessions(before: Cell, after: Cell, id: SessionId) -> Bool {
+spec fn keeps_other_sessions(before: Cell, after: Cell, id: SessionId) -> Bool {
   every other: SessionId {
     other == id or identical(after.sessions.get(other), before.sessions.get(other))
   }

@@ -5,7 +5,7 @@
 must only panic explicitly
 
 import server/config
-import ./cell { Cell }
+import ./cell { Cell, is_unused }
 import ./names { Neighbor, SessionId }
 import ./protocol { Request }
 import ./tuning { Tuner }
@@ -28,6 +28,13 @@ pub fn Station.new(take cell: Cell) -> Station { Station { cell } }
 
 // Callers only see the cell through its replies, so it needs no timer of its own.
 fn Station.respond(edit self, caller: Neighbor, request: Request) -> Text {
+  // The cell is given this caller's request, and a time that the clock has reached.
+  claim before answer(_, who, asked, at, _) {
+    who == caller and identical(asked, request) and Clock.monotonic returned at
+  }
+
+  claim before Cell.expire(_, at) { Clock.monotonic returned at }
+
   now = Clock.monotonic()
   if now >= @next_sweep {
     @cell.expire(now)
@@ -52,6 +59,79 @@ fn answer(
   now: MonotonicTime,
   is_short: Bool,
 ) -> Text {
+  // These are the rules as callers see them, so they cover a request that's added later, and a cell
+  // that's short of memory.
+
+  // A session ends only when its new cell confirms it, or a caller declares it lost.
+  claim every id, was in old cell.sessions {
+    cell.sessions.has(id) or match request {
+      :confirm(named) => named == id and was.move?.target == caller
+      :drop(named, reconnection) => named == id and reconnection is not :here
+      else => false
+    }
+  }
+
+  // A move starts only on that phone's report, and to a neighbor whose lead has lasted.
+  claim every id, session in cell.sessions {
+    if session.move is some(move) and (old cell.sessions).get(id)?.move is none {
+      request is :report(named, _)
+        and named == id
+        and session.tracker.has_lasting_lead(move.target, cell.policy.time_to_trigger)
+        and result == "move {id} {move.target}"
+    }
+  }
+
+  // A move stays as it is until its target answers, or its phone drops.
+  claim every id, was in old cell.sessions {
+    was.move is none or cell.sessions.get(id)?.move == was.move or match request {
+      :confirm(named) | :decline(named) => named == id and was.move?.target == caller
+      :drop(named, _) => named == id
+      else => false
+    }
+  }
+
+  // Only its own neighbor can renew, complete or cancel a reservation.
+  claim every id, held in old cell.reservations {
+    cell.reservations.get(id) == held or match request {
+      :offer(named) | :arrive(named) | :cancel(named) => named == id and held.source == caller
+      else => false
+    }
+  }
+
+  // A session starts only on an arrival that was promised, or a call that leaves the handover room.
+  claim every id, _ in cell.sessions {
+    (old cell.sessions).has(id) or match request {
+      :arrive(named) => named == id and (old cell.reservations).get(id)?.source == caller
+      :call(named) => named == id and cell.free_places() >= cell.policy.handover_room
+      else => false
+    }
+  }
+
+  // What the cell has promised is never refused.
+  claim if request is :arrive(id) and (old cell.reservations).get(id)?.source == caller {
+    cell.sessions.has(id)
+  }
+
+  claim if request is :offer(id) and (old cell.reservations).get(id)?.source == caller {
+    cell.reservations.get(id)?.expires == now + cell.policy.reservation_timeout
+  }
+
+  claim if request is :confirm(id) and (old cell.sessions).get(id)?.move?.target == caller {
+    not cell.sessions.has(id) and result == "released {id}"
+  }
+
+  // While there's memory, a new call or offer is taken if there's room for it.
+  claim if not is_short and request is :call(id) and is_unused(old cell, id) {
+    cell.sessions.has(id) == (old cell.free_places() > cell.policy.handover_room)
+  }
+
+  claim if not is_short and request is :offer(id) and is_unused(old cell, id) {
+    (cell.reservations.get(id)?.source == caller) == (old cell.free_places() > 0)
+  }
+
+  // A question changes nothing.
+  claim if request is :moves | :session(_) | :status | :neighbors { identical(cell, old cell) }
+
   if is_short and needs_memory(cell, request) { return "refused out_of_memory" }
   carry_out(edit cell, caller, request, now) catch refusal { "refused {refusal.name}" }
 }

@@ -321,3 +321,25 @@ test "a cell that's short of memory still hears a phone, and finishes a handover
   expect station.ask_when_short("bole", "report abebe 750 -100 bole=-80") == "move abebe bole"
   expect station.ask_when_short("bole", "confirm abebe") == "released abebe"
 }
+
+const move_abebe = """
+  call abebe
+  report abebe 0 -100 bole=-80
+  report abebe 250 -100 bole=-80
+  report abebe 500 -100 bole=-80
+  """
+
+test "a timeout never ends early, and is acted on within 10 ms" {
+  (lines, timeout, before, after) = each(
+    ("offer abebe", 5s, "expected abebe bole", "unknown abebe"),
+    ("call abebe", 60s, "serving abebe", "unknown abebe"),
+    (move_abebe, 5s, "moving abebe bole", "serving abebe"),
+    ("{move_abebe}\nconfirm abebe", 5s, "departed abebe bole", "unknown abebe"),
+  )
+  var station = default_station()
+  for line in lines.lines() { _ = station.ask("bole", line) }
+  _ = tasks.sleep(timeout - 1ms)
+  expect station.ask("bole", "session abebe") == before
+  _ = tasks.sleep(11ms)
+  expect station.ask("bole", "session abebe") == after
+}
