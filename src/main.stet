@@ -10,6 +10,9 @@ import ./policy { Policy }
 import ./station { SharedStation, Station }
 import ./talk
 
+// Nothing reaches the cell except over a connection that has signed in.
+claim never uses SharedStation except [talk.handle_connection]
+
 // A simulated mobile cell, which hands sessions to and from its neighbors.
 data Options is cli.Cli {
   listen: net.Address,  // where neighbors connect

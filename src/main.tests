@@ -293,6 +293,40 @@ test "a stranger can't do anything" {
   })
 }
 
+test "a token has to match exactly, and a connection can't change its neighbor" {
+  with_cell(() => {
+    token = token_of("bole")
+    guess = each(token.first_bytes(token.size - 1), "{token}0", token.upper_ascii())
+    expect send("stranger", "hello {guess}") == "error bad_token"
+    expect send("piassa", "hello {token}") == "error bad_request"
+  })
+}
+
+// Returns all that the cell says to its neighbors and to strangers, if each token ends in `secret`.
+fn replies_with_secret(secret: Str) -> List<Text> {
+  neighbors = "NEIGHBORS={neighbor_names.map(name => "{name}:{name}-{secret}").join(",")}"
+  var replies = List<Text>()
+  scenarios.run(main, settings: [neighbors, "--listen=127.0.0.1:8090"], () => {
+    for name in neighbor_names { replies.push(send(name, "hello {name}-{secret}")) }
+    for line in ["hello bole", "hello bole-0123456789abcdef", "status"] {
+      replies.push(send("stranger who says {line}", line))
+    }
+
+    hand_out("abebe", "bole")
+    for line in ["offer hana", "arrive abebe", "session abebe", "moves", "status", "neighbors"] {
+      replies.push(send("piassa", line))
+    }
+
+    replies.push(send("piassa", "dial"))
+  })
+
+  replies
+}
+
+test "no reply depends on what the tokens are" {
+  expect replies_with_secret("0123456789abcde0") == replies_with_secret("fedcba9876543210fedcba")
+}
+
 test "a bad setting stops the cell from starting" {
   (neighbors, flag) = each(
     ("NEIGHBORS=a=b:0123456789abcdef", "--capacity=10"),

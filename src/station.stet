@@ -58,7 +58,7 @@ fn answer(
   request: Request,
   now: MonotonicTime,
   is_short: Bool,
-) -> Text {
+) -> Text uses nothing {
   // These are the rules as callers see them, so they cover a request that's added later, and a cell
   // that's short of memory.
 

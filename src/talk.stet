@@ -12,6 +12,15 @@ const max_line_size = 4_096
 pub const options: listener.Options = listener.Options { idle_timeout: 10m, shutdown_timeout: 4s }
 
 pub fn handle_connection(edit connection: listener.Connection, tokens: config.Tokens) {
+  // A request only reaches the cell as it was parsed, and in the name of a token's owner.
+  claim before SharedStation.respond(_, asked) {
+    last protocol.parse_request returned some(parsed) and identical(parsed, asked)
+  }
+
+  claim before SharedStation.respond(who, _) {
+    last auth_throttle.verify_token_text returned :valid(name) and Text(who) == name
+  }
+
   caller = sign_in(edit connection, tokens) else return
   loop {
     connection.mark_idle()  // A shutdown doesn't wait for a connection that is between requests.
