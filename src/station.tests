@@ -6,6 +6,7 @@ import ./policy { Policy }
 
 const neighbor_names: List<Text> = ["bole", "merkato", "piassa"]
 const phone_names: List<Text> = ["abebe", "dawit", "hana", "meron"]
+const stranger = "gondar"  // This cell isn't a neighbor.
 
 // The timeouts all differ, so that using the wrong one shows.
 const small_policy = Policy {
@@ -36,18 +37,20 @@ data Phone {
 }
 
 data Model {
+  policy: Policy,
   now_ms: Int = 0,
+  is_short_of_memory: Bool = false,
   phones: Map<Text, Phone> = Map.of(phone_names, name => (name, Phone {})),
   faults: List<(Text, Text)> = [],  // Each is a neighbor and what it was blamed for.
   events: List<Text> = [],
 }
 
 fn Model.threshold(self, neighbor: Str) -> Int {
-  var threshold = 3
+  var threshold: Int = @policy.threshold
   for (blamed, fault) in @faults {
     if blamed != neighbor { continue }
-    if fault == "too_late" and threshold > 2 { threshold -= 1 }
-    if fault != "too_late" and threshold < 4 { threshold += 1 }
+    if fault == "too_late" and threshold > @policy.min_threshold { threshold -= 1 }
+    if fault != "too_late" and threshold < @policy.max_threshold { threshold += 1 }
   }
 
   threshold
@@ -56,7 +59,7 @@ fn Model.threshold(self, neighbor: Str) -> Int {
 fn Model.serves(self, id: Str) -> Bool { @phones[id].place is :here | :moving(_) }
 fn Model.active(self) -> Int { phone_names.count(id => @serves(id)) }
 fn Model.reserved(self) -> Int { @phones.count((_, phone) => phone.place is :expected(_)) }
-fn Model.free(self) -> Int { 3 - @active() - @reserved() }
+fn Model.free(self) -> Int { @policy.capacity - @active() - @reserved() }
 
 fn Model.put(edit self, id: Str, place: Place) {
   @phones[id].place = place
@@ -84,13 +87,13 @@ fn Model.wait(edit self, ms: Int) {
   for id in phone_names {
     age = @now_ms - @phones[id].since_ms
     match @phones[id].place {
-      :expected(_) => if age >= 2_000 { @put(id, :away) }
-      :moving(_) => if age >= 3_000 { @withdraw_move(id) }
+      :expected(_) => if age >= @policy.reservation_timeout.ms() { @put(id, :away) }
+      :moving(_) => if age >= @policy.move_timeout.ms() { @withdraw_move(id) }
       :away | :here => {}
     }
 
-    if @now_ms - @phones[id].left_ms >= 4_000 { @phones[id].left_for = none }
-    if @serves(id) and @now_ms - @phones[id].heard_ms >= 5_000 { @lose(id) }
+    if @now_ms - @phones[id].left_ms >= @policy.settling_time.ms() { @phones[id].left_for = none }
+    if @serves(id) and @now_ms - @phones[id].heard_ms >= @policy.silence_timeout.ms() { @lose(id) }
   }
 }
 
@@ -103,12 +106,18 @@ fn Model.admit(edit self, id: Str, arrived_ms: Int?) -> Text {
 
 fn Model.answer(edit self, caller: Str, verb: Str, id: Str) -> Text {
   match (verb, @phones[id].place) {
-    ("call", :away) => if @free() > 1 { @admit(id, none) } else { "refused full" }
+    ("call", _) | ("offer", :away | :here | :moving(_)) if @is_short_of_memory =>
+      "refused out_of_memory"
+    ("call", :away) => if @free() > @policy.handover_room {
+      @admit(id, none)
+    } else {
+      "refused full"
+    }
     ("offer", :away) if @free() == 0 => "refused full"
     ("offer", :expected(source)) if source != caller => "refused duplicate"
     ("offer", :away | :expected(_)) => {
       @put(id, :expected(caller))
-      "reserved {id} 2000"
+      "reserved {id} {@policy.reservation_timeout.ms()}"
     }
     ("call" | "offer", _) => "refused duplicate"
     ("arrive", :expected(source)) if source == caller => @admit(id, @now_ms)
@@ -130,12 +139,12 @@ fn Model.answer(edit self, caller: Str, verb: Str, id: Str) -> Text {
   }
 }
 
-fn has_lasted(reports: [Heard], neighbor: Str) -> Bool {
+fn has_lasted(reports: [Heard], neighbor: Str, trigger_ms: Int) -> Bool {
   for size in 3..=reports.size {
     run = reports.last_items(size)
     has_no_gap = every i in 1..size { 0 < run[i].phone_ms - run[i - 1].phone_ms <= 2_000 }
     always_leads = run.all(heard => heard.leaders.any(((name, _)) => name == neighbor))
-    if has_no_gap and always_leads and run[size - 1].phone_ms - run[0].phone_ms >= 500 {
+    if has_no_gap and always_leads and run[size - 1].phone_ms - run[0].phone_ms >= trigger_ms {
       return true
     }
   }
@@ -143,17 +152,27 @@ fn has_lasted(reports: [Heard], neighbor: Str) -> Bool {
   false
 }
 
+fn Model.was_leading(self, id: Str, neighbor: Str) -> Bool {
+  @phones[id].reports.last() is some(last) and last.leaders.any(((name, _)) => name == neighbor)
+}
+
 fn Model.report(edit self, id: Str, phone_ms: Int, margins: [(Text, Int)]) -> Text {
   if not @serves(id) { return "refused unknown_session" }
+  leaders = margins.filter(((name, margin)) => name != stranger and margin > @threshold(name))
+  if @is_short_of_memory and leaders.any(((name, _)) => not @was_leading(id, name)) {
+    return "refused out_of_memory"
+  }
+
+  if margins.any(((name, _)) => name == stranger) { return "refused unknown_neighbor" }
   if @phones[id].reports.last() is some(last) and 0 <= last.phone_ms - phone_ms <= 2_000 {
     return "refused stale_report"
   }
 
-  leaders = margins.filter(((name, margin)) => margin > @threshold(name))
   @phones[id].heard_ms = @now_ms
   @phones[id].reports.push(Heard { phone_ms, leaders })
   for (name, _) in leaders.sorted_by(((_, margin)) => -margin) {
-    if @phones[id].place is :here and has_lasted(@phones[id].reports, name) {
+    if @phones[id].place is :here
+        and has_lasted(@phones[id].reports, name, @policy.time_to_trigger.ms()) {
       @put(id, :moving(name))
     }
   }
@@ -163,7 +182,8 @@ fn Model.report(edit self, id: Str, phone_ms: Int, margins: [(Text, Int)]) -> Te
 
 // `found` is a neighbor, "here" or "".
 fn Model.drop(edit self, id: Str, found: Str) -> Text {
-  is_new = @phones[id].arrived_ms is some(ms) and @now_ms - ms < 4_000
+  if found == stranger { return "refused unknown_neighbor" }
+  is_new = @phones[id].arrived_ms is some(ms) and @now_ms - ms < @policy.settling_time.ms()
   sent_to = if @phones[id].place is :moving(target) { some(target) } else { @phones[id].left_for }
   if not @serves(id) and sent_to is none { return "refused unknown_session" }
 
@@ -188,6 +208,25 @@ fn Model.drop(edit self, id: Str, found: Str) -> Text {
   "lost {id} {verdict}"
 }
 
+fn Model.session(self, id: Str) -> Text {
+  match (@phones[id].place, @phones[id].left_for) {
+    (:moving(target), _) => "moving {id} {target}"
+    (:here, _) => "serving {id}"
+    (:expected(source), _) => "expected {id} {source}"
+    (:away, some(target)) => "departed {id} {target}"
+    (:away, none) => "unknown {id}"
+  }
+}
+
+// Moves that began at the same moment are equally urgent, so they're put as `reply` has them.
+fn Model.moves(self, caller: Str, reply: Str) -> Text {
+  lines = phone_names
+    .filter(id => @phones[id].place == :moving(caller))
+    .sorted_by(id => (@phones[id].since_ms, reply.bytes.find_bytes(id) else 0))
+    .map(id => "\nmove {id} {caller}")
+  "moves {lines.size}{lines.join("")}"
+}
+
 fn Model.status(self) -> Text {
   totals =
     ["admitted", "moved", "lost"].map(kind => "{kind}={@events.count(event => event == kind)}")
@@ -208,13 +247,39 @@ fn Model.neighbors(self) -> Text {
 
 fn pick<T: Copy>(edit rng: random.Rng, choices: [T]) -> T { choices[rng.below(choices.size)] }
 
+fn random_policy(edit rng: random.Rng) -> Policy {
+  capacity = 1 + rng.below(5)
+  timeouts = List.filled_by(4, _ => 500ms * (1 + rng.below(16)))
+  limits = List.filled_by(3, _ => rng.below(7)).sorted()
+  Policy {
+    capacity,
+    handover_room: rng.below(capacity + 1),
+    reservation_timeout: timeouts[0],
+    move_timeout: timeouts[1],
+    settling_time: timeouts[2],
+    silence_timeout: timeouts[3] * pick(edit rng, [1, 10]),
+    time_to_trigger: pick(edit rng, [100ms, 251ms, 500ms, 501ms, 750ms, 2_500ms]),
+    min_threshold: limits[0],
+    threshold: limits[1],
+    max_threshold: limits[2],
+  }
+}
+
+// Most neighbors are listed, in any order, and each is close to its threshold.
+fn Model.random_margins(self, edit rng: random.Rng) -> List<(Text, Int)> {
+  var names = neighbor_names.filter(_ => rng.below(10) > 0)
+  if rng.below(30) == 0 { names.push(stranger) }
+  rng.shuffle(edit names)
+  names.map(name => (name, @threshold(name) - 1 + rng.below(6)))
+}
+
 // Makes up a request and runs it. Returns its line and the model's reply.
 fn Model.random_request(edit self, edit rng: random.Rng, caller: Str) -> (Text, Text) {
   id = pick(edit rng, phone_names)
   match rng.below(20) {
     0 => {
-      found: Text = pick(edit rng, ["", "here", "bole", "piassa"])
-      ending = if neighbor_names.has(found) { "at {found}" } else { found }
+      found: Text = pick(edit rng, ["", "here", stranger] + neighbor_names)
+      ending = if found == "" or found == "here" { found } else { "at {found}" }
       ("drop {id} {ending}", @drop(id, found))
     }
     1..=9 => {
@@ -231,9 +296,10 @@ fn Model.random_request(edit self, edit rng: random.Rng, caller: Str) -> (Text, 
       }
 
       phone_ms = (@phones[id].reports.last()?.phone_ms else 10_000_000) + step
-      margins = neighbor_names.map(name => (name, 2 + rng.below(5)))
-      levels = margins.map(((name, margin)) => "{name}={margin - 100}")
-      ("report {id} {phone_ms} -100 {levels.join(" ")}", @report(id, phone_ms, margins))
+      serving = -150 + rng.below(100)
+      margins = @random_margins(edit rng)
+      levels = margins.map(((name, margin)) => "{name}={serving + margin}")
+      ("report {id} {phone_ms} {serving} {levels.join(" ")}", @report(id, phone_ms, margins))
     }
   }
 }
@@ -243,10 +309,15 @@ fn Station.ask(edit self, caller: Str, line: Str) -> Text {
   @respond(Neighbor(caller), request)
 }
 
-// Returns each word that appeared in a reply.
-fn compare_with_model(seed: u64, requests: Int) -> Set<Text> {
-  var station = Station(Cell(small_policy, neighbor_names.map(name => Neighbor(name))))
-  var model = Model {}, rng = random.new(seed), words = Set<Text>()
+fn Station.ask_when_short(edit self, caller: Str, line: Str) -> Text {
+  request = protocol.parse_request(line) else panic("the test sends only requests")
+  answer(edit @cell, Neighbor(caller), request, Clock.monotonic(), is_short: true)
+}
+
+// Returns each word that appeared in a reply, and `several_moves` if a listing had more than one.
+fn compare_with_model(policy: Policy, seed: u64, requests: Int) -> Set<Text> {
+  var station = Station(Cell(policy, neighbor_names.map(name => Neighbor(name))))
+  var model = Model { policy }, rng = random.new(seed), words = Set<Text>()
   for _ in 0..requests {
     if rng.below(5) == 0 {
       _ = tasks.sleep(500ms)
@@ -254,23 +325,49 @@ fn compare_with_model(seed: u64, requests: Int) -> Set<Text> {
     }
 
     caller = pick(edit rng, neighbor_names)
-    (line, reply) = model.random_request(edit rng, caller)
-    expect (line, station.ask(caller, line)) == (line, reply)
+    moves = station.ask(caller, "moves")  // This also sweeps, which `ask_when_short` doesn't.
+    expect moves == model.moves(caller, moves)
+
+    model.is_short_of_memory = rng.below(10) == 0
+    (line, expected) = model.random_request(edit rng, caller)
+    reply = if model.is_short_of_memory {
+      station.ask_when_short(caller, line)
+    } else {
+      station.ask(caller, line)
+    }
+
+    expect (line, reply) == (line, expected)
     expect station.ask(caller, "status") == model.status()
-    for word in reply.words() { words.add(word) }
+    id = pick(edit rng, phone_names)
+    session = station.ask(caller, "session {id}")
+    expect session == model.session(id)
+
+    for word in "{reply} {session}".words() { words.add(word) }
+    if moves.lines().size > 2 { words.add("several_moves") }
   }
 
   expect station.ask("bole", "neighbors") == model.neighbors()
   words
 }
 
-test "every reply matches the model's" (seed: u64) { _ = compare_with_model(seed, 300) }
+test "every reply matches the model's" (seed: u64) {
+  _ = compare_with_model(small_policy, seed, 300)
+}
 
-test "a long run matches too, and reaches every verdict" {
-  words = compare_with_model(1, 20_000)
-  for word in "too_late too_early wrong_cell quick_return coverage bad_arrival full".words() {
-    expect words.has(word)
-  }
+test "every reply matches under any flags" (seed: u64) {
+  var rng = random.new(seed)
+  policy = random_policy(edit rng)
+  _ = compare_with_model(policy, u64(rng.below(1 << 32)), 300)
+}
+
+test "a long run matches too, and reaches every verdict, refusal and state" {
+  words = compare_with_model(small_policy, 1, 20_000)
+  wanted = """
+    too_late too_early wrong_cell quick_return coverage bad_arrival
+    full duplicate no_reservation unknown_session unknown_neighbor stale_report no_move out_of_memory
+    unknown expected serving moving departed several_moves
+    """
+  expect wanted.words().filter(word => not words.has(word)).is_empty()
 }
 
 test "a neighbor is told of its thousand most urgent moves" {
@@ -284,11 +381,6 @@ test "a neighbor is told of its thousand most urgent moves" {
   lines = station.ask("bole", "moves").lines().map(line => Text(line))
   expect lines[0] == "moves 1000"
   expect lines[1..] == List.filled_by(1_000, i => "move {1_000 - i} bole")
-}
-
-fn Station.ask_when_short(edit self, caller: Str, line: Str) -> Text {
-  request = protocol.parse_request(line) else panic("the test sends only requests")
-  answer(edit @cell, Neighbor(caller), request, Clock.monotonic(), is_short: true)
 }
 
 fn default_station() -> Station {
