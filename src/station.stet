@@ -35,6 +35,9 @@ fn Station.respond(edit self, caller: Neighbor, request: Request) -> Text {
 
   claim before Cell.expire(_, at) { Clock.monotonic returned at }
 
+  // Each request is answered once, and no check here can turn it away first.
+  claim answer.calls.size == 1 and last answer returned reply and reply == result
+
   now = Clock.monotonic()
   if now >= @next_sweep {
     @cell.expire(now)
