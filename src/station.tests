@@ -414,6 +414,33 @@ test "a cell that's short of memory still hears a phone, and finishes a handover
   expect station.ask_when_short("bole", "confirm abebe") == "released abebe"
 }
 
+test "a phone that keeps reporting isn't lost while memory is short" {
+  var station = default_station()
+  _ = station.ask("bole", "call abebe")
+  for second in 0..=60 {
+    _ = station.ask_when_short("bole", "report abebe {second * 1_000} -100 bole=-80")
+    _ = tasks.sleep(1s)
+  }
+
+  expect station.ask("bole", "status").ends_with("lost=0")
+}
+
+test "separate spikes don't add up to a move while memory is short" {
+  var station = default_station()
+  _ = station.ask("bole", "call abebe")
+  _ = station.ask("bole", "report abebe 0 -100 bole=-80")
+  for (ms, bole, piassa) in [
+    (250, -120, -80),
+    (500, -80, -120),
+    (750, -120, -80),
+    (1_000, -80, -120),
+  ] {
+    _ = station.ask_when_short("bole", "report abebe {ms} -100 bole={bole} piassa={piassa}")
+  }
+
+  expect station.ask("bole", "session abebe") == "serving abebe"
+}
+
 const move_abebe = """
   call abebe
   report abebe 0 -100 bole=-80
