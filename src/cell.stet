@@ -279,10 +279,7 @@ pub fn Cell.hear_report(edit self, id: SessionId, report: Report, now: Monotonic
   }
 
   // A report is only refused for these reasons.
-  claim succeeds
-    == ((old @sessions).get(id) is some(was)
-      and (every name, _ in report.levels { @tuner.thresholds.has(name) })
-      and not signals.is_repeated(was.tracker.history, report))
+  claim succeeds == is_valid_report(old self, id, report)
 
   // A report neither redirects a move nor affects any other phone.
   claim if (old @sessions).get(id)?.move is some(move) { @sessions.get(id)?.move == move }
@@ -318,6 +315,13 @@ pub fn Cell.hear_report(edit self, id: SessionId, report: Report, now: Monotonic
   }
 
   session.move?.target
+}
+
+// The report isn't stale, and the cell knows its session and its neighbors.
+pub spec fn is_valid_report(cell: Cell, id: SessionId, report: Report) -> Bool {
+  cell.sessions.get(id) is some(session)
+    and (every name, _ in report.levels { cell.tuner.thresholds.has(name) })
+    and not signals.is_repeated(session.tracker.history, report)
 }
 
 pub fn Cell.confirm_move(edit self, caller: Neighbor, id: SessionId, now: MonotonicTime) {

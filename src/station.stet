@@ -5,9 +5,10 @@
 must only panic explicitly
 
 import server/config
-import ./cell { Cell, is_unused }
+import ./cell { Cell, is_unused, is_valid_report }
 import ./names { Neighbor, SessionId }
 import ./protocol { Request }
+import ./signals
 import ./tuning { Tuner }
 import ./verdicts { Fault, Verdict }
 
@@ -121,6 +122,19 @@ fn answer(
 
   claim if request is :confirm(id) and (old cell.sessions).get(id)?.move?.target == caller {
     not cell.sessions.has(id) and result == "released {id}"
+  }
+
+  // Every valid report counts, just as it was sent. It keeps its phone from being lost, and moves
+  // it if a lead has lasted.
+  claim if request is :report(id, report) and is_valid_report(old cell, id, report) {
+    was = (old cell.sessions)[id]
+    heard = signals.Heard { report, thresholds: cell.tuner.thresholds }
+    cell.sessions.get(id) is some(session)
+      and session.last_heard == now
+      and identical(session.tracker.history, was.tracker.history + [heard])
+      and if was.move is none {
+        session.tracker.is_best_choice(session.move?.target, cell.policy.time_to_trigger)
+      }
   }
 
   // While there's memory, a new call or offer is taken if there's room for it.

@@ -147,6 +147,25 @@ def confirm_when_short(neighbors):
     assert all_at_once("confirmations", neighbors, each_session("confirm {s}")) == {"released": moves}
 
 
+def move_when_short(neighbors):
+    """Every phone that was admitted can move on, even if all of its neighbors begin to lead."""
+    counts = all_at_once("calls", neighbors, lambda n: [f"call {s}" for s in ids("call", n, CAPACITY)])
+    assert neighbors[0].ask("call one-more") == "refused out_of_memory"
+    served = counts["serving"]
+    assert served > 10_000
+
+    def reports(name):
+        levels = " ".join(f"{other}={-60 if other == name else -80}" for other in NAMES)
+        sessions = ids("call", name, CAPACITY)
+        return [f"report {s} {ms} -100 {levels}" for s in sessions for ms in [0, 250, 500]]
+
+    def confirmations(name):
+        return [f"confirm {s}" for s in ids("call", name, CAPACITY)]
+
+    assert all_at_once("reports", neighbors, reports)["move"] == served
+    assert all_at_once("confirmations", neighbors, confirmations)["released"] == served
+
+
 def recover_memory(neighbors):
     """Silent sessions give their memory back, even if the cell is sent nothing but new calls."""
     run_out_of_memory(neighbors)
@@ -176,7 +195,7 @@ with running_cell() as everyone:
     fill(everyone)
     hand_over(everyone)
 
-for scenario in [run_out_of_memory, arrive_when_short, confirm_when_short]:
+for scenario in [run_out_of_memory, arrive_when_short, confirm_when_short, move_when_short]:
     with running_cell(STET_MEMORY="64M") as everyone:
         scenario(everyone)
 
