@@ -4,7 +4,6 @@
 - **How does a call end normally?** SPEC.md releases a session only when its new cell confirms or it's declared lost, so there's no hang-up. A caller ends a call by declaring it lost, which moves no threshold but is counted as a drop.
 - **Should anything survive a restart?** SPEC.md doesn't ask for it, and an experiment should start from a known state. So each start is an empty cell with its starting thresholds.
 - **Who places new calls and reports drops?** The only callers are neighbors, so any of them may, for any phone.
-- **What should a cell that's short of memory do with a phone that needs to move?** It refuses a report in which a neighbor begins to lead, since that takes memory. A refused report doesn't count as hearing from the phone, so one that sends no other kind for the silence timeout is declared lost.
 
 ## What must always hold
 1. The cell never takes on more than it can carry: its sessions and reservations together stay within its capacity.

@@ -141,13 +141,6 @@ fn Report.is_led_by(self, neighbor: Neighbor, level: Dbm, thresholds: Thresholds
   thresholds.get(neighbor) is some(threshold) and level - @serving > threshold
 }
 
-// Only such a report makes a tracker take more memory.
-pub fn Tracker.has_new_leader(self, report: Report, thresholds: Thresholds) -> Bool {
-  report.levels.any((neighbor, level) => {
-    report.is_led_by(neighbor, level, thresholds) and not @leads.has(neighbor)
-  })
-}
-
 pub fn Tracker.record(edit self, report: Report, thresholds: Thresholds) {
   claim identical(@history, old @history + [Heard { report, thresholds }])
   claim identical(@restarts, old @restarts)

@@ -17,15 +17,26 @@ const sweep_interval = 10ms
 
 const max_listed_moves = 1_000
 
-// An arrival or a confirmation is never refused for lack of memory, though it adds a record. So
-// this much, which is more than a session's record, is kept free for each phone that has a place.
-const spare_bytes_per_place = 256
+// These are more than a session's record takes, and a lead's without its neighbor's name.
+const bytes_per_session = 256
+const bytes_per_lead = 128
 
 pub shared port SharedStation = Station { respond }
 
-pub type Station { cell: Cell, next_sweep: MonotonicTime = MonotonicTime.distant_past() }
+pub type Station {
+  cell: Cell,
+  spare_bytes_per_place: Int,
+  next_sweep: MonotonicTime = MonotonicTime.distant_past(),
+}
 
-pub fn Station.new(take cell: Cell) -> Station { Station { cell } }
+pub fn Station.new(take cell: Cell) -> Station {
+  // A phone that has a place is never refused for lack of memory. So enough is kept free for each
+  // one to arrive, and for every neighbor to lead in its reports.
+  var spare_bytes_per_place = bytes_per_session
+  for name, _ in cell.tuner.thresholds { spare_bytes_per_place += bytes_per_lead + Text(name).size }
+
+  Station { cell, spare_bytes_per_place }
+}
 
 // Callers only see the cell through its replies, so it needs no timer of its own.
 fn Station.respond(edit self, caller: Neighbor, request: Request) -> Text {
@@ -48,12 +59,13 @@ fn Station.respond(edit self, caller: Neighbor, request: Request) -> Text {
   }
 
   // This comes after the sweep, since that may be the only thing that can free any memory.
-  answer(edit @cell, caller, request, now, is_short: is_short_of_memory(@cell))
+  answer(edit @cell, caller, request, now, is_short: @is_short_of_memory())
 }
 
-fn is_short_of_memory(cell: Cell) -> Bool {
-  places = cell.sessions.size + cell.reservations.size
-  not config.has_memory_for_growth(places * spare_bytes_per_place)
+fn Station.is_short_of_memory(self) -> Bool {
+  places = @cell.sessions.size + @cell.reservations.size
+  spare = places.checked_mul(@spare_bytes_per_place) else panic("no cell has billions of neighbors")
+  not config.has_memory_for_growth(spare)
 }
 
 fn answer(
@@ -149,23 +161,12 @@ fn answer(
   // A question changes nothing.
   claim if request is :moves | :session(_) | :status | :neighbors { identical(cell, old cell) }
 
-  if is_short and needs_memory(cell, request) { return "refused out_of_memory" }
+  if is_short and asks_for_place(cell, request) { return "refused out_of_memory" }
   carry_out(edit cell, caller, request, now) catch refusal { "refused {refusal.name}" }
 }
 
-// Other offers and reports have to be taken, or a promise would lapse, and a phone that's still
-// reporting would be declared lost.
-fn needs_memory(cell: Cell, request: Request) -> Bool {
-  match request {
-    :call(_) => true
-    :offer(id) => not cell.reservations.has(id)
-    :report(id, report) => {
-      cell.sessions.get(id) is some(session)
-        and session.tracker.has_new_leader(report, cell.tuner.thresholds)
-    }
-    :arrive(_) | :cancel(_) | :confirm(_) | :decline(_) | :drop(_, _) => false
-    :moves | :session(_) | :status | :neighbors => false
-  }
+fn asks_for_place(cell: Cell, request: Request) -> Bool {
+  request is :call(_) or (request is :offer(id) and not cell.reservations.has(id))
 }
 
 fn carry_out(edit cell: Cell, caller: Neighbor, request: Request, now: MonotonicTime) -> Text {

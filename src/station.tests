@@ -152,22 +152,14 @@ fn has_lasted(reports: [Heard], neighbor: Str, trigger_ms: Int) -> Bool {
   false
 }
 
-fn Model.was_leading(self, id: Str, neighbor: Str) -> Bool {
-  @phones[id].reports.last() is some(last) and last.leaders.any(((name, _)) => name == neighbor)
-}
-
 fn Model.report(edit self, id: Str, phone_ms: Int, margins: [(Text, Int)]) -> Text {
   if not @serves(id) { return "refused unknown_session" }
-  leaders = margins.filter(((name, margin)) => name != stranger and margin > @threshold(name))
-  if @is_short_of_memory and leaders.any(((name, _)) => not @was_leading(id, name)) {
-    return "refused out_of_memory"
-  }
-
   if margins.any(((name, _)) => name == stranger) { return "refused unknown_neighbor" }
   if @phones[id].reports.last() is some(last) and 0 <= last.phone_ms - phone_ms <= 2_000 {
     return "refused stale_report"
   }
 
+  leaders = margins.filter(((name, margin)) => margin > @threshold(name))
   @phones[id].heard_ms = @now_ms
   @phones[id].reports.push(Heard { phone_ms, leaders })
   for (name, _) in leaders.sorted_by(((_, margin)) => -margin) {
@@ -407,9 +399,7 @@ test "a cell that's short of memory still hears a phone, and finishes a handover
   _ = tasks.sleep(40s)
   expect station.ask("bole", "report abebe 250 -100 bole=-80") == "stay abebe"
 
-  expect station.ask_when_short("bole", "report abebe 500 -100 bole=-80 piassa=-80")
-    == "refused out_of_memory"
-  expect station.ask_when_short("bole", "report abebe 500 -100 bole=-80") == "stay abebe"
+  expect station.ask_when_short("bole", "report abebe 500 -100 bole=-80 piassa=-80") == "stay abebe"
   expect station.ask_when_short("bole", "report abebe 750 -100 bole=-80") == "move abebe bole"
   expect station.ask_when_short("bole", "confirm abebe") == "released abebe"
 }

@@ -50,20 +50,29 @@ def all_at_once(label, neighbors, lines_for):
     return counts
 
 
-def ids(prefix, name, total):
+def ids(prefix, name, neighbors, total):
     """Returns one neighbor's share of `total` session ids, each of the largest size."""
-    return [f"{prefix}-{name}-{i}-".ljust(64, "x") for i in range(total // len(NAMES))]
+    return [f"{prefix}-{name}-{i}-".ljust(64, "x") for i in range(total // len(neighbors))]
+
+
+def ask_of_each(verb, neighbors, total):
+    """Sends one request about each of `total` calls."""
+
+    def lines(name):
+        return [f"{verb} {s}" for s in ids("call", name, neighbors, total)]
+
+    return all_at_once(verb, neighbors, lines)
 
 
 def fill(neighbors):
     calls = CAPACITY - HANDOVER_ROOM
-    counts = all_at_once("calls", neighbors, lambda n: [f"call {s}" for s in ids("call", n, calls)])
+    counts = ask_of_each("call", neighbors, calls)
     assert counts == {"serving": calls}
     assert neighbors[0].ask("call one-more") == "refused full"
 
     # Twice as many offers as there's room for.
     def each_offer(verb):
-        return lambda n: [f"{verb} {s}" for s in ids("offer", n, 2 * HANDOVER_ROOM)]
+        return lambda n: [f"{verb} {s}" for s in ids("offer", n, neighbors, 2 * HANDOVER_ROOM)]
 
     counts = all_at_once("offers", neighbors, each_offer("offer"))
     assert counts == {"reserved": HANDOVER_ROOM, "refused": HANDOVER_ROOM}
@@ -80,7 +89,7 @@ def hand_over(neighbors):
     for ms, reply in [(0, "stay"), (250, "stay"), (500, "move")]:
 
         def reports(name):
-            return [f"report {s} {ms} -100 {levels}".ljust(4096) for s in ids("call", name, calls)]
+            return [f"report {s} {ms} -100 {levels}".ljust(4096) for s in ids("call", name, neighbors, calls)]
 
         assert all_at_once("reports", neighbors, reports) == {reply: calls}
 
@@ -92,7 +101,7 @@ def hand_over(neighbors):
     assert target.ask("status").endswith(f"free={calls} admitted={CAPACITY} moved={calls} lost=0")
 
     def drops(name):
-        return [f"drop {s} here" for s in ids("call", name, calls)]
+        return [f"drop {s} here" for s in ids("call", name, neighbors, calls)]
 
     assert all_at_once("drops", neighbors, drops) == {"lost": calls}
     assert target.ask("neighbors") == f"neighbors {len(NAMES)}"
@@ -101,10 +110,10 @@ def hand_over(neighbors):
 
 
 def use_up_memory(neighbors):
-    levels = " ".join(f"{name}=-80" for name in NAMES)
+    levels = " ".join(f"{neighbor.name}=-80" for neighbor in neighbors)
 
     def calls_and_reports(name):
-        sessions = ids("call", name, CAPACITY // 2)
+        sessions = ids("call", name, neighbors, CAPACITY)
         return [line for s in sessions for line in [f"call {s}", f"report {s} 0 -100 {levels}"]]
 
     counts = all_at_once("short of memory", neighbors, calls_and_reports)
@@ -123,7 +132,7 @@ def arrive_when_short(neighbors):
     """Every phone that was promised a place gets in, though memory has run out since."""
 
     def each_offer(verb):
-        return lambda n: [f"{verb} {s}" for s in ids("offer", n, 70_000)]
+        return lambda n: [f"{verb} {s}" for s in ids("offer", n, neighbors, 70_000)]
 
     promised = all_at_once("offers", neighbors, each_offer("offer"))["reserved"]
     assert promised > 10_000
@@ -138,7 +147,7 @@ def confirm_when_short(neighbors):
     moves = 20_000
 
     def each_session(*lines):
-        return lambda n: [line.format(s=s, n=n) for s in ids("move", n, moves) for line in lines]
+        return lambda n: [line.format(s=s, n=n) for s in ids("move", n, neighbors, moves) for line in lines]
 
     reports = [f"report {{s}} {ms} -100 {{n}}=-80" for ms in [0, 250, 500]]
     assert all_at_once("leads", neighbors, each_session("call {s}", reports[0]))["stay"] == moves
@@ -149,21 +158,17 @@ def confirm_when_short(neighbors):
 
 def move_when_short(neighbors):
     """Every phone that was admitted can move on, even if all of its neighbors begin to lead."""
-    counts = all_at_once("calls", neighbors, lambda n: [f"call {s}" for s in ids("call", n, CAPACITY)])
+    served = ask_of_each("call", neighbors, CAPACITY)["serving"]
     assert neighbors[0].ask("call one-more") == "refused out_of_memory"
-    served = counts["serving"]
     assert served > 10_000
 
     def reports(name):
-        levels = " ".join(f"{other}={-60 if other == name else -80}" for other in NAMES)
-        sessions = ids("call", name, CAPACITY)
+        levels = " ".join(f"{n.name}={-60 if n.name == name else -80}" for n in neighbors)
+        sessions = ids("call", name, neighbors, CAPACITY)
         return [f"report {s} {ms} -100 {levels}" for s in sessions for ms in [0, 250, 500]]
 
-    def confirmations(name):
-        return [f"confirm {s}" for s in ids("call", name, CAPACITY)]
-
     assert all_at_once("reports", neighbors, reports)["move"] == served
-    assert all_at_once("confirmations", neighbors, confirmations)["released"] == served
+    assert ask_of_each("confirm", neighbors, CAPACITY)["released"] == served
 
 
 def recover_memory(neighbors):
@@ -174,17 +179,17 @@ def recover_memory(neighbors):
 
 
 @contextmanager
-def running_cell(silence_timeout="1h", **environment):
+def running_cell(silence_timeout="1h", names=NAMES, **environment):
     command = [os.environ["PROGRAM"], "--listen", f"127.0.0.1:{PORT}"]
     command += ["--capacity", str(CAPACITY), "--handover-room", str(HANDOVER_ROOM)]
     for flag in ["--reservation-timeout", "--move-timeout", "--settling-time"]:
         command += [flag, "1h"]  # So that the results don't depend on the machine's speed.
     command += ["--silence-timeout", silence_timeout]
-    tokens = ",".join(f"{name}:{token}" for name, token in TOKENS.items())
+    tokens = ",".join(f"{name}:{TOKENS[name]}" for name in names)
     server = subprocess.Popen(command, env={"NEIGHBORS": tokens, **environment}, stdout=subprocess.PIPE)
     try:
         assert server.stdout.readline().startswith(b"listening on")
-        yield [Neighbor(name) for name in NAMES]
+        yield [Neighbor(name) for name in names]
         server.terminate()
         assert server.wait(10) == 0
     finally:
@@ -196,8 +201,9 @@ with running_cell() as everyone:
     hand_over(everyone)
 
 for scenario in [run_out_of_memory, arrive_when_short, confirm_when_short, move_when_short]:
-    with running_cell(STET_MEMORY="64M") as everyone:
-        scenario(everyone)
+    for count, memory in [(1, "64M"), (4, "64M"), (20, "128M")]:
+        with running_cell(names=NAMES[:count], STET_MEMORY=memory) as everyone:
+            scenario(everyone)
 
 with running_cell(f"{SHORT_SILENCE}s", STET_MEMORY="64M") as everyone:
     recover_memory(everyone)
