@@ -178,6 +178,19 @@ def recover_memory(neighbors):
     assert neighbors[0].ask("call one-more") == "serving one-more"
 
 
+def cancel_offers(neighbors):
+    offered = ask_of_each("offer", neighbors, CAPACITY)["reserved"]
+    assert ask_of_each("cancel", neighbors, CAPACITY)["canceled"] == offered
+
+
+def places_after(history, verb):
+    """Returns how many places a cell gives out by `verb`, once `history` has left it empty."""
+    with running_cell(names=NAMES[:1], STET_MEMORY="32M") as neighbors:
+        history(neighbors)
+        assert neighbors[0].ask("status").startswith("status active=0 reserved=0 ")
+        return CAPACITY - ask_of_each(verb, neighbors, CAPACITY)["refused"]
+
+
 @contextmanager
 def running_cell(silence_timeout="1h", names=NAMES, **environment):
     command = [os.environ["PROGRAM"], "--listen", f"127.0.0.1:{PORT}"]
@@ -207,3 +220,6 @@ for scenario in [run_out_of_memory, arrive_when_short, confirm_when_short, move_
 
 with running_cell(f"{SHORT_SILENCE}s", STET_MEMORY="64M") as everyone:
     recover_memory(everyone)
+
+# A cell that has emptied has about as much room as a new one.
+assert places_after(cancel_offers, "call") >= 0.98 * places_after(lambda _: None, "call")
