@@ -15,6 +15,7 @@ NAMES = [f"n{i}" for i in range(20)]
 TOKENS = {name: secrets.token_hex(16) for name in NAMES}
 BATCH = 200  # Lines sent before reading their replies, few enough that neither side blocks.
 SHORT_SILENCE = 10  # Seconds, which is many times what it takes to use up the memory.
+BRIEF_TIMEOUT = 2  # Seconds. On a slow machine, the cell just gets less full before it empties.
 PORT = int(os.environ["PORT"])
 
 
@@ -178,26 +179,62 @@ def recover_memory(neighbors):
     assert neighbors[0].ask("call one-more") == "serving one-more"
 
 
-def cancel_offers(neighbors):
-    offered = ask_of_each("offer", neighbors, CAPACITY)["reserved"]
-    assert ask_of_each("cancel", neighbors, CAPACITY)["canceled"] == offered
+def sending(*verbs):
+    def history(neighbors):
+        for verb in verbs:
+            ask_of_each(verb, neighbors, CAPACITY)
+
+    return history
 
 
-def places_after(history, verb):
-    """Returns how many places a cell gives out by `verb`, once `history` has left it empty."""
-    with running_cell(names=NAMES[:1], STET_MEMORY="32M") as neighbors:
+def handing_over(*then):
+    """Hands phones to the first neighbor until the memory of those moves fills the cell."""
+
+    def history(neighbors):
+        target = neighbors[0]
+        sessions = ids("move", target.name, neighbors, 2 * CAPACITY)
+        reports = [f"report {{}} {ms} -100 {target.name}=-80" for ms in [0, 250, 500]]
+        for lines in [["call {}", *reports, "confirm {}"], then]:
+            target.ask_all([line.format(s) for s in sessions for line in lines])
+
+    return history
+
+
+def places_after(history, timeout, verb):
+    """Returns how many places `verb` gets, once `history` and any `timeout` have emptied a cell."""
+    timeouts = {timeout: f"{BRIEF_TIMEOUT}s"} if timeout else {}
+    with running_cell(timeouts, NAMES[:1], STET_MEMORY="32M") as neighbors:
         history(neighbors)
+        if timeout:
+            time.sleep(BRIEF_TIMEOUT + 0.1)
         assert neighbors[0].ask("status").startswith("status active=0 reserved=0 ")
-        return CAPACITY - ask_of_each(verb, neighbors, CAPACITY)["refused"]
+        counts = ask_of_each(verb, neighbors, CAPACITY)
+        return counts["serving"] + counts["reserved"]
+
+
+def refill_after_emptying():
+    """However a cell filled and emptied, it has about as much room as a new one."""
+    when_new = {verb: places_after(sending(), None, verb) for verb in ["call", "offer"]}
+    shares = {
+        label: round(places_after(history, timeout, verb) / when_new[verb], 2)
+        for label, history, timeout, verb in [
+            ("dropped calls", sending("call", "drop"), None, "offer"),
+            ("silent calls", sending("call"), "--silence-timeout", "offer"),
+            ("canceled offers", sending("offer", "cancel"), None, "call"),
+            ("lapsed offers", sending("offer"), "--reservation-timeout", "call"),
+            ("judged moves", handing_over("drop {}"), None, "call"),
+            ("settled moves", handing_over(), "--settling-time", "call"),
+        ]
+    }
+    assert min(shares.values()) >= 0.98, shares
 
 
 @contextmanager
-def running_cell(silence_timeout="1h", names=NAMES, **environment):
+def running_cell(timeouts={}, names=NAMES, **environment):
     command = [os.environ["PROGRAM"], "--listen", f"127.0.0.1:{PORT}"]
     command += ["--capacity", str(CAPACITY), "--handover-room", str(HANDOVER_ROOM)]
-    for flag in ["--reservation-timeout", "--move-timeout", "--settling-time"]:
-        command += [flag, "1h"]  # So that the results don't depend on the machine's speed.
-    command += ["--silence-timeout", silence_timeout]
+    for flag in ["--reservation-timeout", "--move-timeout", "--settling-time", "--silence-timeout"]:
+        command += [flag, timeouts.get(flag, "1h")]  # So that the machine's speed doesn't matter.
     tokens = ",".join(f"{name}:{TOKENS[name]}" for name in names)
     server = subprocess.Popen(command, env={"NEIGHBORS": tokens, **environment}, stdout=subprocess.PIPE)
     try:
@@ -218,8 +255,7 @@ for scenario in [run_out_of_memory, arrive_when_short, confirm_when_short, move_
         with running_cell(names=NAMES[:count], STET_MEMORY=memory) as everyone:
             scenario(everyone)
 
-with running_cell(f"{SHORT_SILENCE}s", STET_MEMORY="64M") as everyone:
+with running_cell({"--silence-timeout": f"{SHORT_SILENCE}s"}, STET_MEMORY="64M") as everyone:
     recover_memory(everyone)
 
-# A cell that has emptied has about as much room as a new one.
-assert places_after(cancel_offers, "call") >= 0.98 * places_after(lambda _: None, "call")
+refill_after_emptying()
