@@ -32,6 +32,9 @@ pub data Session {
 // A session that has moved on, but whose drop or return would still be blamed on that move.
 pub data Departure { target: Neighbor, expires: MonotonicTime }
 
+// The most entries that each map has had since it last gave its spare memory back.
+data Peaks { sessions: Size = 0, reservations: Size = 0, departures: Size = 0 }
+
 pub type Cell {
   pub readonly policy: Policy,
   pub readonly tuner: Tuner,
@@ -41,6 +44,7 @@ pub type Cell {
   pub readonly admitted: Int = 0,
   pub readonly moved: Int = 0,
   pub readonly lost: Int = 0,
+  peaks: Peaks = Peaks {},
 }
   // **Capacity.** The cell never holds or promises more than it can carry.
   claim @sessions.size + @reservations.size <= @policy.capacity
@@ -49,7 +53,7 @@ pub type Cell {
   claim every id, _ in @reservations { not @sessions.has(id) }
 
   // No other method touches a reservation, and these say when they do.
-  claim every method except [reserve, admit_arrival, cancel_reservation, expire] {
+  claim every method except [reserve, admit_arrival, cancel_reservation, expire, shrink] {
     identical(@reservations, old @reservations)
   }
 
@@ -102,7 +106,7 @@ pub type Cell {
   claim every id, _ in @departures { not @sessions.has(id) }
 
   // No other method remembers or forgets a completed move, and these say when they do.
-  claim every method except [admit_call, admit_arrival, admit, confirm_move, drop, expire] {
+  claim every method except [admit_call, admit_arrival, admit, confirm_move, drop, expire, shrink] {
     identical(@departures, old @departures)
   }
 
@@ -542,4 +546,31 @@ spec fn Session.is_swept_from(self, before: Session, now: MonotonicTime) -> Bool
   } else {
     identical(self, before)
   }
+}
+
+// ## Memory
+
+// A map keeps the memory of its busiest moment, and the other maps can't use that.
+pub fn Cell.shrink(edit self) {
+  claim has_same_entries(@reservations, old @reservations)
+  claim has_same_entries(@departures, old @departures)
+
+  shrink_if_half_empty(edit @sessions, edit @peaks.sessions)
+  shrink_if_half_empty(edit @reservations, edit @peaks.reservations)
+  shrink_if_half_empty(edit @departures, edit @peaks.departures)
+}
+
+// Shrinking visits every entry, so it waits until more have left than remain.
+fn shrink_if_half_empty<V>(edit entries: Map<SessionId, V>, edit peak: Size) {
+  claim has_same_entries(entries, old entries)
+
+  peak = max(peak, entries.size)
+  if entries.size < peak / 2 {
+    entries.shrink_to_fit()
+    peak = entries.size
+  }
+}
+
+spec fn has_same_entries<V>(a: Map<SessionId, V>, b: Map<SessionId, V>) -> Bool {
+  a.size == b.size and every id: SessionId { identical(a.get(id), b.get(id)) }
 }

@@ -58,7 +58,8 @@ fn Station.respond(edit self, caller: Neighbor, request: Request) -> Text {
     @next_sweep = Clock.monotonic() + sweep_interval
   }
 
-  // This comes after the sweep, since that may be the only thing that can free any memory.
+  // These come after the sweep, since that may be the only thing that can free any memory.
+  @cell.shrink()
   answer(edit @cell, caller, request, now, is_short: @is_short_of_memory())
 }
 
