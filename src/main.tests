@@ -348,6 +348,30 @@ test "a bad setting stops the cell from starting" {
   )
 }
 
+// Starts a cell with these neighbors, and returns its exit codes and all that it prints or logs.
+fn startup_with(neighbors: Str) -> (List<Int>, Text) {
+  var exit_codes = List<Int>(), output = ""
+  scenarios.run(
+    main,
+    autostart: false,
+    settings: ["NEIGHBORS={neighbors}", "--listen=127.0.0.1:8090"],
+    () => {
+      since = checkpoint()
+      start([])
+      exit_codes = since.exit_codes()
+      output = since.output() + since.log_lines().join("\n")
+    },
+  )
+
+  (exit_codes, output)
+}
+
+test "a token that's put where its name belongs stops the cell, and isn't logged" {
+  (exit_codes, output) = startup_with("c2VjcmV0/dG9rZW4gaGVyZQ==:bole")
+  expect exit_codes == [2] and output.contains("NEIGHBORS")
+  expect not output.contains("c2VjcmV0")
+}
+
 test "a bad line closes the connection, and the lines after it aren't run" {
   with_cell(() => {
     reply = write_bytes("bole", "dial abebe\ncall abebe\n", 1s)
