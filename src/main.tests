@@ -372,6 +372,23 @@ test "a token that's put where its name belongs stops the cell, and isn't logged
   expect not output.contains("c2VjcmV0")
 }
 
+test "nothing that's said at startup depends on a token, however NEIGHBORS is written" {
+  layout = each(
+    "bole:TOKEN",
+    "TOKEN:bole",
+    "TOKEN",
+    "bole=TOKEN",
+    "bole:TOKEN,piassa:TOKEN",
+    "bole=TOKEN piassa:0123456789abcdef",
+    `{"TOKEN":"bole"}`,
+    `{"bole":"TOKEN"}`,
+    `{"TOKEN":`,
+  )
+  ending = each("", "/==", "0".repeat(64))
+  expect startup_with(layout.replace("TOKEN", "0123456789abcde0{ending}"))
+    == startup_with(layout.replace("TOKEN", "fedcba9876543210{ending}"))
+}
+
 test "a bad line closes the connection, and the lines after it aren't run" {
   with_cell(() => {
     reply = write_bytes("bole", "dial abebe\ncall abebe\n", 1s)
