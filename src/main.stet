@@ -19,11 +19,12 @@ data Options is cli.Cli {
   policy: Policy,
 }
 
+// The error doesn't repeat a bad name, since that may be a token in the wrong place.
 fn neighbors_of(tokens: config.Tokens) -> List<Neighbor> {
   tokens.names().map(name => {
     Neighbor.of(name) else fail config.exit_error(
       2,
-      "NEIGHBORS has the name {name}, which isn't 1 to 64 letters, digits or + - . : _",
+      "NEIGHBORS has a name that isn't 1 to 64 letters, digits or + - . : _",
     )
   })
 }
