@@ -1,4 +1,9 @@
 // Reads the settings and starts the listener.
+//
+// The cell is edited in place, where a panic would end the server and lose every session. The next
+// line has the guards proved in every module, which it only does if it's in main's file.
+must only panic explicitly
+
 import cli
 import net
 import tasks

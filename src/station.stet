@@ -1,9 +1,4 @@
 // The one cell that all connections share. It carries out each request, and words its reply.
-//
-// The cell is edited in place, where a panic would end the server and lose every session. The next
-// line rules that out, here and in the modules that this one imports.
-must only panic explicitly
-
 import server/config
 import ./cell { Cell, is_unused, is_valid_report }
 import ./names { Neighbor, SessionId }
