@@ -129,6 +129,10 @@ pub type Cell {
   claim every method { @policy == old @policy }
 
 pub fn Cell.new(policy: Policy, neighbors: [Neighbor]) -> Cell {
+  // The other claims read their limits from the cell, so those have to be the ones that were set.
+  claim result.policy == policy
+  claim every neighbor in neighbors { result.tuner.thresholds.get(neighbor) == policy.threshold }
+
   Cell { policy, tuner: Tuner(policy, neighbors) }
 }
 

@@ -154,6 +154,32 @@ fn answer(
     (cell.reservations.get(id)?.source == caller) == (old cell.free_places() > 0)
   }
 
+  // Each timer that a request starts has its whole length, and no request turns one back.
+  claim every id, session in cell.sessions {
+    was = (old cell.sessions).get(id)
+    (session.last_heard == now or session.last_heard == was?.last_heard)
+      and if session.move is some(move) and was?.move is none {
+        move.expires == now + cell.policy.move_timeout
+      }
+  }
+
+  claim every id, held in cell.reservations {
+    (old cell.reservations).get(id) == held or held.expires == now + cell.policy.reservation_timeout
+  }
+
+  claim if request is :drop(id, :here) and (old cell.sessions).has(id) {
+    cell.sessions.get(id)?.last_heard == now
+  }
+
+  // Only a drop or a return moves a threshold, and no request changes a setting.
+  claim identical(cell.tuner, old cell.tuner) or match request {
+    :drop(_, _) => true
+    :call(id) | :arrive(id) => (old cell.departures).has(id)
+    else => false
+  }
+
+  claim cell.policy == old cell.policy
+
   // A question changes nothing.
   claim if request is :moves | :session(_) | :status | :neighbors { identical(cell, old cell) }
 
