@@ -1,6 +1,6 @@
 // The one cell that all connections share. It carries out each request, and words its reply.
 import server/config
-import ./cell { Cell, is_unused, is_valid_report }
+import ./cell { Cell, Reservation, Session, is_unused, is_valid_report }
 import ./names { Neighbor, SessionId }
 import ./protocol { Request }
 import ./signals
@@ -45,6 +45,24 @@ fn Station.respond(edit self, caller: Neighbor, request: Request) -> Text {
   // Each request is answered once, and no check here can turn it away first.
   claim answer.calls.size == 1 and last answer returned reply and reply == result
 
+  // Besides the request, only its own timeout ends a session, a move or a reservation.
+  claim last answer(now: at) returned _ and every id, was in old @cell.sessions {
+    at - was.last_heard >= @cell.policy.silence_timeout or match @cell.sessions.get(id) {
+      none => may_end_session(request, caller, id, was)
+      some(session) => if was.move is some(move) and at < move.expires {
+        session.move == move or may_settle_move(request, caller, id, was)
+      }
+    }
+  }
+
+  claim last answer(now: at) returned _ and every id, held in old @cell.reservations {
+    @cell.reservations.get(id) == held
+      or may_change_reservation(request, caller, id, held)
+      or at >= held.expires
+  }
+
+  claim @cell.policy == old @cell.policy
+
   now = Clock.monotonic()
   if now >= @next_sweep {
     @cell.expire(now)
@@ -76,11 +94,7 @@ fn answer(
 
   // A session ends only when its new cell confirms it, or a caller declares it lost.
   claim every id, was in old cell.sessions {
-    cell.sessions.has(id) or match request {
-      :confirm(named) => named == id and was.move?.target == caller
-      :drop(named, reconnection) => named == id and reconnection is not :here
-      else => false
-    }
+    cell.sessions.has(id) or may_end_session(request, caller, id, was)
   }
 
   // A move starts only on that phone's report, and to a neighbor whose lead has lasted.
@@ -95,19 +109,14 @@ fn answer(
 
   // A move stays as it is until its target answers, or its phone drops.
   claim every id, was in old cell.sessions {
-    was.move is none or cell.sessions.get(id)?.move == was.move or match request {
-      :confirm(named) | :decline(named) => named == id and was.move?.target == caller
-      :drop(named, _) => named == id
-      else => false
-    }
+    was.move is none
+      or cell.sessions.get(id)?.move == was.move
+      or may_settle_move(request, caller, id, was)
   }
 
   // Only its own neighbor can renew, complete or cancel a reservation.
   claim every id, held in old cell.reservations {
-    cell.reservations.get(id) == held or match request {
-      :offer(named) | :arrive(named) | :cancel(named) => named == id and held.source == caller
-      else => false
-    }
+    cell.reservations.get(id) == held or may_change_reservation(request, caller, id, held)
   }
 
   // A session starts only on an arrival that was promised, or a call that leaves the handover room.
@@ -185,6 +194,34 @@ fn answer(
 
   if is_short and asks_for_place(cell, request) { return "refused out_of_memory" }
   carry_out(edit cell, caller, request, now) catch refusal { "refused {refusal.name}" }
+}
+
+spec fn may_end_session(request: Request, caller: Neighbor, id: SessionId, was: Session) -> Bool {
+  match request {
+    :confirm(named) => named == id and was.move?.target == caller
+    :drop(named, reconnection) => named == id and reconnection is not :here
+    else => false
+  }
+}
+
+spec fn may_settle_move(request: Request, caller: Neighbor, id: SessionId, was: Session) -> Bool {
+  match request {
+    :confirm(named) | :decline(named) => named == id and was.move?.target == caller
+    :drop(named, _) => named == id
+    else => false
+  }
+}
+
+spec fn may_change_reservation(
+  request: Request,
+  caller: Neighbor,
+  id: SessionId,
+  held: Reservation,
+) -> Bool {
+  match request {
+    :offer(named) | :arrive(named) | :cancel(named) => named == id and held.source == caller
+    else => false
+  }
 }
 
 fn asks_for_place(cell: Cell, request: Request) -> Bool {
