@@ -3,7 +3,9 @@
 ## Open questions
 - **How does a call end normally?** SPEC.md releases a session only when its new cell confirms or it's declared lost, so there's no hang-up. A caller ends a call by declaring it lost, which moves no threshold but is counted as a drop.
 - **Should anything survive a restart?** SPEC.md doesn't ask for it, and an experiment should start from a known state. So each start is an empty cell with its starting thresholds.
-- **Who places new calls and reports drops?** The only callers are neighbors, so any of them may, for any phone.
+- **Who places new calls and reports drops?** The only callers are neighbors, so any of them may, for any phone. So one neighbor can end any session, and two calls and drops take another neighbor's threshold from 3 dB to 1. The alternative is to accept `drop ID at N` only from N.
+- **Can two neighbors pass along the same reports, over 2 s apart?** Each late copy is taken as a reset of the phone's clock, so that phone never moves, however long a neighbor leads. A late batch of old reports can also start a move again after a decline. The alternative is to refuse every report that isn't newer than the last. A phone whose clock was reset, or that sent one bad time, would then be refused until it's lost.
+- **Is a handover too late if the cell asked in time, and the neighbor declined or didn't answer?** A drop at that neighbor is `too_late`, and lowers its threshold, though asking sooner may not have helped. The alternative is a verdict that moves no threshold.
 
 ## What must always hold
 1. The cell never takes on more than it can carry: its sessions and reservations together stay within its capacity.
@@ -12,6 +14,7 @@
 4. The cell keeps my session until the cell that I was sent to confirms it, or it's declared lost.
 5. One brief signal spike never moves my phone.
 6. A neighbor's threshold never leaves the set limits. It falls only when a handover came too late, and rises only when one came too soon.
+7. A shortage of memory only turns away new calls and offers. A phone that has a place is still heard and handed over.
 
 ## Other rules
 - Repeating an offer renews its reservation, and takes no second place.
