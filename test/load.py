@@ -11,8 +11,8 @@ from contextlib import contextmanager
 
 CAPACITY = 100_000
 HANDOVER_ROOM = 10_000
-NAMES = [f"n{i}" for i in range(20)]
-TOKENS = {name: secrets.token_hex(16) for name in NAMES}
+TOKENS = {f"n{i}": secrets.token_hex(16) for i in range(129)}
+NAMES = list(TOKENS)[:20]
 BATCH = 200  # Lines sent before reading their replies, few enough that neither side blocks.
 SHORT_SILENCE = 10  # Seconds, which is many times what it takes to use up the memory.
 BRIEF_TIMEOUT = 2  # Seconds. On a slow machine, the cell just gets less full before it empties.
@@ -157,18 +157,26 @@ def confirm_when_short(neighbors):
     assert all_at_once("confirmations", neighbors, each_session("confirm {s}")) == {"released": moves}
 
 
-def move_when_short(neighbors):
+def move_when_short(neighbors, at_least=10_000):
     """Every phone that was admitted can move on, even if all of its neighbors begin to lead."""
     served = ask_of_each("call", neighbors, CAPACITY)["serving"]
     assert neighbors[0].ask("call one-more") == "refused out_of_memory"
-    assert served > 10_000
+    assert served > at_least
+
+    admitted = {}
+    for n in neighbors:
+        replies = n.ask_all([f"session {s}" for s in ids("call", n.name, neighbors, CAPACITY)])
+        admitted[n.name] = [reply.split()[1] for reply in replies if reply.startswith("serving")]
 
     def reports(name):
         levels = " ".join(f"{n.name}={-60 if n.name == name else -80}" for n in neighbors)
-        sessions = ids("call", name, neighbors, CAPACITY)
-        return [f"report {s} {ms} -100 {levels}" for s in sessions for ms in [0, 250, 500]]
+        return [f"report {s} {ms} -100 {levels}" for s in admitted[name] for ms in [0, 250, 500]]
 
     assert all_at_once("reports", neighbors, reports)["move"] == served
+    for n in neighbors:
+        listed = min(len(admitted[n.name]), 1_000)
+        assert n.ask("moves") == f"moves {listed}"
+        assert all(n.read().startswith("move ") for _ in range(listed))
     assert ask_of_each("confirm", neighbors, CAPACITY)["released"] == served
 
 
@@ -254,6 +262,11 @@ for scenario in [run_out_of_memory, arrive_when_short, confirm_when_short, move_
     for count, memory in [(1, "64M"), (4, "64M"), (20, "128M")]:
         with running_cell(names=NAMES[:count], STET_MEMORY=memory) as everyone:
             scenario(everyone)
+
+# Leads take the most memory when there's one more of them than a power of two.
+for count in [17, 33, 65, 129]:
+    with running_cell(names=list(TOKENS)[:count], STET_MEMORY="16M") as everyone:
+        move_when_short(everyone, at_least=300)
 
 with running_cell({"--silence-timeout": f"{SHORT_SILENCE}s"}, STET_MEMORY="64M") as everyone:
     recover_memory(everyone)
