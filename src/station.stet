@@ -14,7 +14,7 @@ const max_listed_moves = 1_000
 
 // These are more than a session's record takes, and a lead's without its neighbor's name.
 const bytes_per_session = 256
-const bytes_per_lead = 128
+const bytes_per_lead = 192
 
 pub shared port SharedStation = Station { respond }
 

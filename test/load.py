@@ -223,8 +223,8 @@ def places_after(history, timeout, verb):
 def refill_after_emptying():
     """However a cell filled and emptied, it has about as much room as a new one."""
     when_new = {verb: places_after(sending(), None, verb) for verb in ["call", "offer"]}
-    shares = {
-        label: round(places_after(history, timeout, verb) / when_new[verb], 2)
+    missing = {
+        label: when_new[verb] - places_after(history, timeout, verb)
         for label, history, timeout, verb in [
             ("dropped calls", sending("call", "drop"), None, "offer"),
             ("silent calls", sending("call"), "--silence-timeout", "offer"),
@@ -234,7 +234,9 @@ def refill_after_emptying():
             ("settled moves", handing_over(), "--settling-time", "call"),
         ]
     }
-    assert min(shares.values()) >= 0.98, shares
+
+    # A process that has been busy keeps about 1,000 places' worth, however large its tables were.
+    assert max(missing.values()) < 2_000, missing
 
 
 @contextmanager
@@ -259,7 +261,7 @@ with running_cell() as everyone:
     hand_over(everyone)
 
 for scenario in [run_out_of_memory, arrive_when_short, confirm_when_short, move_when_short]:
-    for count, memory in [(1, "64M"), (4, "64M"), (20, "128M")]:
+    for count, memory in [(1, "64M"), (4, "64M"), (20, "192M")]:
         with running_cell(names=NAMES[:count], STET_MEMORY=memory) as everyone:
             scenario(everyone)
 
