@@ -41,14 +41,31 @@ class Neighbor:
         return self.ask_all([line])[0]
 
 
+def replies_to(neighbors, lines_for):
+    """Has all the neighbors send their lines at once, and returns each one's replies."""
+    with ThreadPoolExecutor(len(neighbors)) as pool:
+        return dict(pool.map(lambda n: (n.name, n.ask_all(lines_for(n.name))), neighbors))
+
+
 def all_at_once(label, neighbors, lines_for):
     """Has each neighbor send its lines, and counts the replies by their first word."""
     start = time.monotonic()
-    with ThreadPoolExecutor(len(neighbors)) as pool:
-        batches = pool.map(lambda neighbor: neighbor.ask_all(lines_for(neighbor.name)), neighbors)
+    batches = replies_to(neighbors, lines_for).values()
     counts = Counter(reply.split()[0] for batch in batches for reply in batch)
     print(f"{label}: {dict(counts)} in {time.monotonic() - start:.1f}s")
     return counts
+
+
+def ids_in(replies, word):
+    """Returns the session ids that each neighbor got this reply for."""
+    return {
+        name: [reply.split()[1] for reply in batch if reply.startswith(word)]
+        for name, batch in replies.items()
+    }
+
+
+def total_of(batches):
+    return sum(len(batch) for batch in batches.values())
 
 
 def ids(prefix, name, neighbors, total):
@@ -110,6 +127,15 @@ def hand_over(neighbors):
     assert f"{target.name} threshold=10 too_late=0 too_early={calls} " in listing[0]
 
 
+def admit_until_short(neighbors, lines_for):
+    """Returns the calls that each neighbor got in."""
+    replies = replies_to(neighbors, lines_for)
+
+    # A later call can't show this. The cell is right at its limit, and its use of memory drifts.
+    assert any("refused out_of_memory" in batch for batch in replies.values())
+    return ids_in(replies, "serving")
+
+
 def use_up_memory(neighbors):
     levels = " ".join(f"{neighbor.name}=-80" for neighbor in neighbors)
 
@@ -117,25 +143,25 @@ def use_up_memory(neighbors):
         sessions = ids("call", name, neighbors, CAPACITY)
         return [line for s in sessions for line in [f"call {s}", f"report {s} 0 -100 {levels}"]]
 
-    counts = all_at_once("short of memory", neighbors, calls_and_reports)
-    assert neighbors[0].ask("call one-more") == "refused out_of_memory"
-    return counts
+    return total_of(admit_until_short(neighbors, calls_and_reports))
 
 
 def run_out_of_memory(neighbors):
     """A cell that's short of memory turns new work away, and keeps the sessions that it has."""
-    counts = use_up_memory(neighbors)
-    assert counts["serving"] > 0 and counts["refused"] > 0
-    assert neighbors[0].ask("status").startswith(f"status active={counts['serving']} ")
+    served = use_up_memory(neighbors)
+    assert served > 0
+    assert neighbors[0].ask("status").startswith(f"status active={served} ")
 
 
 def arrive_when_short(neighbors):
     """Every phone that was promised a place gets in, though memory has run out since."""
+    offers = replies_to(neighbors, lambda n: [f"offer {s}" for s in ids("offer", n, neighbors, 70_000)])
+    reserved = ids_in(offers, "reserved")
 
     def each_offer(verb):
-        return lambda n: [f"{verb} {s}" for s in ids("offer", n, neighbors, 70_000)]
+        return lambda n: [f"{verb} {s}" for s in reserved[n]]
 
-    promised = all_at_once("offers", neighbors, each_offer("offer"))["reserved"]
+    promised = total_of(reserved)
     assert promised > 10_000
     use_up_memory(neighbors)
     assert all_at_once("renewals", neighbors, each_offer("offer"))["reserved"] == promised
@@ -159,14 +185,13 @@ def confirm_when_short(neighbors):
 
 def move_when_short(neighbors, at_least=10_000):
     """Every phone that was admitted can move on, even if all of its neighbors begin to lead."""
-    served = ask_of_each("call", neighbors, CAPACITY)["serving"]
-    assert neighbors[0].ask("call one-more") == "refused out_of_memory"
-    assert served > at_least
 
-    admitted = {}
-    for n in neighbors:
-        replies = n.ask_all([f"session {s}" for s in ids("call", n.name, neighbors, CAPACITY)])
-        admitted[n.name] = [reply.split()[1] for reply in replies if reply.startswith("serving")]
+    def calls(name):
+        return [f"call {s}" for s in ids("call", name, neighbors, CAPACITY)]
+
+    admitted = admit_until_short(neighbors, calls)
+    served = total_of(admitted)
+    assert served > at_least
 
     def reports(name):
         levels = " ".join(f"{n.name}={-60 if n.name == name else -80}" for n in neighbors)
@@ -177,7 +202,8 @@ def move_when_short(neighbors, at_least=10_000):
         listed = min(len(admitted[n.name]), 1_000)
         assert n.ask("moves") == f"moves {listed}"
         assert all(n.read().startswith("move ") for _ in range(listed))
-    assert ask_of_each("confirm", neighbors, CAPACITY)["released"] == served
+    counts = all_at_once("confirmations", neighbors, lambda n: [f"confirm {s}" for s in admitted[n]])
+    assert counts == {"released": served}
 
 
 def recover_memory(neighbors):
