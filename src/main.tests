@@ -8,26 +8,24 @@ const neighbor_names: List<Text> = ["bole", "merkato", "piassa"]
 
 fn token_of(name: Str) -> Text { "{name}-0123456789abcdef" }
 
-fn neighbors_setting() -> Text {
-  "NEIGHBORS={neighbor_names.map(name => "{name}:{token_of(name)}").join(",")}"
+// Starts a cell, and signs each neighbor in on a connection that has its name.
+fn with_neighbors(names: [Text], flags: [Text], scenario: fn()) {
+  neighbors = "NEIGHBORS={names.map(name => "{name}:{token_of(name)}").join(",")}"
+  scenarios.run(main, settings: [neighbors, "--listen=127.0.0.1:8090"] + flags, () => {
+    for name in names {
+      expect send(name, "hello {token_of(name)}") == "welcome {name}"
+    }
+
+    scenario()
+  })
 }
 
-// Starts a cell with three places, one of which is kept for handovers. Each neighbor is signed in
-// on a connection that has its name.
+// This cell has three places, one of which is kept for handovers.
 fn with_cell(scenario: fn()) {
-  neighbors = neighbors_setting()
-  scenarios.run(
-    main,
-    settings: [neighbors, "--listen=127.0.0.1:8090", "--capacity=3", "--handover-room=1"],
-    () => {
-      for name in neighbor_names {
-        expect send(name, "hello {token_of(name)}") == "welcome {name}"
-      }
-
-      scenario()
-    },
-  )
+  with_neighbors(neighbor_names, ["--capacity=3", "--handover-room=1"], scenario)
 }
+
+fn with_default_cell(scenario: fn()) { with_neighbors(["bole", "piassa"], [], scenario) }
 
 // Sends a line on the named connection, and returns the reply. This takes 100 ms.
 fn send(connection: Str, line: Str) -> Text {
@@ -168,6 +166,58 @@ test "one spike moves nothing, even if every neighbor passes it along" {
       wait(400ms)
       expect send(name, "report abebe 40 -100 bole=-40") == "refused stale_report"
     }
+  })
+}
+
+// Bole reports three times that `target` is 10 dB stronger, which starts a move.
+fn lead(id: Str, target: Str, from_ms: Int) {
+  replies = [0, 250, 500].map(ms => send("bole", "report {id} {from_ms + ms} -100 {target}=-90"))
+  expect replies == ["stay {id}", "stay {id}", "move {id} {target}"]
+}
+
+test "a report that's relayed late doesn't hold up a move" {
+  with_default_cell(() => {
+    _ = send("bole", "call a")
+    expect send("bole", "report a 10000 -100 bole=-90") == "stay a"
+    expect send("bole", "report a 10250 -100 bole=-90") == "stay a"
+    expect send("piassa", "report a 7250 -100 bole=-110") == "refused stale_report"
+    expect send("bole", "report a 10500 -100 bole=-90") == "move a bole"
+  })
+}
+
+test "a late batch of old reports doesn't start a move" {
+  with_default_cell(() => {
+    _ = send("bole", "call a")
+    lead("a", "bole", from_ms: 0)
+    _ = send("bole", "decline a")
+    expect send("bole", "report a 10000 -60 bole=-120") == "stay a"
+    for ms in [0, 250, 500] {
+      expect send("piassa", "report a {ms} -100 bole=-90") == "refused stale_report"
+    }
+
+    expect send("bole", "session a") == "serving a"
+  })
+}
+
+test "a phone's time only starts again with a new session" {
+  with_default_cell(() => {
+    _ = send("bole", "call a")
+    expect send("bole", "report a 900000 -80") == "stay a"
+    expect send("bole", "drop a here") == "serving a coverage"
+    expect send("bole", "report a 0 -80") == "refused stale_report"
+    _ = send("bole", "drop a\ncall a")
+    expect send("bole", "report a 0 -80") == "stay a"
+  })
+}
+
+test "a phone whose clock went back is lost to silence, though it keeps reporting" {
+  with_default_cell(() => {
+    _ = send("bole", "call a\nreport a 1000000000000000 -80")
+    wait(59s)
+    expect send("bole", "report a 0 -80 gondar=-80") == "refused unknown_neighbor"
+    expect send("bole", "report a 0 -80") == "refused stale_report"
+    wait(1s)
+    expect send("bole", "report a 1000 -80") == "refused unknown_session"
   })
 }
 
