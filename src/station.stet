@@ -154,6 +154,13 @@ fn answer(
       }
   }
 
+  // A late copy changes nothing, so it can't start, delay or prevent a move.
+  claim if request is :report(id, report) and (old cell.sessions).get(id) is some(was) {
+    every heard in was.tracker.history {
+      if report.at <= heard.report.at { identical(cell, old cell) }
+    }
+  }
+
   // While there's memory, a new call or offer is taken if there's room for it.
   claim if not is_short and request is :call(id) and is_unused(old cell, id) {
     cell.sessions.has(id) == (old cell.free_places() > cell.policy.handover_room)

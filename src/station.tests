@@ -155,7 +155,7 @@ fn has_lasted(reports: [Heard], neighbor: Str, trigger_ms: Int) -> Bool {
 fn Model.report(edit self, id: Str, phone_ms: Int, margins: [(Text, Int)]) -> Text {
   if not @serves(id) { return "refused unknown_session" }
   if margins.any(((name, _)) => name == stranger) { return "refused unknown_neighbor" }
-  if @phones[id].reports.last() is some(last) and 0 <= last.phone_ms - phone_ms <= 2_000 {
+  if @phones[id].reports.last() is some(last) and phone_ms <= last.phone_ms {
     return "refused stale_report"
   }
 
@@ -284,7 +284,7 @@ fn Model.random_request(edit self, edit rng: random.Rng, caller: Str) -> (Text, 
       step = if rng.below(5) > 0 {
         250
       } else {
-        pick(edit rng, [-2_001, -2_000, 0, 1, 249, 2_000, 2_001])
+        pick(edit rng, [-100_000, -2_001, -2_000, -1, 0, 1, 249, 2_000, 2_001])
       }
 
       phone_ms = (@phones[id].reports.last()?.phone_ms else 10_000_000) + step
