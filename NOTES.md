@@ -4,7 +4,6 @@
 - **How does a call end normally?** SPEC.md releases a session only when its new cell confirms or it's declared lost, so there's no hang-up. A caller ends a call by declaring it lost, which moves no threshold but is counted as a drop.
 - **Should anything survive a restart?** SPEC.md doesn't ask for it, and an experiment should start from a known state. So each start is an empty cell with its starting thresholds.
 - **Who places new calls and reports drops?** The only callers are neighbors, so any of them may, for any phone. So one neighbor can end any session, and two calls and drops take another neighbor's threshold from 3 dB to 1. The alternative is to accept `drop ID at N` only from N.
-- **Can two neighbors pass along the same reports, over 2 s apart?** Each late copy is taken as a reset of the phone's clock, so that phone never moves, however long a neighbor leads. A late batch of old reports can also start a move again after a decline. The alternative is to refuse every report that isn't newer than the last. A phone whose clock was reset, or that sent one bad time, would then be refused until it's lost.
 - **Is a handover too late if the cell asked in time, and the neighbor declined or didn't answer?** A drop at that neighbor is `too_late`, and lowers its threshold, though asking sooner may not have helped. The alternative is a verdict that moves no threshold.
 
 ## What must always hold
@@ -15,6 +14,7 @@
 5. One brief signal spike never moves my phone.
 6. A neighbor's threshold never leaves the set limits. It falls only when a handover came too late, and rises only when one came too soon.
 7. A shortage of memory only turns away new calls and offers. A phone that has a place is still heard and handed over.
+8. A late copy of a report never starts, delays or prevents a move, as long as its session lasts.
 
 ## Other rules
 - Repeating an offer renews its reservation, and takes no second place.
@@ -23,7 +23,6 @@
 - A confirmation that comes after the move's timeout is refused, and the session stays here.
 - If two neighbors are equally strong, the phone goes to the one that its last report lists first.
 - A report that leaves a neighbor out ends that neighbor's lead.
-- A report is stale if its time is that of the last one, or up to 2 s before. One from further back is taken as a reset of the phone's clock, and every lead starts again.
 - Only an admission, an accepted report or `drop ID here` restarts a session's silence timer. A session that's lost to silence gets no verdict.
 - `drop ID here` withdraws a pending move. For a phone that was already released it only gives a verdict, and the phone needs a `call` or an `offer` to get back in.
 - A completed move is judged at most once, by the first drop or return that follows it. A return counts whether it comes by a handover or as a new call.

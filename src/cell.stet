@@ -329,7 +329,7 @@ pub fn Cell.hear_report(edit self, id: SessionId, report: Report, now: Monotonic
 pub spec fn is_valid_report(cell: Cell, id: SessionId, report: Report) -> Bool {
   cell.sessions.get(id) is some(session)
     and (every name, _ in report.levels { cell.tuner.thresholds.has(name) })
-    and not signals.is_repeated(session.tracker.history, report)
+    and signals.is_newest(session.tracker.history, report)
 }
 
 pub fn Cell.confirm_move(edit self, caller: Neighbor, id: SessionId, now: MonotonicTime) {

@@ -30,6 +30,10 @@ pub type Tracker {
   pub readonly restarts: ProofOnly<SpecMap<Neighbor, Restart>> = proof_only(SpecMap()),
 }
   claim @latest == @history.last()?.report.at
+
+  // Time only goes forward.
+  claim every heard in @history { @latest is some(latest) and heard.report.at <= latest }
+
   claim every neighbor, lead in @leads {
     1 <= lead.reports <= @history.size
       and @history[@history.size - lead.reports].report.at == lead.since
@@ -61,7 +65,7 @@ spec fn leads_in(heard: Heard, neighbor: Neighbor) -> Bool {
     and level > heard.report.serving + threshold
 }
 
-// There's no gap of over 2 s between the two, and the phone's clock wasn't reset.
+// The two are in order, with no gap of over 2 s between them.
 spec fn is_soon_after(earlier: Heard, later: Heard) -> Bool {
   earlier.report.at < later.report.at and later.report.at - earlier.report.at <= 2s
 }
@@ -124,17 +128,15 @@ pub spec fn is_one_spike(history: [Heard], neighbor: Neighbor, time: Duration) -
   }
 }
 
-// The report's time is that of the last one, or up to 2 s before.
-pub spec fn is_repeated(history: [Heard], report: Report) -> Bool {
-  history.last() is some(last) and report.at <= last.report.at and last.report.at - report.at <= 2s
+pub spec fn is_newest(history: [Heard], report: Report) -> Bool {
+  every heard in history { report.at > heard.report.at }
 }
 
 pub fn Tracker.new() -> Tracker { Tracker {} }
 
-// A stale report is a repeat, or was overtaken on its way. One from further back means that the
-// phone's clock was reset, and has to be taken, or one bad time would block every later report.
+// A stale report is a repeat, or was overtaken on its way. A clock that was reset looks the same.
 pub fn Tracker.is_stale(self, report: Report) -> Bool {
-  @latest is some(latest) and 0s <= latest - report.at <= max_report_gap
+  @latest is some(latest) and report.at <= latest
 }
 
 fn Report.is_led_by(self, neighbor: Neighbor, level: Dbm, thresholds: Thresholds) -> Bool {
@@ -142,10 +144,11 @@ fn Report.is_led_by(self, neighbor: Neighbor, level: Dbm, thresholds: Thresholds
 }
 
 pub fn Tracker.record(edit self, report: Report, thresholds: Thresholds) {
+  proved require not @is_stale(report)
   claim identical(@history, old @history + [Heard { report, thresholds }])
   claim identical(@restarts, old @restarts)
 
-  follows_on = @latest is some(latest) and 0s < report.at - latest <= max_report_gap
+  follows_on = @latest is some(latest) and report.at - latest <= max_report_gap
   var leads = Map<Neighbor, Lead>()
   for neighbor, level in report.levels {
     if report.is_led_by(neighbor, level, thresholds) {

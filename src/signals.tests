@@ -9,7 +9,8 @@ fn Tracker.hear(edit self, ms: Int, margins: [(Neighbor, Int)]) -> Neighbor? {
     thresholds[neighbor] = 3
   }
 
-  @record(Report { at: ms * 1ms, serving: -100, levels }, thresholds)
+  report = Report { at: ms * 1ms, serving: -100, levels }
+  if not @is_stale(report) { @record(report, thresholds) }
   @best_target(500ms)
 }
 
@@ -44,8 +45,14 @@ test "a dip, a gap or a report without the neighbor starts its lead again" {
   expect tracker.hear(500, [(bole, 9)]) is none
 }
 
-test "a time far in the future neither triggers a move nor blocks one" {
-  expect first_move([(0, 9), (1, 9), (9_000_000_000, 9), (2, 9), (300, 9), (502, 9)]) == 502
+test "a time far in the future triggers no move, and makes the reports after it stale" {
+  expect first_move([(0, 9), (1, 9), (9_000_000_000, 9), (2, 9), (300, 9), (502, 9)]) is none
+}
+
+test "a late report neither adds to a lead nor breaks it" {
+  late = (each(0, 4_999, 5_000), each(-5, 100))
+  expect first_move([(5_000, 100), late, (5_500, 100)]) is none
+  expect first_move([(5_000, 100), (5_001, 100), late, (5_500, 100)]) == 5_500
 }
 
 test "a spike moves nothing, however high it is and however often it's reported" {
@@ -70,6 +77,5 @@ test "a spike can't take over another neighbor's move" {
 
 test "separate spikes don't add up to a lead" {
   expect first_move([(0, 100), (3_000, 100), (6_000, 100), (9_000, 100)]) is none
-  expect first_move([(5_000, 100), (5_001, 100), (0, 100), (5_500, 100)]) is none
   expect first_move(List.filled_by(20, i => (i * 250, if i % 3 == 2 { -5 } else { 100 }))) is none
 }
