@@ -224,7 +224,7 @@ fn Cell.admit(edit self, id: SessionId, now: MonotonicTime, arrived: MonotonicTi
   @admitted += 1
 
   departure = try @departures.swap_remove(id)
-  verdict = Verdict.mistimed(:quick_return, departure.target)
+  verdict = Verdict.blame(:quick_return, departure.target)
   @tuner.learn(verdict, @policy)
   verdict
 }
@@ -233,7 +233,7 @@ fn Cell.admit(edit self, id: SessionId, now: MonotonicTime, arrived: MonotonicTi
 // forgotten, and the verdict is learned from.
 spec fn judges_return(before: Cell, after: Cell, id: SessionId, verdict: Verdict?) -> Bool {
   is_due = match before.departures.get(id) {
-    some(departure) => verdict == Verdict.mistimed(:quick_return, departure.target)
+    some(departure) => verdict == Verdict.blame(:quick_return, departure.target)
     none => verdict is none
   }
 

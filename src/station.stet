@@ -279,7 +279,7 @@ fn carry_out(edit cell: Cell, caller: Neighbor, request: Request, now: Monotonic
 fn with_verdict(reply: Str, verdict: Verdict?) -> Text {
   match verdict {
     none => reply
-    some(:mistimed(fault, neighbor)) => "{reply} {fault.name} {neighbor}"
+    some(:blame(fault, neighbor)) => "{reply} {fault.name} {neighbor}"
     some(:coverage) => "{reply} coverage"
     some(:bad_arrival) => "{reply} bad_arrival"
   }

@@ -19,10 +19,10 @@ pub fn Tuner.count(self, neighbor: Neighbor, fault: Fault) -> Int {
 }
 
 pub fn Tuner.learn(edit self, verdict: Verdict, policy: Policy) {
-  proved require if verdict is :mistimed(_, blamed) { @knows(blamed) }
+  proved require if verdict is :blame(_, blamed) { @knows(blamed) }
   claim counts_fault(old self, self, verdict)
 
-  :mistimed(fault, neighbor) = verdict else return
+  :blame(fault, neighbor) = verdict else return
   nudged = @thresholds[neighbor] + step(fault)
   @thresholds[neighbor] = nudged.clamp(policy.min_threshold, policy.max_threshold)
   @faults.increment((neighbor, fault))
@@ -39,8 +39,8 @@ table step(fault: Fault) -> Int {
 pub spec fn moves_as_told(before: Tuner, after: Tuner, verdict: Verdict?, policy: Policy) -> Bool {
   counts_fault(before, after, verdict) and every neighbor, was in before.thresholds {
     expected = match verdict {
-      some(:mistimed(:too_late, blamed)) if blamed == neighbor => max(was - 1, policy.min_threshold)
-      some(:mistimed(_, blamed)) if blamed == neighbor => min(was + 1, policy.max_threshold)
+      some(:blame(:too_late, blamed)) if blamed == neighbor => max(was - 1, policy.min_threshold)
+      some(:blame(_, blamed)) if blamed == neighbor => min(was + 1, policy.max_threshold)
       else => was
     }
 
@@ -53,7 +53,7 @@ spec fn counts_fault(before: Tuner, after: Tuner, verdict: Verdict?) -> Bool {
   opaque
 
   every key: (Neighbor, Fault) {
-    added = if verdict == Verdict.mistimed(key.1, key.0) { 1 } else { 0 }
+    added = if verdict == Verdict.blame(key.1, key.0) { 1 } else { 0 }
     (after.faults.get(key) else 0) == min((before.faults.get(key) else 0) + added, Int.max_value())
   }
 }

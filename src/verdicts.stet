@@ -11,7 +11,7 @@ pub type Fault =
   | quick_return  // The phone was handed to the neighbor, and was soon admitted here again.
 
 pub type Verdict =
-  | mistimed(Fault, Neighbor)
+  | blame(Fault, Neighbor)
   | coverage     // No other cell would have done better.
   | bad_arrival  // The phone had only just been handed here, so the fault is its last cell's.
 
@@ -25,12 +25,12 @@ pub spec fn is_due(verdict: Verdict, progress: Progress, reconnection: Reconnect
   went_astray = reconnection is :at(found) and sent_to is some(target) and found != target
   was_held_back = reconnection is :at(_) and not went_astray and not was_released
   (verdict is :bad_arrival) == (was_held_back and had_just_arrived) and every neighbor: Neighbor {
-    (verdict == :mistimed(:too_late, neighbor))
+    (verdict == :blame(:too_late, neighbor))
         == (was_held_back and not had_just_arrived and reconnection == :at(neighbor))
-      and (verdict == :mistimed(:too_early, neighbor))
+      and (verdict == :blame(:too_early, neighbor))
         == (sent_to == neighbor and reconnection is :here)
-      and (verdict == :mistimed(:wrong_cell, neighbor)) == (sent_to == neighbor and went_astray)
-      and verdict != :mistimed(:quick_return, neighbor)
+      and (verdict == :blame(:wrong_cell, neighbor)) == (sent_to == neighbor and went_astray)
+      and verdict != :blame(:quick_return, neighbor)
   }
 }
 
@@ -42,7 +42,7 @@ pub fn judge_drop(
 ) -> Verdict {
   // A cell is only blamed for being late to the neighbor that the phone went on to choose, and for
   // being hasty to one that it didn't.
-  claim if result is :mistimed(fault, neighbor) {
+  claim if result is :blame(fault, neighbor) {
     if fault is :too_late {
       reconnection == :at(neighbor)
     } else {
@@ -55,20 +55,20 @@ pub fn judge_drop(
   }
 
   match reconnection {
-    :at(found) => if has_just_arrived { :bad_arrival } else { :mistimed(:too_late, found) }
+    :at(found) => if has_just_arrived { :bad_arrival } else { :blame(:too_late, found) }
     :here | :nowhere => :coverage
   }
 }
 
 // Judges the drop of a session that was just sent to `target`.
 pub fn judge_drop_after_move(target: Neighbor, reconnection: Reconnection) -> Verdict {
-  claim if result is :mistimed(fault, neighbor) {
+  claim if result is :blame(fault, neighbor) {
     fault is not :too_late and neighbor == target and reconnection != :at(target)
   }
 
   match reconnection {
-    :here => :mistimed(:too_early, target)
-    :at(found) => if found == target { :coverage } else { :mistimed(:wrong_cell, target) }
+    :here => :blame(:too_early, target)
+    :at(found) => if found == target { :coverage } else { :blame(:wrong_cell, target) }
     :nowhere => :coverage
   }
 }
