@@ -317,6 +317,69 @@ test "after a late handover, phones move to that neighbor sooner" {
   })
 }
 
+test "a neighbor that declined a session doesn't get a lower threshold from its drop" {
+  with_default_cell(() => {
+    _ = send("bole", "call a")
+    lead("a", "bole", from_ms: 0)
+    _ = send("bole", "decline a")
+    lead("a", "bole", from_ms: 750)
+    expect send("bole", "drop a at bole") == "lost a not_taken bole"
+    expect send("bole", "neighbors").lines()[1]
+      == "neighbor bole threshold=3 too_late=0 too_early=0 wrong_cell=0 quick_return=0 not_taken=1"
+    expect send("bole", "status").ends_with("lost=1")
+
+    _ = send("bole", "call a")
+    lead("a", "bole", from_ms: 0)
+    expect send("bole", "drop a at bole") == "lost a too_late bole"
+    expect send("bole", "neighbors").contains("bole threshold=2 ")
+  })
+}
+
+test "each decline counts against its own neighbor" {
+  with_default_cell(() => {
+    _ = send("bole", "call a")
+    lead("a", "bole", from_ms: 0)
+    _ = send("bole", "decline a")
+    lead("a", "piassa", from_ms: 750)
+    expect send("piassa", "decline a") == "serving a"
+    expect send("bole", "drop a at bole") == "lost a not_taken bole"
+
+    _ = send("bole", "call b")
+    lead("b", "bole", from_ms: 0)
+    _ = send("bole", "decline b")
+    expect send("bole", "drop b at piassa") == "lost b too_late piassa"
+  })
+}
+
+test "a decline doesn't hide a bad arrival or a wrong cell" {
+  with_default_cell(() => {
+    _ = send("bole", "offer a\narrive a")
+    lead("a", "bole", from_ms: 0)
+    _ = send("bole", "decline a")
+    expect send("bole", "drop a at bole") == "lost a bad_arrival"
+
+    _ = send("bole", "call b")
+    lead("b", "bole", from_ms: 0)
+    _ = send("bole", "decline b")
+    lead("b", "piassa", from_ms: 750)
+    expect send("bole", "drop b at bole") == "lost b wrong_cell piassa"
+  })
+}
+
+test "a move that ran out counts for the settling time from its deadline" {
+  with_neighbors(["bole", "piassa"], ["--move-timeout=200ms", "--settling-time=2s"], () => {
+    _ = send("bole", "call a")
+    lead("a", "bole", from_ms: 0)
+    wait(1s)
+    expect send("bole", "drop a at bole") == "lost a not_taken bole"
+
+    _ = send("bole", "call b")
+    lead("b", "bole", from_ms: 0)
+    wait(3s)
+    expect send("bole", "drop b at bole") == "lost b too_late bole"
+  })
+}
+
 test "each neighbor's threshold stops at its limit" {
   with_cell(() => {
     for _ in 0..9 {
