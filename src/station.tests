@@ -32,6 +32,7 @@ data Phone {
   heard_ms: Int = 0,
   arrived_ms: Int? = none,
   reports: List<Heard> = [],
+  not_taken: List<(Text, Int)> = [],  // Each is who declined a move or let it run out, and when.
   left_for: Text? = none,
   left_ms: Int = 0,
 }
@@ -48,7 +49,7 @@ data Model {
 fn Model.threshold(self, neighbor: Str) -> Int {
   var threshold: Int = @policy.threshold
   for (blamed, fault) in @faults {
-    if blamed != neighbor { continue }
+    if blamed != neighbor or fault == "not_taken" { continue }
     if fault == "too_late" and threshold > @policy.min_threshold { threshold -= 1 }
     if fault != "too_late" and threshold < @policy.max_threshold { threshold += 1 }
   }
@@ -88,7 +89,10 @@ fn Model.wait(edit self, ms: Int) {
     age = @now_ms - @phones[id].since_ms
     match @phones[id].place {
       :expected(_) => if age >= @policy.reservation_timeout.ms() { @put(id, :away) }
-      :moving(_) => if age >= @policy.move_timeout.ms() { @withdraw_move(id) }
+      :moving(target) => if age >= @policy.move_timeout.ms() {
+        @phones[id].not_taken.push((target, @phones[id].since_ms + @policy.move_timeout.ms()))
+        @withdraw_move(id)
+      }
       :away | :here => {}
     }
 
@@ -132,6 +136,7 @@ fn Model.answer(edit self, caller: Str, verb: Str, id: Str) -> Text {
       "released {id}"
     }
     ("decline", :moving(target)) if target == caller => {
+      @phones[id].not_taken.push((caller, @now_ms))
       @withdraw_move(id)
       "serving {id}"
     }
@@ -179,12 +184,17 @@ fn Model.drop(edit self, id: Str, found: Str) -> Text {
   sent_to = if @phones[id].place is :moving(target) { some(target) } else { @phones[id].left_for }
   if not @serves(id) and sent_to is none { return "refused unknown_session" }
 
+  was_not_taken = @phones[id].not_taken.any(((name, ms)) => {
+    name == found and @now_ms - ms < @policy.settling_time.ms()
+  })
+
   verdict = match (sent_to, found) {
     (_, "") | (none, "here") => "coverage"
     (some(target), "here") => @blame("too_early", target)
     (some(target), _) if target != found => @blame("wrong_cell", target)
     _ if not @serves(id) => "coverage"
-    else => if is_new { "bad_arrival" } else { @blame("too_late", found) }
+    _ if is_new => "bad_arrival"
+    else => @blame(if was_not_taken { "not_taken" } else { "too_late" }, found)
   }
 
   if not @serves(id) {
@@ -229,7 +239,7 @@ fn Model.neighbors(self) -> Text {
   var text = "neighbors 3"
   for name in neighbor_names {
     text += "\nneighbor {name} threshold={@threshold(name)}"
-    for kind in ["too_late", "too_early", "wrong_cell", "quick_return"] {
+    for kind in ["too_late", "too_early", "wrong_cell", "quick_return", "not_taken"] {
       text += " {kind}={@faults.count(((blamed, fault)) => blamed == name and fault == kind)}"
     }
   }
@@ -355,11 +365,42 @@ test "every reply matches under any flags" (seed: u64) {
 test "a long run matches too, and reaches every verdict, refusal and state" {
   words = compare_with_model(small_policy, 1, 20_000)
   wanted = """
-    too_late too_early wrong_cell quick_return coverage bad_arrival
+    too_late too_early wrong_cell quick_return not_taken coverage bad_arrival
     full duplicate no_reservation unknown_session unknown_neighbor stale_report no_move out_of_memory
     unknown expected serving moving departed several_moves
     """
   expect wanted.words().filter(word => not words.has(word)).is_empty()
+}
+
+// The runs above seldom have several failed moves in one session, so this one is about little else.
+test "every verdict matches for a phone that its neighbors keep failing to take" (seed: u64) {
+  var rng = random.new(seed)
+  policy = Policy { ..random_policy(edit rng), handover_room: 0, time_to_trigger: 500ms }
+  var station = Station(Cell(policy, neighbor_names.map(name => Neighbor(name))))
+  var model = Model { policy }, phone_ms = 0
+  for _ in 0..200 {
+    name = pick(edit rng, neighbor_names)
+    expect station.ask(name, "call abebe") == model.answer(name, "call", "abebe")
+    match rng.below(10) {
+      0 => expect station.ask(name, "drop abebe at {name}") == model.drop("abebe", name)
+      1 => expect station.ask(name, "drop abebe here") == model.drop("abebe", "here")
+      2 | 3 => {
+        ms = 500 * (1 + rng.below(8))
+        _ = tasks.sleep(ms * 1ms)
+        model.wait(ms)
+      }
+      4 | 5 => for caller in neighbor_names {
+        expect station.ask(caller, "decline abebe") == model.answer(caller, "decline", "abebe")
+      }
+      else => for _ in 0..3 {
+        phone_ms += 250
+        expect station.ask(name, "report abebe {phone_ms} -100 {name}=-80")
+          == model.report("abebe", phone_ms, [(name, 20)])
+      }
+    }
+  }
+
+  expect station.ask("bole", "neighbors") == model.neighbors()
 }
 
 test "a neighbor is told of its thousand most urgent moves" {
@@ -451,4 +492,16 @@ test "a timeout never ends early, and is acted on within 10 ms" {
   expect station.ask("bole", "session abebe") == before
   _ = tasks.sleep(11ms)
   expect station.ask("bole", "session abebe") == after
+}
+
+test "a move counts as not taken from its deadline, whenever the last sweep was" {
+  (delay, verdict) =
+    each((4_999ms, "too_late"), (5s, "not_taken"), (9_999ms, "not_taken"), (10s, "too_late"))
+  since_sweep = each(0ms, 5ms, 4s)
+  var station = default_station()
+  for line in move_abebe.lines() { _ = station.ask("bole", line) }
+  _ = tasks.sleep(delay - since_sweep)
+  _ = station.ask("bole", "status")
+  _ = tasks.sleep(since_sweep)
+  expect station.ask("bole", "drop abebe at bole") == "lost abebe {verdict} bole"
 }
