@@ -4,7 +4,6 @@
 - **How does a call end normally?** SPEC.md releases a session only when its new cell confirms or it's declared lost, so there's no hang-up. A caller ends a call by declaring it lost, which moves no threshold but is counted as a drop.
 - **Should anything survive a restart?** SPEC.md doesn't ask for it, and an experiment should start from a known state. So each start is an empty cell with its starting thresholds.
 - **Who places new calls and reports drops?** The only callers are neighbors, so any of them may, for any phone. So one neighbor can end any session, and two calls and drops take another neighbor's threshold from 3 dB to 1. The alternative is to accept `drop ID at N` only from N.
-- **Is a handover too late if the cell asked in time, and the neighbor declined or didn't answer?** A drop at that neighbor is `too_late`, and lowers its threshold, though asking sooner may not have helped. The alternative is a verdict that moves no threshold.
 
 ## What must always hold
 1. The cell never takes on more than it can carry: its sessions and reservations together stay within its capacity.
@@ -13,8 +12,9 @@
 4. The cell keeps my session until the cell that I was sent to confirms it, or it's declared lost.
 5. One brief signal spike never moves my phone.
 6. A neighbor's threshold never leaves the set limits. It falls only when a handover came too late, and rises only when one came too soon.
-7. A shortage of memory only turns away new calls and offers. A phone that has a place is still heard and handed over.
+7. A shortage of memory only turns away new calls and offers, even when every neighbor has declined every phone. A phone that has a place is still heard and handed over.
 8. A late copy of a report never starts, delays or prevents a move, as long as its session lasts.
+9. A neighbor's threshold never falls over a phone that it has just failed to take.
 
 ## Other rules
 - Repeating an offer renews its reservation, and takes no second place.
@@ -27,4 +27,4 @@
 - `drop ID here` withdraws a pending move. For a phone that was already released it only gives a verdict, and the phone needs a `call` or an `offer` to get back in.
 - A completed move is judged at most once, by the first drop or return that follows it. A return counts whether it comes by a handover or as a new call.
 - A fault is counted even if the threshold is already at its limit.
-- A timeout never ends early, and may end about 10 ms late.
+- A timeout never ends early, and may end about 10 ms late. Until then an overdue move can still be confirmed, declined or withdrawn, but a drop at its target is already `not_taken` and not `too_late`.

@@ -1,5 +1,6 @@
 // The cell: whom it serves, and every way in which that can change. Nothing here waits or reads the
 // clock. A request that's refused changes nothing, so each method makes its checks first.
+import ./misses { Misses }
 import ./names { Neighbor, SessionId }
 import ./policy { Policy }
 import ./signals { Heard, Report, Tracker }
@@ -27,6 +28,7 @@ pub data Session {
   arrived: MonotonicTime?,  // This is none for a call that began here.
   tracker: Tracker = Tracker(),
   move: Move? = none,
+  misses: Misses = Misses(),
 }
 
 // A session that has moved on, but whose drop or return would still be blamed on that move.
@@ -91,6 +93,15 @@ pub type Cell {
       match (old @sessions).get(id) {
         some(was) => identical(session.tracker.history, was.tracker.history)
         none => session.tracker.history.size == 0
+      }
+    }
+  }
+
+  // A session starts with no misses, and only a decline or a move's timeout changes them.
+  claim every method except [decline_move, expire] {
+    every id, _ in @sessions {
+      every neighbor: Neighbor {
+        last_miss(self, id, neighbor) == last_miss(old self, id, neighbor)
       }
     }
   }
@@ -352,10 +363,11 @@ pub fn Cell.confirm_move(edit self, caller: Neighbor, id: SessionId, now: Monoto
   @departures[id] = Departure { target: caller, expires: now + @policy.settling_time }
 }
 
-pub fn Cell.decline_move(edit self, caller: Neighbor, id: SessionId) {
+pub fn Cell.decline_move(edit self, caller: Neighbor, id: SessionId, now: MonotonicTime) {
   claim succeeds == ((old @sessions).get(id)?.move?.target == caller)
   claim if succeeds {
     @sessions[id].is_withdrawn_from((old @sessions)[id])
+      and @sessions[id].misses.has_recorded((old @sessions)[id].misses, caller, now, @tuner)
   } else {
     identical(self, old self)
   }
@@ -363,6 +375,7 @@ pub fn Cell.decline_move(edit self, caller: Neighbor, id: SessionId) {
   claim keeps_other_sessions(old self, self, id)
 
   @check_moving_to(caller, id)
+  @sessions[id].misses.record(caller, now, @tuner)
   @sessions[id].abandon_move()
 }
 
@@ -472,7 +485,7 @@ pub fn Cell.drop(
 
 spec fn progress_of(cell: Cell, id: SessionId, now: MonotonicTime) -> Progress? {
   if cell.departures.get(id) is some(departure) {
-    return Progress { sent_to: departure.target, was_released: true, had_just_arrived: false }
+    return Progress { sent_to: departure.target, was_released: true }
   }
 
   session = try cell.sessions.get(id)
@@ -480,7 +493,28 @@ spec fn progress_of(cell: Cell, id: SessionId, now: MonotonicTime) -> Progress? 
     sent_to: session.move?.target,
     was_released: false,
     had_just_arrived: session.arrived is some(time) and now - time < cell.policy.settling_time,
+    just_missed_by: cell.tuner.thresholds.keys()
+      .filter(name => has_just_missed(cell, id, name, now)),
   }
+}
+
+pub spec fn last_miss(cell: Cell, id: SessionId, neighbor: Neighbor) -> MonotonicTime? {
+  (try cell.sessions.get(id)).misses.latest(neighbor, cell.tuner)
+}
+
+// Within the settling time, the neighbor declined a move of this session or let one run out.
+pub spec fn has_just_missed(
+  cell: Cell,
+  id: SessionId,
+  neighbor: Neighbor,
+  now: MonotonicTime,
+) -> Bool {
+  latest = match cell.sessions.get(id)?.move {
+    some(move) if move.target == neighbor and move.expires <= now => some(move.expires)
+    else => last_miss(cell, id, neighbor)
+  }
+
+  latest is some(time) and now - time < cell.policy.settling_time
 }
 
 // Returns none unless the cell has this session, or has only just released it.
@@ -497,11 +531,26 @@ fn Cell.judge_drop(
 
   if @sessions.get(id) is some(session) {
     has_just_arrived = session.arrived is some(arrived) and now - arrived < @policy.settling_time
-    return verdicts.judge_drop(session.move?.target, has_just_arrived, reconnection)
+    was_just_missed = reconnection is :at(found)
+      and session.missed_at(found, now, @tuner) is some(missed)
+      and now - missed < @policy.settling_time
+    return verdicts.judge_drop(
+      session.move?.target,
+      has_just_arrived,
+      reconnection,
+      was_just_missed,
+    )
   }
 
   departure = try @departures.get(id)
   verdicts.judge_drop_after_move(departure.target, reconnection)
+}
+
+// A move is missed at its deadline, even if no sweep has withdrawn it yet.
+fn Session.missed_at(self, neighbor: Neighbor, now: MonotonicTime, tuner: Tuner) -> MonotonicTime? {
+  if @move is some(move) and move.target == neighbor and now >= move.expires { return move.expires }
+
+  @misses.latest(neighbor, tuner)
 }
 
 // Ends whatever has run out of time, and declares the silent sessions lost.
@@ -522,7 +571,7 @@ pub fn Cell.expire(edit self, now: MonotonicTime) {
   }
 
   claim every id, session in @sessions {
-    (old @sessions).get(id) is some(was) and session.is_swept_from(was, now)
+    (old @sessions).get(id) is some(was) and session.is_swept_from(was, now, @tuner)
   }
 
   @reservations.retain((_, reservation) => now < reservation.expires)
@@ -532,21 +581,25 @@ pub fn Cell.expire(edit self, now: MonotonicTime) {
   @sessions.retain((_, session) => now - session.last_heard < @policy.silence_timeout)
   @lost += served - @sessions.size
 
-  for _, edit session in @sessions { session.expire_move(now) }
+  for _, edit session in @sessions { session.expire_move(now, @tuner) }
 }
 
-fn Session.expire_move(edit self, now: MonotonicTime) {
-  claim @is_swept_from(old self, now)
+fn Session.expire_move(edit self, now: MonotonicTime, tuner: Tuner) {
+  claim @is_swept_from(old self, now, tuner)
 
-  if @move is some(move) and now >= move.expires { @abandon_move() }
+  if @move is some(move) and now >= move.expires {
+    @misses.record(move.target, move.expires, tuner)
+    @abandon_move()
+  }
 }
 
-// A move is withdrawn when its own time is up, and no sooner.
-spec fn Session.is_swept_from(self, before: Session, now: MonotonicTime) -> Bool {
+// A move is withdrawn when its own time is up, and no sooner. That's when its target missed it.
+spec fn Session.is_swept_from(self, before: Session, now: MonotonicTime, tuner: Tuner) -> Bool {
   opaque
 
   if before.move is some(move) and now >= move.expires {
     @is_withdrawn_from(before)
+      and @misses.has_recorded(before.misses, move.target, move.expires, tuner)
   } else {
     identical(self, before)
   }

@@ -390,9 +390,9 @@ test "each neighbor's threshold stops at its limit" {
 
     expect send("bole", "neighbors").lines() == [
       "neighbors 3",
-      "neighbor bole threshold=10 too_late=0 too_early=0 wrong_cell=0 quick_return=9",
-      "neighbor merkato threshold=3 too_late=0 too_early=0 wrong_cell=0 quick_return=0",
-      "neighbor piassa threshold=1 too_late=9 too_early=0 wrong_cell=0 quick_return=0",
+      "neighbor bole threshold=10 too_late=0 too_early=0 wrong_cell=0 quick_return=9 not_taken=0",
+      "neighbor merkato threshold=3 too_late=0 too_early=0 wrong_cell=0 quick_return=0 not_taken=0",
+      "neighbor piassa threshold=1 too_late=9 too_early=0 wrong_cell=0 quick_return=0 not_taken=0",
     ]
   })
 }

@@ -1,6 +1,6 @@
 // The one cell that all connections share. It carries out each request, and words its reply.
 import server/config
-import ./cell { Cell, Reservation, Session, is_unused, is_valid_report }
+import ./cell { Cell, Reservation, Session, has_just_missed, is_unused, is_valid_report, last_miss }
 import ./names { Neighbor, SessionId }
 import ./protocol { Request }
 import ./signals
@@ -12,9 +12,10 @@ const sweep_interval = 10ms
 
 const max_listed_moves = 1_000
 
-// These are more than a session's record takes, and a lead's without its neighbor's name.
+// These are more than each record takes, not counting the neighbor's name in a lead.
 const bytes_per_session = 256
 const bytes_per_lead = 192
+const bytes_per_miss = 24
 
 pub shared port SharedStation = Station { respond }
 
@@ -26,9 +27,11 @@ pub type Station {
 
 pub fn Station.new(take cell: Cell) -> Station {
   // A phone that has a place is never refused for lack of memory. So enough is kept free for each
-  // one to arrive, and for every neighbor to lead in its reports.
+  // one to arrive, and for every neighbor to lead in its reports and to fail to take it.
   var spare_bytes_per_place = bytes_per_session
-  for name, _ in cell.tuner.thresholds { spare_bytes_per_place += bytes_per_lead + Text(name).size }
+  for name, _ in cell.tuner.thresholds {
+    spare_bytes_per_place += bytes_per_lead + Text(name).size + bytes_per_miss
+  }
 
   Station { cell, spare_bytes_per_place }
 }
@@ -196,6 +199,19 @@ fn answer(
 
   claim cell.policy == old cell.policy
 
+  // A neighbor's threshold never falls over a phone that it has just failed to take.
+  claim if request is :drop(id, _) {
+    every neighbor, was in old cell.tuner.thresholds {
+      if has_just_missed(old cell, id, neighbor, now) {
+        cell.tuner.thresholds.get(neighbor) is some(threshold) and threshold >= was
+      }
+    }
+  }
+
+  claim if request is :decline(id) and (old cell.sessions).get(id)?.move?.target == caller {
+    last_miss(cell, id, caller) == now
+  }
+
   // A question changes nothing.
   claim if request is :moves | :session(_) | :status | :neighbors { identical(cell, old cell) }
 
@@ -263,7 +279,7 @@ fn carry_out(edit cell: Cell, caller: Neighbor, request: Request, now: Monotonic
       "released {id}"
     }
     :decline(id) => {
-      cell.decline_move(caller, id)
+      cell.decline_move(caller, id, now)
       "serving {id}"
     }
     :drop(id, reconnection) => {

@@ -1,4 +1,4 @@
-// Each neighbor's switching threshold, and the faults that have moved it.
+// Each neighbor's switching threshold, and the faults that have been counted against it.
 import ./names { Neighbor }
 import ./policy { Decibels, Policy }
 import ./verdicts { Fault, Verdict }
@@ -32,13 +32,15 @@ pub fn Tuner.learn(edit self, verdict: Verdict, policy: Policy) {
 table step(fault: Fault) -> Int {
   :too_late                                  => -1
   :too_early or :wrong_cell or :quick_return => 1
+  :not_taken                                 => 0
 }
 
-// Only the blamed neighbor's threshold moves. It falls by 1 dB if the handover was late, and
-// otherwise rises by 1 dB, unless it's at that limit already. The fault is counted either way.
+// Only the blamed neighbor's threshold moves. It falls by 1 dB if the handover was late, and rises
+// by 1 dB if it was hasty, unless it's at that limit already. Every fault is counted.
 pub spec fn moves_as_told(before: Tuner, after: Tuner, verdict: Verdict?, policy: Policy) -> Bool {
   counts_fault(before, after, verdict) and every neighbor, was in before.thresholds {
     expected = match verdict {
+      some(:blame(:not_taken, _)) => was
       some(:blame(:too_late, blamed)) if blamed == neighbor => max(was - 1, policy.min_threshold)
       some(:blame(_, blamed)) if blamed == neighbor => min(was + 1, policy.max_threshold)
       else => was

@@ -9,6 +9,7 @@ pub type Fault =
   | too_early     // The phone dropped on being handed to the neighbor, and came back here.
   | wrong_cell    // The phone dropped on being handed to the neighbor, and went to another.
   | quick_return  // The phone was handed to the neighbor, and was soon admitted here again.
+  | not_taken     // The neighbor had just failed to take the phone, which dropped and went there.
 
 pub type Verdict =
   | blame(Fault, Neighbor)
@@ -16,17 +17,23 @@ pub type Verdict =
   | bad_arrival  // The phone had only just been handed here, so the fault is its last cell's.
 
 // How far a phone had got when it dropped.
-pub spec data Progress { sent_to: Neighbor?, was_released: Bool, had_just_arrived: Bool }
+pub spec data Progress {
+  sent_to: Neighbor?,
+  was_released: Bool,
+  had_just_arrived: Bool = false,
+  just_missed_by: List<Neighbor> = [],
+}
 
 // README.md's table of verdicts. Each is given exactly when its row applies, which leaves
 // `coverage` for any other drop.
 pub spec fn is_due(verdict: Verdict, progress: Progress, reconnection: Reconnection) -> Bool {
-  Progress { sent_to, was_released, had_just_arrived } = progress
+  Progress { sent_to, was_released, had_just_arrived, just_missed_by } = progress
   went_astray = reconnection is :at(found) and sent_to is some(target) and found != target
   was_held_back = reconnection is :at(_) and not went_astray and not was_released
   (verdict is :bad_arrival) == (was_held_back and had_just_arrived) and every neighbor: Neighbor {
-    (verdict == :blame(:too_late, neighbor))
-        == (was_held_back and not had_just_arrived and reconnection == :at(neighbor))
+    was_needed = was_held_back and not had_just_arrived and reconnection == :at(neighbor)
+    (verdict == :blame(:too_late, neighbor)) == (was_needed and not just_missed_by.has(neighbor))
+      and (verdict == :blame(:not_taken, neighbor)) == (was_needed and just_missed_by.has(neighbor))
       and (verdict == :blame(:too_early, neighbor))
         == (sent_to == neighbor and reconnection is :here)
       and (verdict == :blame(:wrong_cell, neighbor)) == (sent_to == neighbor and went_astray)
@@ -35,15 +42,17 @@ pub spec fn is_due(verdict: Verdict, progress: Progress, reconnection: Reconnect
 }
 
 // Judges the drop of a session that this cell still had. `target` is where it had been told to go.
+// `was_just_missed` says whether the neighbor that the phone found had just failed to take it.
 pub fn judge_drop(
   target: Neighbor?,
   has_just_arrived: Bool,
   reconnection: Reconnection,
+  was_just_missed: Bool,
 ) -> Verdict {
-  // A cell is only blamed for being late to the neighbor that the phone went on to choose, and for
-  // being hasty to one that it didn't.
+  // A handover is only late or not taken if the phone went on to choose that neighbor, and only
+  // hasty if it didn't.
   claim if result is :blame(fault, neighbor) {
-    if fault is :too_late {
+    if fault is :too_late | :not_taken {
       reconnection == :at(neighbor)
     } else {
       target == neighbor and reconnection != :at(neighbor)
@@ -55,7 +64,8 @@ pub fn judge_drop(
   }
 
   match reconnection {
-    :at(found) => if has_just_arrived { :bad_arrival } else { :blame(:too_late, found) }
+    :at(_) if has_just_arrived => :bad_arrival
+    :at(found) => :blame(if was_just_missed { :not_taken } else { :too_late }, found)
     :here | :nowhere => :coverage
   }
 }
