@@ -15,7 +15,7 @@ const max_listed_moves = 1_000
 // These are more than each record takes, not counting the neighbor's name in a lead.
 const bytes_per_session = 256
 const bytes_per_lead = 192
-const bytes_per_miss = 24
+const bytes_per_miss = 16
 
 pub shared port SharedStation = Station { respond }
 

@@ -183,7 +183,24 @@ def confirm_when_short(neighbors):
     assert all_at_once("confirmations", neighbors, each_session("confirm {s}")) == {"released": moves}
 
 
-def move_when_short(neighbors, at_least=10_000):
+def levels_led_by(strongest, neighbors):
+    return " ".join(f"{n.name}={-60 if n.name == strongest else -80}" for n in neighbors)
+
+
+def decline_all(neighbors, sessions):
+    """Has each neighbor in turn decline every phone. Returns a time for the phones' next reports."""
+    ms = 0
+    for turn, n in enumerate(neighbors):
+        levels = levels_led_by(n.name, neighbors)
+        for _ in range(3 if turn == 0 else 1):  # After the first turn, every other lead has lasted.
+            replies = n.ask_all([f"report {s} {ms} -100 {levels}" for s in sessions])
+            ms += 250
+        assert replies == [f"move {s} {n.name}" for s in sessions]
+        assert n.ask_all([f"decline {s}" for s in sessions]) == [f"serving {s}" for s in sessions]
+    return ms + 3_000  # After a gap, every lead starts again.
+
+
+def move_when_short(neighbors, at_least=10_000, after_declines=False):
     """Every phone that was admitted can move on, even if all of its neighbors begin to lead."""
 
     def calls(name):
@@ -192,10 +209,11 @@ def move_when_short(neighbors, at_least=10_000):
     admitted = admit_until_short(neighbors, calls)
     served = total_of(admitted)
     assert served > at_least
+    start = decline_all(neighbors, sum(admitted.values(), [])) if after_declines else 0
 
     def reports(name):
-        levels = " ".join(f"{n.name}={-60 if n.name == name else -80}" for n in neighbors)
-        return [f"report {s} {ms} -100 {levels}" for s in admitted[name] for ms in [0, 250, 500]]
+        levels = levels_led_by(name, neighbors)
+        return [f"report {s} {start + ms} -100 {levels}" for s in admitted[name] for ms in [0, 250, 500]]
 
     assert all_at_once("reports", neighbors, reports)["move"] == served
     for n in neighbors:
@@ -295,6 +313,10 @@ for scenario in [run_out_of_memory, arrive_when_short, confirm_when_short, move_
 for count in [17, 33, 65, 129]:
     with running_cell(names=list(TOKENS)[:count], STET_MEMORY="16M") as everyone:
         move_when_short(everyone, at_least=300)
+
+for count in [1, 4, 17, 129]:
+    with running_cell(names=list(TOKENS)[:count], STET_MEMORY="16M") as everyone:
+        move_when_short(everyone, at_least=300, after_declines=True)
 
 with running_cell({"--silence-timeout": f"{SHORT_SILENCE}s"}, STET_MEMORY="64M") as everyone:
     recover_memory(everyone)
