@@ -485,6 +485,25 @@ test "a token that's put where its name belongs stops the cell, and isn't logged
   expect not output.contains("c2VjcmV0")
 }
 
+// Starts a cell with these neighbors, and returns its reply to the token.
+fn greeting_for(neighbors: Str, token: Str) -> Text {
+  var reply = ""
+  scenarios.run(main, settings: ["NEIGHBORS={neighbors}", "--listen=127.0.0.1:8090"], () => {
+    reply = send("caller", "hello {token}")
+  })
+
+  reply
+}
+
+test "a token that hello can't carry stops the cell, and the longest that it can signs in" {
+  (exit_codes, output) = startup_with("bole:{each("demo token for bole", "x".repeat(4_091))}")
+  expect exit_codes == [2] and output.contains("NEIGHBORS")
+  expect not ["listening", "demo", "bole", "xx"].any(word => output.contains(word))
+
+  longest = "x".repeat(4_090)
+  expect greeting_for("bole:{longest}", longest) == "welcome bole"
+}
+
 test "nothing that's said at startup depends on a token, however NEIGHBORS is written" {
   layout = each(
     "bole:TOKEN",
