@@ -1,4 +1,5 @@
 // These tests run the real main on a simulated network and clock.
+import json
 import tasks
 import server/scenarios { checkpoint, close, send_sigterm, start, wait, write_bytes }
 
@@ -504,6 +505,37 @@ test "a token that hello can't carry stops the cell, and the longest that it can
   expect greeting_for("bole:{longest}", longest) == "welcome bole"
 }
 
+test "the cell starts exactly when a token can sign in, in either form of NEIGHBORS" {
+  (middle, is_word) = each(
+    (" ", false),
+    ("\t", false),
+    ("\r", false),
+    ("\n", false),
+    (" :", false),
+    (": ", false),
+    (":", true),
+    (`{}`, true),
+    (`\u0020`, true),
+    ("ቦሌ", true),
+    ("\u{a0}", true),
+  )
+  size = each(16, 4_090, 4_091)
+  token = "x{middle}{"x".repeat(size - middle.size - 1)}"
+  quoted = json.quote(token)
+  neighbors = each(
+    "bole:{token}",
+    "bole:first,bole:{token},piassa:last",
+    ` {"a,\"b": "piassa", TOKEN: "bole"} `.replace("TOKEN", quoted),
+    `{TOKEN:"bole"}`.replace("TOKEN", quoted.replace(" ", `\u0020`).replace("x", `\u0078`)),
+  )
+  if is_word and size <= 4_090 {
+    expect greeting_for(neighbors, token) == "welcome bole"
+  } else {
+    (exit_codes, output) = startup_with(neighbors)
+    expect exit_codes == [2] and output.contains("NEIGHBORS") and not output.contains("listening")
+  }
+}
+
 test "nothing that's said at startup depends on a token, however NEIGHBORS is written" {
   layout = each(
     "bole:TOKEN",
@@ -516,7 +548,7 @@ test "nothing that's said at startup depends on a token, however NEIGHBORS is wr
     `{"bole":"TOKEN"}`,
     `{"TOKEN":`,
   )
-  ending = each("", "/==", "0".repeat(64))
+  ending = each("", "/==", " 0", "0".repeat(64), "0".repeat(4_090))
   expect startup_with(layout.replace("TOKEN", "0123456789abcde0{ending}"))
     == startup_with(layout.replace("TOKEN", "fedcba9876543210{ending}"))
 }
