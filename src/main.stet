@@ -5,7 +5,9 @@
 must only panic explicitly
 
 import cli
+import json
 import net
+import settings
 import tasks
 import server/config
 import server/listener
@@ -34,10 +36,28 @@ fn neighbors_of(tokens: config.Tokens) -> List<Neighbor> {
   })
 }
 
+// Returns the tokens in a setting that's either NAME:TOKEN pairs, or JSON from tokens to names.
+fn tokens_in(setting: Str) -> List<Text> {
+  if json.try_decode<Map<Text, Text>>(setting) is some(names) { return names.keys() }
+  setting.split(',').filter_map(pair => Text(try pair.cut(':').1))
+}
+
+fn read_tokens() -> config.Tokens {
+  tokens = config.tokens_from_env("NEIGHBORS")
+
+  // That checked the setting's form, but it kept only the tokens' hashes.
+  setting = settings.secret("NEIGHBORS") else panic("tokens_from_env fails if it isn't set")
+  if not tokens_in(setting.expose()).all(token => talk.fits_in_hello(token)) {
+    fail config.exit_error(2, "NEIGHBORS has a token that isn't one word of up to 4,090 bytes")
+  }
+
+  tokens
+}
+
 // The exit code is 2 for a bad setting, and 1 for any other failure.
 fn main() {
   Options { listen: address, policy } = cli.read<Options>("cell")
-  tokens = config.tokens_from_env("NEIGHBORS")
+  tokens = read_tokens()
   with SharedStation = Station(Cell(policy, neighbors_of(tokens))) {
     has_listened = listener.serve(
       address.host,

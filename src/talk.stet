@@ -52,6 +52,11 @@ fn sign_in(edit connection: listener.Connection, tokens: config.Tokens) -> Neigh
   none
 }
 
+pub fn fits_in_hello(token: Str) -> Bool {
+  line = "hello {token}"
+  line.size <= max_line_size and protocol.parse_hello(line) == token
+}
+
 pub fn send_goodbye(socket: net.Conn, reason: listener.EndReason) {
   match reason {
     :full => _ = Net.write(socket, "error busy\n")
