@@ -1,9 +1,7 @@
 # Notes
 
 ## Open questions
-- **How does a call end normally?** SPEC.md releases a session only when its new cell confirms or it's declared lost, so there's no hang-up. A caller ends a call by declaring it lost, which moves no threshold but is counted as a drop.
-- **Should anything survive a restart?** SPEC.md doesn't ask for it, and an experiment should start from a known state. So each start is an empty cell with its starting thresholds.
-- **Who places new calls and reports drops?** The only callers are neighbors, so any of them may, for any phone. So one neighbor can end any session, and two calls and drops take another neighbor's threshold from 3 dB to 1. The alternative is to accept `drop ID at N` only from N.
+None.
 
 ## What must always hold
 1. The cell never takes on more than it can carry: its sessions and reservations together stay within its capacity.
@@ -17,6 +15,8 @@
 9. A neighbor's threshold never falls over a phone that it has just failed to take.
 
 ## Other rules
+- Any neighbor may place a call or report a drop for any phone, since one team plays them all.
+- There's no hang-up. A caller ends a call with `drop ID`, which moves no threshold but counts as lost.
 - Repeating an offer renews its reservation, and takes no second place.
 - A phone that has only a reservation isn't served yet, so its reports are refused.
 - Once a move is asked for, each report repeats it until it's settled, even if the signal recovers, since the target may already be acting on it.
