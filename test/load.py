@@ -224,6 +224,18 @@ def move_when_short(neighbors, at_least=10_000, after_declines=False):
     assert counts == {"released": served}
 
 
+def lapse_when_short(neighbors):
+    """A full cell remembers every move that ran out, though one sweep has to record them all."""
+    target = neighbors[0]
+    calls = [f"call {s}" for s in ids("call", target.name, [target], CAPACITY)]
+    sessions = admit_until_short([target], lambda _: calls)[target.name]
+    levels = levels_led_by(target.name, neighbors)
+    target.ask_all([f"report {s} {ms} -100 {levels}" for ms in [0, 250, 500] for s in sessions])
+    time.sleep(BRIEF_TIMEOUT + 0.1)
+    replies = target.ask_all([f"drop {s} at {target.name}" for s in sessions])
+    assert sessions and replies == [f"lost {s} not_taken {target.name}" for s in sessions]
+
+
 def recover_memory(neighbors):
     """Silent sessions give their memory back, even if the cell is sent nothing but new calls."""
     run_out_of_memory(neighbors)
@@ -317,6 +329,9 @@ for count in [17, 33, 65, 129]:
 for count in [1, 4, 17, 129]:
     with running_cell(names=list(TOKENS)[:count], STET_MEMORY="16M") as everyone:
         move_when_short(everyone, at_least=300, after_declines=True)
+
+with running_cell({"--move-timeout": f"{BRIEF_TIMEOUT}s"}, NAMES[:17], STET_MEMORY="64M") as everyone:
+    lapse_when_short(everyone)
 
 with running_cell({"--silence-timeout": f"{SHORT_SILENCE}s"}, STET_MEMORY="64M") as everyone:
     recover_memory(everyone)
