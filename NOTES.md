@@ -10,9 +10,11 @@ None.
 4. The cell keeps my session until the cell that I was sent to confirms it, or it's declared lost.
 5. One brief signal spike never moves my phone.
 6. A neighbor's threshold never leaves the set limits. It falls only when a handover came too late, and rises only when one came too soon.
-7. A shortage of memory only turns away new calls and offers, even when every neighbor has declined every phone. A phone that has a place is still heard and handed over.
+7. A shortage of memory only turns away new calls and offers, even when every neighbor has declined every phone. A phone that has a place is still heard and handed over, the clock still moves, and no event is lost.
 8. A late copy of a report never starts, delays or prevents a move, as long as its session lasts.
 9. A neighbor's threshold never falls over a phone that it has just failed to take.
+10. On the manual clock, one jump leaves the same cell and history as any smaller steps to the same time, and real waiting changes neither.
+11. Every admission, and every end of a session, makes exactly one event.
 
 ## Other rules
 - Any neighbor may place a call or report a drop for any phone, since one team plays them all.
@@ -27,4 +29,7 @@ None.
 - `drop ID here` withdraws a pending move. For a phone that was already released it only gives a verdict, and the phone needs a `call` or an `offer` to get back in.
 - A completed move is judged at most once, by the first drop or return that follows it. A return counts whether it comes by a handover or as a new call.
 - A fault is counted even if the threshold is already at its limit.
-- A timeout never ends early, and may end about 10 ms late. Until then an overdue move can still be confirmed, declined or withdrawn, but a drop at its target is already `not_taken` and not `too_late`.
+- On either clock, a timeout never ends early, and a request that comes at its deadline or later finds it ended.
+- A timeout that isn't whole milliseconds keeps its exact length. Its event's TIME is rounded down, and the manual clock only ends it at the next whole millisecond.
+- Moves that began at the same moment are equally urgent. `moves` lists them in no promised order, but in the same one whenever a drive is replayed.
+- The history takes all of its memory at startup, so a longer one leaves less for places.
