@@ -310,7 +310,7 @@ pub fn Cell.hear_report(edit self, id: SessionId, report: Report, now: Monotonic
   }
 
   claim if succeeds {
-    heard = Heard { report, thresholds: @tuner.thresholds }
+    heard = Heard { report, thresholds: @tuner.thresholds, max_gap: @policy.report_gap }
     identical(@sessions[id].tracker.history, (old @sessions)[id].tracker.history + [heard])
       and identical(@sessions[id].tracker.restarts, (old @sessions)[id].tracker.restarts)
   }
@@ -328,7 +328,7 @@ pub fn Cell.hear_report(edit self, id: SessionId, report: Report, now: Monotonic
   if session.tracker.is_stale(report) { fail Refusal.stale_report }
 
   session.last_heard = now
-  session.tracker.record(report, @tuner.thresholds)
+  session.tracker.record(report, @tuner.thresholds, @policy.report_gap)
   if session.move is none and session.tracker.best_target(@policy.time_to_trigger) is some(best) {
     session.move = Move { target: best, expires: now + @policy.move_timeout }
   }

@@ -176,6 +176,19 @@ fn lead(id: Str, target: Str, from_ms: Int) {
   expect replies == ["stay {id}", "stay {id}", "move {id} {target}"]
 }
 
+test "sparse reports only move a phone if the report gap allows for them" {
+  (flags, last_reply): (List<Text>, Text) =
+    each((["--report-gap=5120ms"], "move a bole"), ([], "stay a"))
+  with_neighbors(["bole", "piassa"], flags, () => {
+    _ = send("bole", "call a\ncall b")
+    replies = [0, 5_120, 10_240].map(ms => send("bole", "report a {ms} -100 bole=-90"))
+    expect replies == ["stay a", "stay a", last_reply]
+    for ms in [0, 5_121, 10_241] {
+      expect send("bole", "report b {ms} -100 bole=-90") == "stay b"
+    }
+  })
+}
+
 test "a report that's relayed late doesn't hold up a move" {
   with_default_cell(() => {
     _ = send("bole", "call a")
@@ -448,6 +461,7 @@ test "a bad setting stops the cell from starting" {
     ("NEIGHBORS=bole:0123456789abcdef", "--threshold=11"),
     ("NEIGHBORS=bole:0123456789abcdef", "--time-to-trigger=99ms"),
     ("NEIGHBORS=bole:0123456789abcdef", "--move-timeout=0s"),
+    ("NEIGHBORS=bole:0123456789abcdef", "--report-gap=0s"),
     ("OTHER=1", "--capacity=10"),
   )
   scenarios.run(

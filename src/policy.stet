@@ -16,6 +16,7 @@ pub data Policy {
   silence_timeout: Timeout = 60s,          // how long a session may go without a report
   settling_time: Timeout = 5s,             // how long a handover is blamed for a drop or a return
   time_to_trigger: TimeToTrigger = 500ms,  // how long a neighbor has to lead before a move
+  report_gap: Timeout = 2s,                // the longest gap between the reports of one lead
   threshold: Decibels = 3,                 // how many dB a neighbor's lead has to exceed at first
   min_threshold: Decibels = 1,             // the lowest that a threshold may be nudged
   max_threshold: Decibels = 10,            // the highest that a threshold may be nudged

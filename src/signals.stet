@@ -4,9 +4,6 @@ import ./policy { Decibels }
 
 const min_reports = 3
 
-// Reports that are further apart than this say nothing about the time between them.
-const max_report_gap = 2s
-
 pub type Dbm = Int where -200 <= it <= 0
 pub type Thresholds = Map<Neighbor, Decibels>
 
@@ -17,8 +14,8 @@ pub data Report { at: Duration, serving: Dbm, levels: Map<Neighbor, Dbm> }
 // The latest reports, in each of which one neighbor beat this cell by more than its threshold.
 data Lead { since: Duration, reports: Int, level: Dbm }
 
-// A report that was accepted, and the thresholds at that moment.
-pub data Heard { report: Report, thresholds: Thresholds }
+// A report that was accepted, and the settings that it was judged by.
+pub data Heard { report: Report, thresholds: Thresholds, max_gap: Duration }
 
 // How many reports had been heard when a neighbor last had to start its lead again.
 pub spec data Restart { after: Int }
@@ -65,9 +62,9 @@ spec fn leads_in(heard: Heard, neighbor: Neighbor) -> Bool {
     and level > heard.report.serving + threshold
 }
 
-// The two are in order, with no gap of over 2 s between them.
+// The two are in order, and the gap between them isn't too long.
 spec fn is_soon_after(earlier: Heard, later: Heard) -> Bool {
-  earlier.report.at < later.report.at and later.report.at - earlier.report.at <= 2s
+  earlier.report.at < later.report.at and later.report.at - earlier.report.at <= later.max_gap
 }
 
 spec fn has_led_from(history: [Heard], first: Int, neighbor: Neighbor) -> Bool {
@@ -143,12 +140,13 @@ fn Report.is_led_by(self, neighbor: Neighbor, level: Dbm, thresholds: Thresholds
   thresholds.get(neighbor) is some(threshold) and level - @serving > threshold
 }
 
-pub fn Tracker.record(edit self, report: Report, thresholds: Thresholds) {
+// Reports that are more than `max_gap` apart say nothing about the time between them.
+pub fn Tracker.record(edit self, report: Report, thresholds: Thresholds, max_gap: Duration) {
   proved require not @is_stale(report)
-  claim identical(@history, old @history + [Heard { report, thresholds }])
+  claim identical(@history, old @history + [Heard { report, thresholds, max_gap }])
   claim identical(@restarts, old @restarts)
 
-  follows_on = @latest is some(latest) and report.at - latest <= max_report_gap
+  follows_on = @latest is some(latest) and report.at - latest <= max_gap
   var leads = Map<Neighbor, Lead>()
   for neighbor, level in report.levels {
     if report.is_led_by(neighbor, level, thresholds) {
@@ -160,9 +158,9 @@ pub fn Tracker.record(edit self, report: Report, thresholds: Thresholds) {
     }
   }
 
-  spec history = @history + [Heard { report, thresholds }]
+  spec history = @history + [Heard { report, thresholds, max_gap }]
   prove every neighbor: Neighbor {
-    if leads_in(Heard { report, thresholds }, neighbor) {
+    if leads_in(Heard { report, thresholds, max_gap }, neighbor) {
       leads.get(neighbor) is some(lead)
         and if follows_on and @leads.get(neighbor) is some(was) {
           lead.reports == was.reports + 1 and lead.since == was.since
@@ -175,7 +173,7 @@ pub fn Tracker.record(edit self, report: Report, thresholds: Thresholds) {
   prove every neighbor: Neighbor {
     every first in 0..history.size {
       if has_led_from(history, first, neighbor) {
-        leads_in(Heard { report, thresholds }, neighbor)
+        leads_in(Heard { report, thresholds, max_gap }, neighbor)
           and (first == @history.size or (follows_on and has_led_from(@history, first, neighbor)))
       }
     }
@@ -183,7 +181,7 @@ pub fn Tracker.record(edit self, report: Report, thresholds: Thresholds) {
 
   @leads = leads
   @latest = report.at
-  @history = proof_only(@history + [Heard { report, thresholds }])
+  @history = proof_only(@history + [Heard { report, thresholds, max_gap }])
 }
 
 // Returns the strongest neighbor whose lead has lasted. A tie goes to the first in the last report.

@@ -10,7 +10,7 @@ fn Tracker.hear(edit self, ms: Int, margins: [(Neighbor, Int)]) -> Neighbor? {
   }
 
   report = Report { at: ms * 1ms, serving: -100, levels }
-  if not @is_stale(report) { @record(report, thresholds) }
+  if not @is_stale(report) { @record(report, thresholds, max_gap: 2s) }
   @best_target(500ms)
 }
 

@@ -148,7 +148,12 @@ fn answer(
   // it if a lead has lasted.
   claim if request is :report(id, report) and is_valid_report(old cell, id, report) {
     was = (old cell.sessions)[id]
-    heard = signals.Heard { report, thresholds: cell.tuner.thresholds }
+    heard = signals.Heard {
+      report,
+      thresholds: cell.tuner.thresholds,
+      max_gap: cell.policy.report_gap,
+    }
+
     cell.sessions.get(id) is some(session)
       and session.last_heard == now
       and identical(session.tracker.history, was.tracker.history + [heard])

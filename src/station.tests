@@ -144,10 +144,12 @@ fn Model.answer(edit self, caller: Str, verb: Str, id: Str) -> Text {
   }
 }
 
-fn has_lasted(reports: [Heard], neighbor: Str, trigger_ms: Int) -> Bool {
+fn has_lasted(reports: [Heard], neighbor: Str, policy: Policy) -> Bool {
+  trigger_ms = policy.time_to_trigger.ms()
+  gap_ms = policy.report_gap.ms()
   for size in 3..=reports.size {
     run = reports.last_items(size)
-    has_no_gap = every i in 1..size { 0 < run[i].phone_ms - run[i - 1].phone_ms <= 2_000 }
+    has_no_gap = every i in 1..size { 0 < run[i].phone_ms - run[i - 1].phone_ms <= gap_ms }
     always_leads = run.all(heard => heard.leaders.any(((name, _)) => name == neighbor))
     if has_no_gap and always_leads and run[size - 1].phone_ms - run[0].phone_ms >= trigger_ms {
       return true
@@ -168,8 +170,7 @@ fn Model.report(edit self, id: Str, phone_ms: Int, margins: [(Text, Int)]) -> Te
   @phones[id].heard_ms = @now_ms
   @phones[id].reports.push(Heard { phone_ms, leaders })
   for (name, _) in leaders.sorted_by(((_, margin)) => -margin) {
-    if @phones[id].place is :here
-        and has_lasted(@phones[id].reports, name, @policy.time_to_trigger.ms()) {
+    if @phones[id].place is :here and has_lasted(@phones[id].reports, name, @policy) {
       @put(id, :moving(name))
     }
   }
@@ -261,6 +262,7 @@ fn random_policy(edit rng: random.Rng) -> Policy {
     settling_time: timeouts[2],
     silence_timeout: timeouts[3] * pick(edit rng, [1, 10]),
     time_to_trigger: pick(edit rng, [100ms, 251ms, 500ms, 501ms, 750ms, 2_500ms]),
+    report_gap: pick(edit rng, [250ms, 2s, 2s, 5_120ms]),
     min_threshold: limits[0],
     threshold: limits[1],
     max_threshold: limits[2],
@@ -294,7 +296,8 @@ fn Model.random_request(edit self, edit rng: random.Rng, caller: Str) -> (Text, 
       step = if rng.below(5) > 0 {
         250
       } else {
-        pick(edit rng, [-100_000, -2_001, -2_000, -1, 0, 1, 249, 2_000, 2_001])
+        gap = @policy.report_gap.ms()
+        pick(edit rng, [-100_000, -2_001, -2_000, -1, 0, 1, 249, gap, gap + 1])
       }
 
       phone_ms = (@phones[id].reports.last()?.phone_ms else 10_000_000) + step
