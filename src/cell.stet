@@ -1,5 +1,6 @@
 // The cell: whom it serves, and every way in which that can change. Nothing here waits or reads the
 // clock. A request that's refused changes nothing, so each method makes its checks first.
+import ./clock { Time }
 import ./misses { Misses }
 import ./names { Neighbor, SessionId }
 import ./policy { Policy }
@@ -18,21 +19,21 @@ pub type Refusal =
   | no_move           // This session isn't moving to the caller.
 
 // A place that's held for a session that a neighbor has offered.
-pub data Reservation { source: Neighbor, expires: MonotonicTime }
+pub data Reservation { source: Neighbor, expires: Time }
 
 // A request that a neighbor take a session.
-pub data Move { target: Neighbor, expires: MonotonicTime }
+pub data Move { target: Neighbor, expires: Time }
 
 pub data Session {
-  last_heard: MonotonicTime,
-  arrived: MonotonicTime?,  // This is none for a call that began here.
+  last_heard: Time,
+  arrived: Time?,  // This is none for a call that began here.
   tracker: Tracker = Tracker(),
   move: Move? = none,
   misses: Misses = Misses(),
 }
 
 // A session that has moved on, but whose drop or return would still be blamed on that move.
-pub data Departure { target: Neighbor, expires: MonotonicTime }
+pub data Departure { target: Neighbor, expires: Time }
 
 // The most entries that each map has had since it last gave its spare memory back.
 data Peaks { sessions: Size = 0, reservations: Size = 0, departures: Size = 0 }
@@ -155,7 +156,7 @@ pub fn Cell.free_places(self) -> Int {
 
 // ## Admission
 
-pub fn Cell.admit_call(edit self, id: SessionId, now: MonotonicTime) -> Verdict? {
+pub fn Cell.admit_call(edit self, id: SessionId, now: Time) -> Verdict? {
   // **Handover room.** After a new call, all of the room that's kept for handovers is still free.
   claim if succeeds { @free_places() >= @policy.handover_room }
   claim if succeeds {
@@ -175,7 +176,7 @@ pub fn Cell.admit_call(edit self, id: SessionId, now: MonotonicTime) -> Verdict?
 }
 
 // Holds a place for a session that `source` wants to hand over. Repeating an offer renews it.
-pub fn Cell.reserve(edit self, source: Neighbor, id: SessionId, now: MonotonicTime) {
+pub fn Cell.reserve(edit self, source: Neighbor, id: SessionId, now: Time) {
   // A handover may take any place that's free.
   claim if is_unused(old self, id) { succeeds == (old @free_places() > 0) }
   claim if succeeds {
@@ -196,12 +197,7 @@ pub fn Cell.reserve(edit self, source: Neighbor, id: SessionId, now: MonotonicTi
   @reservations[id] = Reservation { source, expires: now + @policy.reservation_timeout }
 }
 
-pub fn Cell.admit_arrival(
-  edit self,
-  source: Neighbor,
-  id: SessionId,
-  now: MonotonicTime,
-) -> Verdict? {
+pub fn Cell.admit_arrival(edit self, source: Neighbor, id: SessionId, now: Time) -> Verdict? {
   // **Promises.** A phone that has a reservation gets in, however full the cell is.
   claim succeeds == ((old @reservations).get(id)?.source == source)
   claim if succeeds {
@@ -228,7 +224,7 @@ pub fn Cell.cancel_reservation(edit self, source: Neighbor, id: SessionId) {
 }
 
 // Starts serving a session. Returns a verdict if that's a quick return.
-fn Cell.admit(edit self, id: SessionId, now: MonotonicTime, arrived: MonotonicTime?) -> Verdict? {
+fn Cell.admit(edit self, id: SessionId, now: Time, arrived: Time?) -> Verdict? {
   proved require @free_places() > 0 and not @holds(id)
 
   @sessions[id] = Session { last_heard: now, arrived }
@@ -281,7 +277,7 @@ spec fn keeps_other_reservations(before: Cell, after: Cell, id: SessionId) -> Bo
 
 // Returns the neighbor that the phone should move to, if any. Until that move is settled, each
 // report repeats it.
-pub fn Cell.hear_report(edit self, id: SessionId, report: Report, now: MonotonicTime) -> Neighbor? {
+pub fn Cell.hear_report(edit self, id: SessionId, report: Report, now: Time) -> Neighbor? {
   // **Spikes.** A phone is only sent to a neighbor whose lead has lasted for the time to trigger.
   claim if succeeds and (old @sessions).get(id)?.move is none and result is some(target) {
     @sessions[id].tracker.has_lasting_lead(target, @policy.time_to_trigger)
@@ -343,7 +339,7 @@ pub spec fn is_valid_report(cell: Cell, id: SessionId, report: Report) -> Bool {
     and signals.is_newest(session.tracker.history, report)
 }
 
-pub fn Cell.confirm_move(edit self, caller: Neighbor, id: SessionId, now: MonotonicTime) {
+pub fn Cell.confirm_move(edit self, caller: Neighbor, id: SessionId, now: Time) {
   // Only the cell that a session was sent to can release it, and it releases no other.
   claim succeeds == ((old @sessions).get(id)?.move?.target == caller)
   claim if succeeds { not @sessions.has(id) } else { identical(self, old self) }
@@ -363,7 +359,7 @@ pub fn Cell.confirm_move(edit self, caller: Neighbor, id: SessionId, now: Monoto
   @departures[id] = Departure { target: caller, expires: now + @policy.settling_time }
 }
 
-pub fn Cell.decline_move(edit self, caller: Neighbor, id: SessionId, now: MonotonicTime) {
+pub fn Cell.decline_move(edit self, caller: Neighbor, id: SessionId, now: Time) {
   claim succeeds == ((old @sessions).get(id)?.move?.target == caller)
   claim if succeeds {
     @sessions[id].is_withdrawn_from((old @sessions)[id])
@@ -383,7 +379,7 @@ pub fn Cell.target_of(self, id: SessionId) -> Neighbor? { @sessions.get(id)?.mov
 
 // Returns the sessions that are waiting for this neighbor to take them, the most urgent first.
 pub fn Cell.moves_to(self, target: Neighbor) -> List<SessionId> {
-  var waiting = List<(MonotonicTime, SessionId)>()
+  var waiting = List<(Time, SessionId)>()
   for id, session in @sessions {
     if session.move is some(move) and move.target == target { waiting.push((move.expires, id)) }
   }
@@ -420,12 +416,7 @@ spec fn keeps_other_sessions(before: Cell, after: Cell, id: SessionId) -> Bool {
 
 // A caller says that a phone's link has dropped. The session is lost, unless the phone found this
 // cell again.
-pub fn Cell.drop(
-  edit self,
-  id: SessionId,
-  reconnection: Reconnection,
-  now: MonotonicTime,
-) -> Verdict {
+pub fn Cell.drop(edit self, id: SessionId, reconnection: Reconnection, now: Time) -> Verdict {
   claim every other, _ in old @sessions {
     @sessions.has(other) == (fails or other != id or reconnection is :here)
   }
@@ -483,7 +474,7 @@ pub fn Cell.drop(
   verdict
 }
 
-spec fn progress_of(cell: Cell, id: SessionId, now: MonotonicTime) -> Progress? {
+spec fn progress_of(cell: Cell, id: SessionId, now: Time) -> Progress? {
   if cell.departures.get(id) is some(departure) {
     return Progress { sent_to: departure.target, was_released: true }
   }
@@ -498,17 +489,12 @@ spec fn progress_of(cell: Cell, id: SessionId, now: MonotonicTime) -> Progress? 
   }
 }
 
-pub spec fn last_miss(cell: Cell, id: SessionId, neighbor: Neighbor) -> MonotonicTime? {
+pub spec fn last_miss(cell: Cell, id: SessionId, neighbor: Neighbor) -> Time? {
   (try cell.sessions.get(id)).misses.latest(neighbor, cell.tuner)
 }
 
 // Within the settling time, the neighbor declined a move of this session or let one run out.
-pub spec fn has_just_missed(
-  cell: Cell,
-  id: SessionId,
-  neighbor: Neighbor,
-  now: MonotonicTime,
-) -> Bool {
+pub spec fn has_just_missed(cell: Cell, id: SessionId, neighbor: Neighbor, now: Time) -> Bool {
   latest = match cell.sessions.get(id)?.move {
     some(move) if move.target == neighbor and move.expires <= now => some(move.expires)
     else => last_miss(cell, id, neighbor)
@@ -518,12 +504,7 @@ pub spec fn has_just_missed(
 }
 
 // Returns none unless the cell has this session, or has only just released it.
-fn Cell.judge_drop(
-  self,
-  id: SessionId,
-  reconnection: Reconnection,
-  now: MonotonicTime,
-) -> Verdict? {
+fn Cell.judge_drop(self, id: SessionId, reconnection: Reconnection, now: Time) -> Verdict? {
   claim match progress_of(self, id, now) {
     some(progress) => result is some(verdict) and verdicts.is_due(verdict, progress, reconnection)
     none => result is none
@@ -547,14 +528,14 @@ fn Cell.judge_drop(
 }
 
 // A move is missed at its deadline, even if no sweep has withdrawn it yet.
-fn Session.missed_at(self, neighbor: Neighbor, now: MonotonicTime, tuner: Tuner) -> MonotonicTime? {
+fn Session.missed_at(self, neighbor: Neighbor, now: Time, tuner: Tuner) -> Time? {
   if @move is some(move) and move.target == neighbor and now >= move.expires { return move.expires }
 
   @misses.latest(neighbor, tuner)
 }
 
 // Ends whatever has run out of time, and declares the silent sessions lost.
-pub fn Cell.expire(edit self, now: MonotonicTime) {
+pub fn Cell.expire(edit self, now: Time) {
   claim every id: SessionId {
     held = (old @reservations).get(id)
     @reservations.get(id) == if held is some(record) and now < record.expires { held } else { none }
@@ -584,7 +565,7 @@ pub fn Cell.expire(edit self, now: MonotonicTime) {
   for _, edit session in @sessions { session.expire_move(now, @tuner) }
 }
 
-fn Session.expire_move(edit self, now: MonotonicTime, tuner: Tuner) {
+fn Session.expire_move(edit self, now: Time, tuner: Tuner) {
   claim @is_swept_from(old self, now, tuner)
 
   if @move is some(move) and now >= move.expires {
@@ -594,7 +575,7 @@ fn Session.expire_move(edit self, now: MonotonicTime, tuner: Tuner) {
 }
 
 // A move is withdrawn when its own time is up, and no sooner. That's when its target missed it.
-spec fn Session.is_swept_from(self, before: Session, now: MonotonicTime, tuner: Tuner) -> Bool {
+spec fn Session.is_swept_from(self, before: Session, now: Time, tuner: Tuner) -> Bool {
   opaque
 
   if before.move is some(move) and now >= move.expires {

@@ -19,6 +19,7 @@ pub type Request =
   | session(SessionId)
   | status
   | neighbors
+  | clock
 
 // Returns the token from a connection's first line, or none if that isn't a greeting.
 pub fn parse_hello(line: [u8]) -> Text? {
@@ -45,6 +46,7 @@ pub fn parse_request(line: [u8]) -> Request? {
     ["session", id] => :session(try SessionId.of(id))
     ["status"] => :status
     ["neighbors"] => :neighbors
+    ["clock"] => :clock
     else => none
   }
 }

@@ -1,6 +1,7 @@
 // The one cell that all connections share. It carries out each request, and words its reply.
 import server/config
 import ./cell { Cell, Reservation, Session, has_just_missed, is_unused, is_valid_report, last_miss }
+import ./clock { CellClock, Time }
 import ./names { Neighbor, SessionId }
 import ./protocol { Request }
 import ./signals
@@ -19,11 +20,7 @@ const bytes_per_miss = 16
 
 pub shared port SharedStation = Station { respond }
 
-pub type Station {
-  cell: Cell,
-  spare_bytes_per_place: Int,
-  next_sweep: MonotonicTime = MonotonicTime.distant_past(),
-}
+pub type Station { cell: Cell, clock: CellClock, spare_bytes_per_place: Int, next_sweep: Time = 0s }
 
 pub fn Station.new(take cell: Cell) -> Station {
   // A phone that has a place is never refused for lack of memory. So enough is kept free for each
@@ -33,17 +30,17 @@ pub fn Station.new(take cell: Cell) -> Station {
     spare_bytes_per_place += bytes_per_lead + Text(name).size + bytes_per_miss
   }
 
-  Station { cell, spare_bytes_per_place }
+  Station { cell, clock: CellClock(), spare_bytes_per_place }
 }
 
 // Callers only see the cell through its replies, so it needs no timer of its own.
 fn Station.respond(edit self, caller: Neighbor, request: Request) -> Text {
   // The cell is given this caller's request, and a time that the clock has reached.
   claim before answer(_, who, asked, at, _) {
-    who == caller and identical(asked, request) and Clock.monotonic returned at
+    who == caller and identical(asked, request) and CellClock.now returned at
   }
 
-  claim before Cell.expire(_, at) { Clock.monotonic returned at }
+  claim before Cell.expire(_, at) { CellClock.now returned at }
 
   // Each request is answered once, and no check here can turn it away first.
   claim answer.calls.size == 1 and last answer returned reply and reply == result
@@ -66,12 +63,12 @@ fn Station.respond(edit self, caller: Neighbor, request: Request) -> Text {
 
   claim @cell.policy == old @cell.policy
 
-  now = Clock.monotonic()
+  now = @clock.now()
   if now >= @next_sweep {
     @cell.expire(now)
 
     // This counts from the end of the sweep, or a slow one would make the next one due at once.
-    @next_sweep = Clock.monotonic() + sweep_interval
+    @next_sweep = @clock.now() + sweep_interval
   }
 
   // These come after the sweep, since that may be the only thing that can free any memory.
@@ -85,13 +82,8 @@ fn Station.is_short_of_memory(self) -> Bool {
   not config.has_memory_for_growth(spare)
 }
 
-fn answer(
-  edit cell: Cell,
-  caller: Neighbor,
-  request: Request,
-  now: MonotonicTime,
-  is_short: Bool,
-) -> Text uses nothing {
+fn answer(edit cell: Cell, caller: Neighbor, request: Request, now: Time, is_short: Bool) -> Text
+    uses nothing {
   // These are the rules as callers see them, so they cover a request that's added later, and a cell
   // that's short of memory.
 
@@ -218,7 +210,9 @@ fn answer(
   }
 
   // A question changes nothing.
-  claim if request is :moves | :session(_) | :status | :neighbors { identical(cell, old cell) }
+  claim if request is :moves | :session(_) | :status | :neighbors | :clock {
+    identical(cell, old cell)
+  }
 
   if is_short and asks_for_place(cell, request) { return "refused out_of_memory" }
   carry_out(edit cell, caller, request, now) catch refusal { "refused {refusal.name}" }
@@ -256,7 +250,7 @@ fn asks_for_place(cell: Cell, request: Request) -> Bool {
   request is :call(_) or (request is :offer(id) and not cell.reservations.has(id))
 }
 
-fn carry_out(edit cell: Cell, caller: Neighbor, request: Request, now: MonotonicTime) -> Text {
+fn carry_out(edit cell: Cell, caller: Neighbor, request: Request, now: Time) -> Text {
   match request {
     :call(id) => with_verdict("serving {id}", cell.admit_call(id, now))
     :offer(id) => {
@@ -294,6 +288,7 @@ fn carry_out(edit cell: Cell, caller: Neighbor, request: Request, now: Monotonic
     :session(id) => describe_session(cell, id)
     :status => describe_cell(cell)
     :neighbors => listing("neighbors", describe_neighbors(cell.tuner).sorted())
+    :clock => "clock {now.ms()}"
   }
 }
 

@@ -316,7 +316,7 @@ fn Station.ask(edit self, caller: Str, line: Str) -> Text {
 
 fn Station.ask_when_short(edit self, caller: Str, line: Str) -> Text {
   request = protocol.parse_request(line) else panic("the test sends only requests")
-  answer(edit @cell, Neighbor(caller), request, Clock.monotonic(), is_short: true)
+  answer(edit @cell, Neighbor(caller), request, @clock.now(), is_short: true)
 }
 
 // Returns each word that appeared in a reply, and `several_moves` if a listing had more than one.
@@ -507,4 +507,12 @@ test "a move counts as not taken from its deadline, whenever the last sweep was"
   _ = station.ask("bole", "status")
   _ = tasks.sleep(since_sweep)
   expect station.ask("bole", "drop abebe at bole") == "lost abebe {verdict} bole"
+}
+
+test "the real clock counts whole milliseconds from the cell's start" {
+  _ = tasks.sleep(1h)
+  var station = default_station()
+  expect station.ask("bole", "clock") == "clock 0"
+  _ = tasks.sleep(1_500ms)
+  expect station.ask("piassa", "clock") == "clock 1500"
 }
