@@ -5,6 +5,7 @@ import ./misses { Misses }
 import ./names { Neighbor, SessionId }
 import ./policy { Policy }
 import ./signals { Heard, Report, Tracker }
+import ./timers { Record, Timer, Timers }
 import ./tuning { Tuner }
 import ./verdicts { Progress, Reconnection, Verdict }
 
@@ -26,7 +27,8 @@ pub data Move { target: Neighbor, expires: Time }
 
 pub data Session {
   last_heard: Time,
-  arrived: Time?,  // This is none for a call that began here.
+  arrived: Time?,    // This is none for a call that began here.
+  next_check: Time,  // When its timer goes off. That may be early, so a report needn't reset it.
   tracker: Tracker = Tracker(),
   move: Move? = none,
   misses: Misses = Misses(),
@@ -47,6 +49,7 @@ pub type Cell {
   pub readonly admitted: Int = 0,
   pub readonly moved: Int = 0,
   pub readonly lost: Int = 0,
+  timers: Timers = Timers(),
   peaks: Peaks = Peaks {},
 }
   // **Capacity.** The cell never holds or promises more than it can carry.
@@ -138,7 +141,24 @@ pub type Cell {
     identical(@tuner, old @tuner)
   }
 
+  // Each record has one timer, which goes off no later than any of its deadlines.
+  claim every timer: Timer {
+    @timers.has(timer) == (timer_of(self, timer.id, timer.record) == timer.at)
+  }
+  claim every _, session in @sessions {
+    session.next_check <= session.last_heard + @policy.silence_timeout
+      and if session.move is some(move) { session.next_check <= move.expires }
+  }
+
   claim every method { @policy == old @policy }
+
+spec fn timer_of(cell: Cell, id: SessionId, record: Record) -> Time? {
+  match record {
+    :reservation => cell.reservations.get(id)?.expires
+    :session => cell.sessions.get(id)?.next_check
+    :departure => cell.departures.get(id)?.expires
+  }
+}
 
 pub fn Cell.new(policy: Policy, neighbors: [Neighbor]) -> Cell {
   // The other claims read their limits from the cell, so those have to be the ones that were set.
@@ -159,10 +179,7 @@ pub fn Cell.free_places(self) -> Int {
 pub fn Cell.admit_call(edit self, id: SessionId, now: Time) -> Verdict? {
   // **Handover room.** After a new call, all of the room that's kept for handovers is still free.
   claim if succeeds { @free_places() >= @policy.handover_room }
-  claim if succeeds {
-    identical(@sessions.get(id), Session { last_heard: now, arrived: none })
-  }
-
+  claim if succeeds { has_new_session(self, id, now, arrived: none) }
   claim keeps_other_sessions(old self, self, id)
 
   // A call is only turned away for that reason, or if its id is in use.
@@ -194,14 +211,19 @@ pub fn Cell.reserve(edit self, source: Neighbor, id: SessionId, now: Time) {
     if @free_places() == 0 { fail Refusal.full }
   }
 
-  @reservations[id] = Reservation { source, expires: now + @policy.reservation_timeout }
+  expires = now + @policy.reservation_timeout
+  if @reservations.put(id, Reservation { source, expires }) is some(renewed) {
+    @timers.stop(renewed.expires, id, :reservation)
+  }
+
+  @timers.start(expires, id, :reservation)
 }
 
 pub fn Cell.admit_arrival(edit self, source: Neighbor, id: SessionId, now: Time) -> Verdict? {
   // **Promises.** A phone that has a reservation gets in, however full the cell is.
   claim succeeds == ((old @reservations).get(id)?.source == source)
   claim if succeeds {
-    identical(@sessions.get(id), Session { last_heard: now, arrived: now })
+    has_new_session(self, id, now, arrived: now)
   } else {
     identical(self, old self)
   }
@@ -220,6 +242,7 @@ pub fn Cell.cancel_reservation(edit self, source: Neighbor, id: SessionId) {
   claim keeps_other_reservations(old self, self, id)
 
   if not @is_reserved_by(source, id) { fail Refusal.no_reservation }
+  @timers.stop(@reservations[id].expires, id, :reservation)
   @reservations.swap_remove(id)
 }
 
@@ -227,13 +250,21 @@ pub fn Cell.cancel_reservation(edit self, source: Neighbor, id: SessionId) {
 fn Cell.admit(edit self, id: SessionId, now: Time, arrived: Time?) -> Verdict? {
   proved require @free_places() > 0 and not @holds(id)
 
-  @sessions[id] = Session { last_heard: now, arrived }
+  next_check = now + @policy.silence_timeout
+  @sessions[id] = Session { last_heard: now, arrived, next_check }
+  @timers.start(next_check, id, :session)
   @admitted += 1
 
   departure = try @departures.swap_remove(id)
+  @timers.stop(departure.expires, id, :departure)
   verdict = Verdict.blame(:quick_return, departure.target)
   @tuner.learn(verdict, @policy)
   verdict
+}
+
+spec fn has_new_session(cell: Cell, id: SessionId, now: Time, arrived: Time?) -> Bool {
+  next_check = now + cell.policy.silence_timeout
+  identical(cell.sessions.get(id), Session { last_heard: now, arrived, next_check })
 }
 
 // An admission is a quick return exactly if the phone's move is still remembered. That move is then
@@ -327,6 +358,7 @@ pub fn Cell.hear_report(edit self, id: SessionId, report: Report, now: Time) -> 
   session.tracker.record(report, @tuner.thresholds, @policy.report_gap)
   if session.move is none and session.tracker.best_target(@policy.time_to_trigger) is some(best) {
     session.move = Move { target: best, expires: now + @policy.move_timeout }
+    session.reset_timer(id, @policy, edit @timers)
   }
 
   session.move?.target
@@ -354,9 +386,13 @@ pub fn Cell.confirm_move(edit self, caller: Neighbor, id: SessionId, now: Time) 
   claim keeps_other_departures(old self, self, id)
 
   @check_moving_to(caller, id)
+  @timers.stop(@sessions[id].next_check, id, :session)
   @sessions.swap_remove(id)
   @moved += 1
-  @departures[id] = Departure { target: caller, expires: now + @policy.settling_time }
+
+  expires = now + @policy.settling_time
+  @departures[id] = Departure { target: caller, expires }
+  @timers.start(expires, id, :departure)
 }
 
 pub fn Cell.decline_move(edit self, caller: Neighbor, id: SessionId, now: Time) {
@@ -462,11 +498,13 @@ pub fn Cell.drop(edit self, id: SessionId, reconnection: Reconnection, now: Time
   @tuner.learn(verdict, @policy)
 
   if not @sessions.has(id) {
+    @timers.stop(@departures[id].expires, id, :departure)
     @departures.swap_remove(id)  // A move is only judged once.
   } else if reconnection is :here {
     @sessions[id].abandon_move()
     @sessions[id].last_heard = now
   } else {
+    @timers.stop(@sessions[id].next_check, id, :session)
     @sessions.swap_remove(id)
     @lost += 1
   }
@@ -527,14 +565,17 @@ fn Cell.judge_drop(self, id: SessionId, reconnection: Reconnection, now: Time) -
   verdicts.judge_drop_after_move(departure.target, reconnection)
 }
 
-// A move is missed at its deadline, even if no sweep has withdrawn it yet.
+// A move is missed at its deadline, even if `expire` hasn't withdrawn it yet.
 fn Session.missed_at(self, neighbor: Neighbor, now: Time, tuner: Tuner) -> Time? {
   if @move is some(move) and move.target == neighbor and now >= move.expires { return move.expires }
 
   @misses.latest(neighbor, tuner)
 }
 
-// Ends whatever has run out of time, and declares the silent sessions lost.
+// ## Timeouts
+
+// Ends whatever has run out of time, and declares the silent sessions lost. Each timeout happens as
+// of its own deadline, and in order, so it doesn't matter how often this is called.
 pub fn Cell.expire(edit self, now: Time) {
   claim every id: SessionId {
     held = (old @reservations).get(id)
@@ -555,14 +596,36 @@ pub fn Cell.expire(edit self, now: Time) {
     (old @sessions).get(id) is some(was) and session.is_swept_from(was, now, @tuner)
   }
 
-  @reservations.retain((_, reservation) => now < reservation.expires)
-  @departures.retain((_, departure) => now < departure.expires)
+  while @timers.first_due(now) is some(timer) { @act_on(timer) }
+}
 
-  served = @sessions.size
-  @sessions.retain((_, session) => now - session.last_heard < @policy.silence_timeout)
-  @lost += served - @sessions.size
+fn Cell.act_on(edit self, timer: Timer) {
+  proved require @timers.has(timer)
 
-  for _, edit session in @sessions { session.expire_move(now, @tuner) }
+  Timer { at, id, record } = timer
+  @timers.stop(at, id, record)
+  match record {
+    :reservation => _ = @reservations.swap_remove(id)
+    :departure => _ = @departures.swap_remove(id)
+    :session => {
+      edit session = @sessions[id]
+      session.expire_move(at, @tuner)
+      if at < session.last_heard + @policy.silence_timeout {
+        session.reset_timer(id, @policy, edit @timers)
+      } else {
+        @sessions.swap_remove(id)
+        @lost += 1
+      }
+    }
+  }
+}
+
+// Sets the session's timer for the first of its deadlines.
+fn Session.reset_timer(edit self, id: SessionId, policy: Policy, edit timers: Timers) {
+  timers.stop(@next_check, id, :session)
+  @next_check = @last_heard + policy.silence_timeout
+  if @move is some(move) { @next_check = min(@next_check, move.expires) }
+  timers.start(@next_check, id, :session)
 }
 
 fn Session.expire_move(edit self, now: Time, tuner: Tuner) {

@@ -8,9 +8,6 @@ import ./signals
 import ./tuning { Tuner }
 import ./verdicts { Fault, Verdict }
 
-// Looking for what has expired visits the whole cell, so it isn't done for every request.
-const sweep_interval = 10ms
-
 const max_listed_moves = 1_000
 
 // These are more than each record takes, not counting the neighbor's name in a lead.
@@ -20,7 +17,7 @@ const bytes_per_miss = 16
 
 pub shared port SharedStation = Station { respond }
 
-pub type Station { cell: Cell, clock: CellClock, spare_bytes_per_place: Int, next_sweep: Time = 0s }
+pub type Station { cell: Cell, clock: CellClock, spare_bytes_per_place: Int }
 
 pub fn Station.new(take cell: Cell) -> Station {
   // A phone that has a place is never refused for lack of memory. So enough is kept free for each
@@ -64,14 +61,9 @@ fn Station.respond(edit self, caller: Neighbor, request: Request) -> Text {
   claim @cell.policy == old @cell.policy
 
   now = @clock.now()
-  if now >= @next_sweep {
-    @cell.expire(now)
+  @cell.expire(now)
 
-    // This counts from the end of the sweep, or a slow one would make the next one due at once.
-    @next_sweep = @clock.now() + sweep_interval
-  }
-
-  // These come after the sweep, since that may be the only thing that can free any memory.
+  // These come after the timeouts, since those may be the only thing that can free any memory.
   @cell.shrink()
   answer(edit @cell, caller, request, now, is_short: @is_short_of_memory())
 }

@@ -330,7 +330,7 @@ fn compare_with_model(policy: Policy, seed: u64, requests: Int) -> Set<Text> {
     }
 
     caller = pick(edit rng, neighbor_names)
-    moves = station.ask(caller, "moves")  // This also sweeps, which `ask_when_short` doesn't.
+    moves = station.ask(caller, "moves")  // This acts on timeouts, unlike `ask_when_short`.
     expect moves == model.moves(caller, moves)
 
     model.is_short_of_memory = rng.below(10) == 0
@@ -482,7 +482,7 @@ const move_abebe = """
   report abebe 500 -100 bole=-80
   """
 
-test "a timeout never ends early, and is acted on within 10 ms" {
+test "a timeout never ends early, or late" {
   (lines, timeout, before, after) = each(
     ("offer abebe", 5s, "expected abebe bole", "unknown abebe"),
     ("call abebe", 60s, "serving abebe", "unknown abebe"),
@@ -493,19 +493,19 @@ test "a timeout never ends early, and is acted on within 10 ms" {
   for line in lines.lines() { _ = station.ask("bole", line) }
   _ = tasks.sleep(timeout - 1ms)
   expect station.ask("bole", "session abebe") == before
-  _ = tasks.sleep(11ms)
+  _ = tasks.sleep(1ms)
   expect station.ask("bole", "session abebe") == after
 }
 
-test "a move counts as not taken from its deadline, whenever the last sweep was" {
+test "a move counts as not taken from its deadline, whenever the last request was" {
   (delay, verdict) =
     each((4_999ms, "too_late"), (5s, "not_taken"), (9_999ms, "not_taken"), (10s, "too_late"))
-  since_sweep = each(0ms, 5ms, 4s)
+  since_request = each(0ms, 5ms, 4s)
   var station = default_station()
   for line in move_abebe.lines() { _ = station.ask("bole", line) }
-  _ = tasks.sleep(delay - since_sweep)
+  _ = tasks.sleep(delay - since_request)
   _ = station.ask("bole", "status")
-  _ = tasks.sleep(since_sweep)
+  _ = tasks.sleep(since_request)
   expect station.ask("bole", "drop abebe at bole") == "lost abebe {verdict} bole"
 }
 
@@ -515,4 +515,24 @@ test "the real clock counts whole milliseconds from the cell's start" {
   expect station.ask("bole", "clock") == "clock 0"
   _ = tasks.sleep(1_500ms)
   expect station.ask("piassa", "clock") == "clock 1500"
+}
+
+test "a timeout that was put off ends at its new deadline, and not at the old one" {
+  (lines, wait, renewal, timeout, before) = each(
+    ("offer abebe", 4s, "offer abebe", 5s, "expected abebe bole"),
+    ("offer abebe", 4s, "cancel abebe\noffer abebe", 5s, "expected abebe bole"),
+    ("offer abebe", 4s, "arrive abebe", 60s, "serving abebe"),
+    ("call abebe", 59s, "report abebe 0 -100", 60s, "serving abebe"),
+    ("call abebe", 59s, "drop abebe\ncall abebe", 60s, "serving abebe"),
+    (move_abebe, 4s, "drop abebe here", 60s, "serving abebe"),
+    ("{move_abebe}\nconfirm abebe", 4s, "{move_abebe}\nconfirm abebe", 5s, "departed abebe bole"),
+  )
+  var station = default_station()
+  for line in lines.lines() { _ = station.ask("bole", line) }
+  _ = tasks.sleep(wait)
+  for line in renewal.lines() { _ = station.ask("bole", line) }
+  _ = tasks.sleep(timeout - 1ms)
+  expect station.ask("bole", "session abebe") == before
+  _ = tasks.sleep(1ms)
+  expect station.ask("bole", "session abebe") == "unknown abebe"
 }
