@@ -3,12 +3,32 @@
 // A time by the cell's clock, which starts at 0.
 pub type Time = Duration
 
-pub type CellClock { started: MonotonicTime }
+pub type ClockKind = real | manual
 
-pub fn CellClock.new() -> CellClock { CellClock { started: Clock.monotonic() } }
+pub type CellClock = real(started: MonotonicTime) | manual(now: Time)
+
+pub fn CellClock.new(kind: ClockKind) -> CellClock {
+  claim if kind is :manual { result == :manual(0s) } else { result is :real(_) }
+
+  match kind {
+    :real => :real(Clock.monotonic())
+    :manual => :manual(0s)
+  }
+}
 
 pub fn CellClock.now(self) -> Time {
-  claim last Clock.monotonic returned at and result == at - @started
+  claim match self {
+    :real(started) => last Clock.monotonic returned at and result == at - started
+    :manual(now) => result == now
+  }
 
-  Clock.monotonic() - @started
+  match self {
+    :real(started) => Clock.monotonic() - started
+    :manual(now) => now
+  }
+}
+
+// Only a manual clock can be moved, and only forward.
+pub fn CellClock.advance(edit self, to: Time) {
+  if self is :manual(now) and to > now { self = :manual(to) }
 }

@@ -411,6 +411,60 @@ test "each neighbor's threshold stops at its limit" {
   })
 }
 
+fn with_manual_cell(flags: [Text], scenario: fn()) {
+  with_neighbors(["bole", "piassa"], ["--clock=manual"] + flags, scenario)
+}
+
+test "only advance moves the manual clock, and never back" {
+  with_manual_cell([], () => {
+    _ = send("bole", "call a\nreport a 10240 -100")
+    wait(2m)
+    expect send("bole", "clock\nadvance 0\nsession a") == "clock 0\nclock 0\nserving a"
+    expect send("piassa", "advance 199\nadvance 199") == "clock 199\nclock 199"
+    expect send("bole", "advance 198\nclock") == "refused stale_time\nclock 199"
+
+    expect send("bole", "advance 100000000000000") == "clock 100000000000000"
+    expect send("bole", "session a\ncall b\nsession b") == "unknown a\nserving b\nserving b"
+  })
+}
+
+test "the real clock can't be advanced" {
+  with_default_cell(() => {
+    _ = send("bole", "call a")
+    expect send("bole", "advance {each(0, 5, 100_000_000_000_000)}") == "refused real_clock"
+    expect send("bole", "session a") == "serving a"
+  })
+}
+
+test "a number that's missing or out of range is a bad request on either clock" {
+  with_neighbors(["bole"], [each("--clock=real", "--clock=manual")], () => {
+    expect send("bole", each("advance -1", "advance 100000000000001")) == "error bad_request"
+  })
+}
+
+test "when neighbors advance at once, the latest time wins" {
+  with_manual_cell([], () => {
+    _ = send("bole", "offer a")
+    (early, late) = simulate(only: [], () => {
+      tasks.all(() => send("bole", "advance 5000"), () => send("piassa", "advance 6000"))
+    })
+
+    expect early is "clock 5000" | "refused stale_time" and late == "clock 6000"
+    expect send("bole", "clock\nsession a") == "clock 6000\nunknown a"
+  })
+}
+
+test "an idle connection is closed in real time, whatever the manual clock says" {
+  with_manual_cell([], () => {
+    _ = send("bole", "advance 1800000000000")
+    wait(9m)
+    expect send("piassa", "clock") == "clock 1800000000000"
+    wait(2m)
+    expect write_bytes("bole", "clock\n", 1s).is_closed()
+    expect send("piassa", "clock") == "clock 1800000000000"
+  })
+}
+
 test "a stranger can't do anything" {
   with_cell(() => {
     (greeting, answer) = each(("", "error hello_first\n"), ("hello bole\n", "error bad_token\n"))
@@ -462,6 +516,7 @@ test "a bad setting stops the cell from starting" {
     ("NEIGHBORS=bole:0123456789abcdef", "--time-to-trigger=99ms"),
     ("NEIGHBORS=bole:0123456789abcdef", "--move-timeout=0s"),
     ("NEIGHBORS=bole:0123456789abcdef", "--report-gap=0s"),
+    ("NEIGHBORS=bole:0123456789abcdef", "--clock=fast"),
     ("OTHER=1", "--capacity=10"),
   )
   scenarios.run(

@@ -1,5 +1,6 @@
 // The settings of one run of the cell. Each field is a flag, and its comment is the flag's help.
 import cli
+import ./clock { ClockKind }
 
 pub type Capacity = Int where 1 <= it <= 100_000
 pub type Decibels = Int where 0 <= it <= 200
@@ -20,8 +21,9 @@ pub data Policy {
   threshold: Decibels = 3,                 // how many dB a neighbor's lead has to exceed at first
   min_threshold: Decibels = 1,             // the lowest that a threshold may be nudged
   max_threshold: Decibels = 10,            // the highest that a threshold may be nudged
+  clock: ClockKind = :real,                // whether timeouts follow real time, or only `advance`
 }
   where handover_room <= capacity, "--handover-room is above --capacity",
     min_threshold <= threshold <= max_threshold, "--threshold is outside its limits"
 
-pub Policy is cli.Cli
+pub Policy is cli.Cli { clock as "--clock" }

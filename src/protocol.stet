@@ -1,10 +1,14 @@
 // Reads a caller's line. README.md describes the protocol.
+import ./clock { Time }
 import ./names { Neighbor, SessionId }
 import ./signals { Dbm, Report }
 import ./verdicts { Reconnection }
 
 // A phone's clock, in milliseconds. This is about as much as a Duration holds.
 type PhoneTime = Int where 0 <= it <= 1_000_000_000_000_000
+
+// The cell's manual clock, in milliseconds.
+type ManualTime = Int where 0 <= it <= 100_000_000_000_000
 
 pub type Request =
   | call(SessionId)
@@ -20,6 +24,7 @@ pub type Request =
   | status
   | neighbors
   | clock
+  | advance(Time)
 
 // Returns the token from a connection's first line, or none if that isn't a greeting.
 pub fn parse_hello(line: [u8]) -> Text? {
@@ -47,6 +52,7 @@ pub fn parse_request(line: [u8]) -> Request? {
     ["status"] => :status
     ["neighbors"] => :neighbors
     ["clock"] => :clock
+    ["advance", to] => :advance(Duration.from_ms(try ManualTime.of(try to.parse_digits(10))))
     else => none
   }
 }

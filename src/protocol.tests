@@ -19,6 +19,15 @@ test "a line with a missing, extra or out-of-range word isn't a request" {
     "report a 0 -90 =-80",
     "report a 0 -90 bole=1",
     "report a 0 -90 bole=-80 bole=-70",
+    "clock 0",
+    "advance",
+    "advance -1",
+    "advance +1",
+    "advance 1.5",
+    "advance 5s",
+    "advance 1 2",
+    "advance 100000000000001",
+    "advance 99999999999999999999",
   )
   expect parse_request(line) is none
 }

@@ -27,7 +27,8 @@ pub fn Station.new(take cell: Cell) -> Station {
     spare_bytes_per_place += bytes_per_lead + Text(name).size + bytes_per_miss
   }
 
-  Station { cell, clock: CellClock(), spare_bytes_per_place }
+  clock = CellClock(cell.policy.clock)
+  Station { cell, clock, spare_bytes_per_place }
 }
 
 // Callers only see the cell through its replies, so it needs no timer of its own.
@@ -60,6 +61,7 @@ fn Station.respond(edit self, caller: Neighbor, request: Request) -> Text {
 
   claim @cell.policy == old @cell.policy
 
+  if request is :advance(to) { @clock.advance(to) }
   now = @clock.now()
   @cell.expire(now)
 
@@ -201,8 +203,8 @@ fn answer(edit cell: Cell, caller: Neighbor, request: Request, now: Time, is_sho
     last_miss(cell, id, caller) == now
   }
 
-  // A question changes nothing.
-  claim if request is :moves | :session(_) | :status | :neighbors | :clock {
+  // A question changes nothing, and nor does `advance`, apart from the timeouts that came before.
+  claim if request is :moves | :session(_) | :status | :neighbors | :clock | :advance(_) {
     identical(cell, old cell)
   }
 
@@ -280,7 +282,10 @@ fn carry_out(edit cell: Cell, caller: Neighbor, request: Request, now: Time) -> 
     :session(id) => describe_session(cell, id)
     :status => describe_cell(cell)
     :neighbors => listing("neighbors", describe_neighbors(cell.tuner).sorted())
-    :clock => "clock {now.ms()}"
+    // If the clock could be advanced, `respond` has already done so.
+    :advance(_) if cell.policy.clock is :real => "refused real_clock"
+    :advance(to) if to < now => "refused stale_time"
+    :advance(_) | :clock => "clock {now.ms()}"
   }
 }
 

@@ -2,6 +2,7 @@
 // protocol's description, keeps every report, and shares no code with the cell.
 import random
 import tasks
+import ./clock { ClockKind }
 import ./policy { Policy }
 
 const neighbor_names: List<Text> = ["bole", "merkato", "piassa"]
@@ -266,6 +267,7 @@ fn random_policy(edit rng: random.Rng) -> Policy {
     min_threshold: limits[0],
     threshold: limits[1],
     max_threshold: limits[2],
+    clock: pick(edit rng, ClockKind.all),
   }
 }
 
@@ -319,18 +321,26 @@ fn Station.ask_when_short(edit self, caller: Str, line: Str) -> Text {
   answer(edit @cell, Neighbor(caller), request, @clock.now(), is_short: true)
 }
 
+// Real time always passes, though a manual clock shouldn't notice.
+fn pass_time(edit station: Station, edit model: Model, ms: Int) {
+  model.wait(ms)
+  if model.policy.clock is :manual {
+    expect station.ask("piassa", "advance {model.now_ms}") == "clock {model.now_ms}"
+  }
+
+  _ = tasks.sleep(ms * 1ms)
+  expect station.ask("bole", "clock") == "clock {model.now_ms}"
+}
+
 // Returns each word that appeared in a reply, and `several_moves` if a listing had more than one.
 fn compare_with_model(policy: Policy, seed: u64, requests: Int) -> Set<Text> {
-  var station = Station(Cell(policy, neighbor_names.map(name => Neighbor(name))))
+  var station = station_with(policy)
   var model = Model { policy }, rng = random.new(seed), words = Set<Text>()
   for _ in 0..requests {
-    if rng.below(5) == 0 {
-      _ = tasks.sleep(500ms)
-      model.wait(500)
-    }
+    if rng.below(5) == 0 { pass_time(edit station, edit model, 500) }
 
     caller = pick(edit rng, neighbor_names)
-    moves = station.ask(caller, "moves")  // This acts on timeouts, unlike `ask_when_short`.
+    moves = station.ask(caller, "moves")
     expect moves == model.moves(caller, moves)
 
     model.is_short_of_memory = rng.below(10) == 0
@@ -379,7 +389,7 @@ test "a long run matches too, and reaches every verdict, refusal and state" {
 test "every verdict matches for a phone that its neighbors keep failing to take" (seed: u64) {
   var rng = random.new(seed)
   policy = Policy { ..random_policy(edit rng), handover_room: 0, time_to_trigger: 500ms }
-  var station = Station(Cell(policy, neighbor_names.map(name => Neighbor(name))))
+  var station = station_with(policy)
   var model = Model { policy }, phone_ms = 0
   for _ in 0..200 {
     name = pick(edit rng, neighbor_names)
@@ -387,11 +397,7 @@ test "every verdict matches for a phone that its neighbors keep failing to take"
     match rng.below(10) {
       0 => expect station.ask(name, "drop abebe at {name}") == model.drop("abebe", name)
       1 => expect station.ask(name, "drop abebe here") == model.drop("abebe", "here")
-      2 | 3 => {
-        ms = 500 * (1 + rng.below(8))
-        _ = tasks.sleep(ms * 1ms)
-        model.wait(ms)
-      }
+      2 | 3 => pass_time(edit station, edit model, 500 * (1 + rng.below(8)))
       4 | 5 => for caller in neighbor_names {
         expect station.ask(caller, "decline abebe") == model.answer(caller, "decline", "abebe")
       }
@@ -419,9 +425,11 @@ test "a neighbor is told of its thousand most urgent moves" {
   expect lines[1..] == List.filled_by(1_000, i => "move {1_000 - i} bole")
 }
 
-fn default_station() -> Station {
-  Station(Cell(Policy {}, neighbor_names.map(name => Neighbor(name))))
+fn station_with(policy: Policy) -> Station {
+  Station(Cell(policy, neighbor_names.map(name => Neighbor(name))))
 }
+
+fn default_station() -> Station { station_with(Policy {}) }
 
 test "a cell that's short of memory takes on nothing new, and keeps its promises" {
   var station = default_station()
@@ -489,11 +497,13 @@ test "a timeout never ends early, or late" {
     (move_abebe, 5s, "moving abebe bole", "serving abebe"),
     ("{move_abebe}\nconfirm abebe", 5s, "departed abebe bole", "unknown abebe"),
   )
-  var station = default_station()
+  var station = station_with(Policy { clock: each(ClockKind.all) })
   for line in lines.lines() { _ = station.ask("bole", line) }
   _ = tasks.sleep(timeout - 1ms)
+  _ = station.ask("bole", "advance {timeout.ms() - 1}")
   expect station.ask("bole", "session abebe") == before
   _ = tasks.sleep(1ms)
+  _ = station.ask("bole", "advance {timeout.ms()}")
   expect station.ask("bole", "session abebe") == after
 }
 
