@@ -1,6 +1,6 @@
 // The names that callers give to sessions and cells.
 
-const max_name_size = 64
+pub const max_name_size = 64
 const name_characters = ascii_set_where(c => c.is_letter() or c.is_digit() or "+-.:_".has(c))
 
 // A name is one word of the protocol, so it's safe to repeat in a reply.

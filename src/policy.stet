@@ -3,6 +3,7 @@ import cli
 import ./clock { ClockKind }
 
 pub type Capacity = Int where 1 <= it <= 100_000
+pub type HistorySize = Int where 1 <= it <= 1_000_000
 pub type Decibels = Int where 0 <= it <= 200
 pub type Timeout = Duration where it > 0s, "must be above 0"
 

@@ -6,7 +6,7 @@ import ./names { Neighbor, SessionId }
 import ./protocol { Request }
 import ./signals
 import ./tuning { Tuner }
-import ./verdicts { Fault, Verdict }
+import ./verdicts { Fault, with_verdict }
 
 const max_listed_moves = 1_000
 
@@ -286,15 +286,6 @@ fn carry_out(edit cell: Cell, caller: Neighbor, request: Request, now: Time) -> 
     :advance(_) if cell.policy.clock is :real => "refused real_clock"
     :advance(to) if to < now => "refused stale_time"
     :advance(_) | :clock => "clock {now.ms()}"
-  }
-}
-
-fn with_verdict(reply: Str, verdict: Verdict?) -> Text {
-  match verdict {
-    none => reply
-    some(:blame(fault, neighbor)) => "{reply} {fault.name} {neighbor}"
-    some(:coverage) => "{reply} coverage"
-    some(:bad_arrival) => "{reply} bad_arrival"
   }
 }
 

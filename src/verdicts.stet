@@ -82,3 +82,13 @@ pub fn judge_drop_after_move(target: Neighbor, reconnection: Reconnection) -> Ve
     :nowhere => :coverage
   }
 }
+
+// A verdict is worded the same way in a reply and in an event.
+pub fn with_verdict(words: Str, verdict: Verdict?) -> Text {
+  match verdict {
+    none => words
+    some(:blame(fault, neighbor)) => "{words} {fault.name} {neighbor}"
+    some(:coverage) => "{words} coverage"
+    some(:bad_arrival) => "{words} bad_arrival"
+  }
+}
