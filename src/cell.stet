@@ -1,6 +1,7 @@
 // The cell: whom it serves, and every way in which that can change. Nothing here waits or reads the
 // clock. A request that's refused changes nothing, so each method makes its checks first.
 import ./clock { Time }
+import ./history { Event, History, What }
 import ./misses { Misses }
 import ./names { Neighbor, SessionId }
 import ./policy { Policy }
@@ -43,6 +44,7 @@ data Peaks { sessions: Size = 0, reservations: Size = 0, departures: Size = 0 }
 pub type Cell {
   pub readonly policy: Policy,
   pub readonly tuner: Tuner,
+  pub readonly history: History,
   pub readonly sessions: Map<SessionId, Session> = Map(),
   pub readonly reservations: Map<SessionId, Reservation> = Map(),
   pub readonly departures: Map<SessionId, Departure> = Map(),
@@ -59,9 +61,14 @@ pub type Cell {
   claim every id, _ in @reservations { not @sessions.has(id) }
 
   // No other method touches a reservation, and these say when they do.
-  claim every method except [reserve, admit_arrival, cancel_reservation, expire, shrink] {
-    identical(@reservations, old @reservations)
-  }
+  claim every method except [
+    reserve,
+    admit_arrival,
+    cancel_reservation,
+    end_reservation,
+    expire,
+    shrink,
+  ] { identical(@reservations, old @reservations) }
 
   // **Release.** No other method ends a session, and these say when they do.
   claim every method except [confirm_move, drop, expire] {
@@ -165,7 +172,7 @@ pub fn Cell.new(policy: Policy, neighbors: [Neighbor]) -> Cell {
   claim result.policy == policy
   claim every neighbor in neighbors { result.tuner.thresholds.get(neighbor) == policy.threshold }
 
-  Cell { policy, tuner: Tuner(policy, neighbors) }
+  Cell { policy, tuner: Tuner(policy, neighbors), history: History(policy.history, neighbors) }
 }
 
 pub fn Cell.free_places(self) -> Int {
@@ -189,7 +196,7 @@ pub fn Cell.admit_call(edit self, id: SessionId, now: Time) -> Verdict? {
 
   if @holds(id) { fail Refusal.duplicate }
   if @free_places() <= @policy.handover_room { fail Refusal.full }
-  @admit(id, now, arrived: none)
+  @admit(id, now, source: none)
 }
 
 // Holds a place for a session that `source` wants to hand over. Repeating an offer renews it.
@@ -214,6 +221,8 @@ pub fn Cell.reserve(edit self, source: Neighbor, id: SessionId, now: Time) {
   expires = now + @policy.reservation_timeout
   if @reservations.put(id, Reservation { source, expires }) is some(renewed) {
     @timers.stop(renewed.expires, id, :reservation)
+  } else {
+    @history.record(now, id, :reserved(source))
   }
 
   @timers.start(expires, id, :reservation)
@@ -232,33 +241,45 @@ pub fn Cell.admit_arrival(edit self, source: Neighbor, id: SessionId, now: Time)
   claim keeps_other_reservations(old self, self, id)
   claim if succeeds { judges_return(old self, self, id, result) }
 
-  @cancel_reservation(source, id)
-  @admit(id, now, arrived: now)
+  @end_reservation(source, id)
+  @admit(id, now, source)
 }
 
-pub fn Cell.cancel_reservation(edit self, source: Neighbor, id: SessionId) {
+pub fn Cell.cancel_reservation(edit self, source: Neighbor, id: SessionId, now: Time) {
   claim succeeds == ((old @reservations).get(id)?.source == source)
   claim if succeeds { not @reservations.has(id) } else { identical(self, old self) }
   claim keeps_other_reservations(old self, self, id)
 
+  @end_reservation(source, id)
+  @history.record(now, id, :canceled(source))
+}
+
+fn Cell.end_reservation(edit self, source: Neighbor, id: SessionId) {
   if not @is_reserved_by(source, id) { fail Refusal.no_reservation }
   @timers.stop(@reservations[id].expires, id, :reservation)
   @reservations.swap_remove(id)
 }
 
-// Starts serving a session. Returns a verdict if that's a quick return.
-fn Cell.admit(edit self, id: SessionId, now: Time, arrived: Time?) -> Verdict? {
+// Starts serving a session, which `source` handed over unless it's a new call. Returns a verdict if
+// that's a quick return.
+fn Cell.admit(edit self, id: SessionId, now: Time, source: Neighbor?) -> Verdict? {
   proved require @free_places() > 0 and not @holds(id)
 
   next_check = now + @policy.silence_timeout
-  @sessions[id] = Session { last_heard: now, arrived, next_check }
+  @sessions[id] = Session { last_heard: now, arrived: source.map(_ => now), next_check }
   @timers.start(next_check, id, :session)
   @admitted += 1
 
-  departure = try @departures.swap_remove(id)
-  @timers.stop(departure.expires, id, :departure)
-  verdict = Verdict.blame(:quick_return, departure.target)
-  @tuner.learn(verdict, @policy)
+  var verdict: Verdict? = none
+  if @departures.swap_remove(id) is some(departure) {
+    @timers.stop(departure.expires, id, :departure)
+    quick_return = Verdict.blame(:quick_return, departure.target)
+    @tuner.learn(quick_return, @policy)
+    verdict = quick_return
+  }
+
+  what: What = if source is some(name) { :arrived(name, verdict) } else { :called(verdict) }
+  @history.record(now, id, what)
   verdict
 }
 
@@ -359,6 +380,7 @@ pub fn Cell.hear_report(edit self, id: SessionId, report: Report, now: Time) -> 
   if session.move is none and session.tracker.best_target(@policy.time_to_trigger) is some(best) {
     session.move = Move { target: best, expires: now + @policy.move_timeout }
     session.reset_timer(id, @policy, edit @timers)
+    @history.record(now, id, :move(best))
   }
 
   session.move?.target
@@ -389,6 +411,7 @@ pub fn Cell.confirm_move(edit self, caller: Neighbor, id: SessionId, now: Time) 
   @timers.stop(@sessions[id].next_check, id, :session)
   @sessions.swap_remove(id)
   @moved += 1
+  @history.record(now, id, :released(caller))
 
   expires = now + @policy.settling_time
   @departures[id] = Departure { target: caller, expires }
@@ -409,6 +432,7 @@ pub fn Cell.decline_move(edit self, caller: Neighbor, id: SessionId, now: Time) 
   @check_moving_to(caller, id)
   @sessions[id].misses.record(caller, now, @tuner)
   @sessions[id].abandon_move()
+  @history.record(now, id, :declined(caller))
 }
 
 pub fn Cell.target_of(self, id: SessionId) -> Neighbor? { @sessions.get(id)?.move?.target }
@@ -500,13 +524,16 @@ pub fn Cell.drop(edit self, id: SessionId, reconnection: Reconnection, now: Time
   if not @sessions.has(id) {
     @timers.stop(@departures[id].expires, id, :departure)
     @departures.swap_remove(id)  // A move is only judged once.
+    @history.record(now, id, :judged(verdict))
   } else if reconnection is :here {
     @sessions[id].abandon_move()
     @sessions[id].last_heard = now
+    @history.record(now, id, :recovered(verdict))
   } else {
     @timers.stop(@sessions[id].next_check, id, :session)
     @sessions.swap_remove(id)
     @lost += 1
+    @history.record(now, id, :lost(verdict))
   }
 
   verdict
@@ -605,16 +632,23 @@ fn Cell.act_on(edit self, timer: Timer) {
   Timer { at, id, record } = timer
   @timers.stop(at, id, record)
   match record {
-    :reservation => _ = @reservations.swap_remove(id)
+    :reservation => {
+      @history.record(at, id, :no_show(@reservations[id].source))
+      @reservations.swap_remove(id)
+    }
     :departure => _ = @departures.swap_remove(id)
     :session => {
       edit session = @sessions[id]
-      session.expire_move(at, @tuner)
+      if session.expire_move(at, @tuner) is some(target) {
+        @history.record(at, id, :unanswered(target))
+      }
+
       if at < session.last_heard + @policy.silence_timeout {
         session.reset_timer(id, @policy, edit @timers)
       } else {
         @sessions.swap_remove(id)
         @lost += 1
+        @history.record(at, id, :silent)
       }
     }
   }
@@ -628,13 +662,15 @@ fn Session.reset_timer(edit self, id: SessionId, policy: Policy, edit timers: Ti
   timers.start(@next_check, id, :session)
 }
 
-fn Session.expire_move(edit self, now: Time, tuner: Tuner) {
+// Returns the neighbor that let the move run out, if it has.
+fn Session.expire_move(edit self, now: Time, tuner: Tuner) -> Neighbor? {
   claim @is_swept_from(old self, now, tuner)
 
-  if @move is some(move) and now >= move.expires {
-    @misses.record(move.target, move.expires, tuner)
-    @abandon_move()
-  }
+  Move { target, expires } = copy (try @move)
+  if now < expires { return none }
+  @misses.record(target, expires, tuner)
+  @abandon_move()
+  target
 }
 
 // A move is withdrawn when its own time is up, and no sooner. That's when its target missed it.

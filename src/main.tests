@@ -438,7 +438,8 @@ test "the real clock can't be advanced" {
 
 test "a number that's missing or out of range is a bad request on either clock" {
   with_neighbors(["bole"], [each("--clock=real", "--clock=manual")], () => {
-    expect send("bole", each("advance -1", "advance 100000000000001")) == "error bad_request"
+    expect send("bole", each("advance -1", "advance 100000000000001", "events"))
+      == "error bad_request"
   })
 }
 
@@ -462,6 +463,143 @@ test "an idle connection is closed in real time, whatever the manual clock says"
     wait(2m)
     expect write_bytes("bole", "clock\n", 1s).is_closed()
     expect send("piassa", "clock") == "clock 1800000000000"
+  })
+}
+
+test "a return is judged by the manual clock, and the history shows it" {
+  with_manual_cell([], () => {
+    _ = send("bole", "call a")
+    lead("a", "bole", from_ms: 0)
+    _ = send("bole", "confirm a")
+    expect send("bole", "advance 4999") == "clock 4999"
+    _ = send("bole", "offer a")
+    expect send("bole", "arrive a") == "serving a quick_return bole"
+    lead("a", "bole", from_ms: 0)
+    _ = send("bole", "confirm a\nadvance 9999")
+    expect send("bole", "call a") == "serving a"
+    expect send("bole", "events 0") == """
+      events 8
+      event 1 0 a called
+      event 2 0 a move bole
+      event 3 0 a released bole
+      event 4 4999 a reserved bole
+      event 5 4999 a arrived bole quick_return bole
+      event 6 4999 a move bole
+      event 7 4999 a released bole
+      event 8 9999 a called
+      """
+  })
+}
+
+test "timeouts happen in order of deadline and then of id, wherever the clock stops" {
+  stops: List<Int> = each([], [5_999, 6_000, 8_500])
+  with_manual_cell(["--silence-timeout=8s"], () => {
+    _ = send("bole", "call b\ncall a\nadvance 1000")
+    _ = send("piassa", "offer c")
+    lead("a", "bole", from_ms: 0)
+    for ms in stops { _ = send("bole", "advance {ms}") }
+    _ = send("bole", "advance 1800000000000")
+    expect send("bole", "status") == "status active=0 reserved=0 free=100 admitted=2 moved=0 lost=2"
+    expect send("bole", "events 4") == """
+      events 4
+      event 5 6000 a unanswered bole
+      event 6 6000 c no_show piassa
+      event 7 8000 b silent
+      event 8 9000 a silent
+      """
+  })
+}
+
+test "ids are ordered by their bytes, whatever has run out" {
+  with_manual_cell(["--silence-timeout=5s"], () => {
+    _ = send("bole", "call a9\noffer a10\ncall a\noffer B\ncall +1\nadvance 5000")
+    expect send("bole", "events 5").lines()[1..].map(line => line.words().list()[3])
+      == ["+1", "B", "a", "a10", "a9"]
+  })
+}
+
+test "a move runs out before a silence that ends with it, and not after one that's earlier" {
+  (flag, events) = each(
+    ("--silence-timeout=5s", "events 2\nevent 3 5000 a unanswered bole\nevent 4 5000 a silent"),
+    ("--silence-timeout=4s", "events 1\nevent 3 4000 a silent"),
+  )
+  with_manual_cell([flag], () => {
+    _ = send("bole", "call a")
+    lead("a", "bole", from_ms: 0)
+    _ = send("bole", "advance 20000")
+    expect send("bole", "events 2") == events
+  })
+}
+
+test "a reservation outlasts real waiting, and its renewal isn't an event" {
+  with_manual_cell(["--capacity=1", "--handover-room=0", "--reservation-timeout=100ms"], () => {
+    _ = send("bole", "offer a")
+    wait(1s)
+    expect send("bole", "call b") == "refused full"
+    _ = send("bole", "advance 99\noffer a\nadvance 198")
+    expect send("bole", "session a") == "expected a bole"
+    _ = send("bole", "advance 199")
+    expect send("bole", "arrive a") == "refused no_reservation"
+    expect send("bole", "advance 199") == "clock 199"
+    expect send("piassa", "advance 198") == "refused stale_time"
+    expect send("bole", "clock") == "clock 199"
+    expect send("bole", "events 0")
+      == "events 2\nevent 1 0 a reserved bole\nevent 2 199 a no_show bole"
+  })
+}
+
+test "a move that ran out during a jump counts from its deadline" {
+  with_manual_cell([], () => {
+    _ = send("bole", "call a\ncall b")
+    lead("a", "bole", from_ms: 0)
+    lead("b", "bole", from_ms: 0)
+    _ = send("bole", "advance 9999")
+    expect send("bole", "drop a at bole") == "lost a not_taken bole"
+    _ = send("bole", "advance 10000")
+    expect send("bole", "drop b at bole") == "lost b too_late bole"
+    expect send("bole", "events 4") == """
+      events 4
+      event 5 5000 a unanswered bole
+      event 6 5000 b unanswered bole
+      event 7 9999 a lost not_taken bole
+      event 8 10000 b lost too_late bole
+      """
+  })
+}
+
+test "a short history keeps the latest events, for every neighbor and every reading" {
+  with_manual_cell(["--history=5"], () => {
+    _ = send("bole", "offer b\ncancel b\ncall a")
+    lead("a", "bole", from_ms: 0)
+    _ = send("bole", "decline a\ndrop a here")
+    lead("a", "piassa", from_ms: 750)
+    _ = send("piassa", "confirm a")
+    _ = send("bole", "drop a here")
+    for name in ["bole", "piassa", "bole"] {
+      expect send(name, "events 0") == """
+        events 5
+        event 5 0 a declined bole
+        event 6 0 a recovered coverage
+        event 7 0 a move piassa
+        event 8 0 a released piassa
+        event 9 0 a judged too_early piassa
+        """
+    }
+
+    expect send("bole", "events 8") == "events 1\nevent 9 0 a judged too_early piassa"
+    for after in [9, 500, 1_000_000_000_000_000] {
+      expect send("bole", "events {after}") == "events 0"
+    }
+  })
+}
+
+test "on the real clock, a timeout's event has its deadline" {
+  with_neighbors(["bole", "piassa"], ["--silence-timeout=200ms"], () => {
+    _ = send("bole", "call a")
+    wait(1s)
+    reply = send("bole", "events 0")
+    called = reply.words().get(4)?.to_int() else panic("the first event has a time")
+    expect reply == "events 2\nevent 1 {called} a called\nevent 2 {called + 200} a silent"
   })
 }
 
@@ -517,6 +655,8 @@ test "a bad setting stops the cell from starting" {
     ("NEIGHBORS=bole:0123456789abcdef", "--move-timeout=0s"),
     ("NEIGHBORS=bole:0123456789abcdef", "--report-gap=0s"),
     ("NEIGHBORS=bole:0123456789abcdef", "--clock=fast"),
+    ("NEIGHBORS=bole:0123456789abcdef", "--history=0"),
+    ("NEIGHBORS=bole:0123456789abcdef", "--history=1000001"),
     ("OTHER=1", "--capacity=10"),
   )
   scenarios.run(

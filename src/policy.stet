@@ -23,6 +23,7 @@ pub data Policy {
   min_threshold: Decibels = 1,             // the lowest that a threshold may be nudged
   max_threshold: Decibels = 10,            // the highest that a threshold may be nudged
   clock: ClockKind = :real,                // whether timeouts follow real time, or only `advance`
+  history: HistorySize = 10_000,           // how many of the latest events are kept
 }
   where handover_room <= capacity, "--handover-room is above --capacity",
     min_threshold <= threshold <= max_threshold, "--threshold is outside its limits"

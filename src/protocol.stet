@@ -10,6 +10,8 @@ type PhoneTime = Int where 0 <= it <= 1_000_000_000_000_000
 // The cell's manual clock, in milliseconds.
 type ManualTime = Int where 0 <= it <= 100_000_000_000_000
 
+type EventNumber = Int where 0 <= it <= 1_000_000_000_000_000
+
 pub type Request =
   | call(SessionId)
   | offer(SessionId)
@@ -25,6 +27,7 @@ pub type Request =
   | neighbors
   | clock
   | advance(Time)
+  | events(after: Size)
 
 // Returns the token from a connection's first line, or none if that isn't a greeting.
 pub fn parse_hello(line: [u8]) -> Text? {
@@ -53,6 +56,7 @@ pub fn parse_request(line: [u8]) -> Request? {
     ["neighbors"] => :neighbors
     ["clock"] => :clock
     ["advance", to] => :advance(Duration.from_ms(try ManualTime.of(try to.parse_digits(10))))
+    ["events", after] => :events(try EventNumber.of(try after.parse_digits(10)))
     else => none
   }
 }

@@ -28,6 +28,11 @@ test "a line with a missing, extra or out-of-range word isn't a request" {
     "advance 1 2",
     "advance 100000000000001",
     "advance 99999999999999999999",
+    "events",
+    "events -1",
+    "events x",
+    "events 0 1",
+    "events 1000000000000001",
   )
   expect parse_request(line) is none
 }

@@ -9,6 +9,7 @@ import ./tuning { Tuner }
 import ./verdicts { Fault, with_verdict }
 
 const max_listed_moves = 1_000
+const max_listed_events = 1_000
 
 // These are more than each record takes, not counting the neighbor's name in a lead.
 const bytes_per_session = 256
@@ -204,7 +205,13 @@ fn answer(edit cell: Cell, caller: Neighbor, request: Request, now: Time, is_sho
   }
 
   // A question changes nothing, and nor does `advance`, apart from the timeouts that came before.
-  claim if request is :moves | :session(_) | :status | :neighbors | :clock | :advance(_) {
+  claim if request is :moves
+      | :session(_)
+      | :status
+      | :neighbors
+      | :clock
+      | :events(_)
+      | :advance(_) {
     identical(cell, old cell)
   }
 
@@ -253,7 +260,7 @@ fn carry_out(edit cell: Cell, caller: Neighbor, request: Request, now: Time) -> 
     }
     :arrive(id) => with_verdict("serving {id}", cell.admit_arrival(caller, id, now))
     :cancel(id) => {
-      cell.cancel_reservation(caller, id)
+      cell.cancel_reservation(caller, id, now)
       "canceled {id}"
     }
     :report(id, report) => {
@@ -282,6 +289,7 @@ fn carry_out(edit cell: Cell, caller: Neighbor, request: Request, now: Time) -> 
     :session(id) => describe_session(cell, id)
     :status => describe_cell(cell)
     :neighbors => listing("neighbors", describe_neighbors(cell.tuner).sorted())
+    :events(after) => listing("events", cell.history.lines_after(after, max_listed_events))
     // If the clock could be advanced, `respond` has already done so.
     :advance(_) if cell.policy.clock is :real => "refused real_clock"
     :advance(to) if to < now => "refused stale_time"
