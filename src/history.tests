@@ -39,8 +39,9 @@ test "every kind of event is kept whole, with the longest id, name and time" {
     :silent,
   ]
   id = SessionId("x".repeat(64))
+  latest = Duration.from_ms(Int.max_value())
   var history = History(kinds.size, [Neighbor("a"), name, Neighbor("z")])
-  for what in kinds { history.record(forever, id, what) }
+  for what in kinds { history.record(latest, id, what) }
   expect history.lines_after(0, 1_000)
-    == List.filled_by(kinds.size, i => "event {i + 1} {forever.ms()} {id} {describe(kinds[i])}")
+    == List.filled_by(kinds.size, i => "event {i + 1} {latest.ms()} {id} {describe(kinds[i])}")
 }

@@ -44,6 +44,7 @@ data Model {
   is_short_of_memory: Bool = false,
   phones: Map<Text, Phone> = Map.of(phone_names, name => (name, Phone {})),
   faults: List<(Text, Text)> = [],  // Each is a neighbor and what it was blamed for.
+  totals: List<Text> = [],
   events: List<Text> = [],
 }
 
@@ -68,6 +69,8 @@ fn Model.put(edit self, id: Str, place: Place) {
   @phones[id].since_ms = @now_ms
 }
 
+fn Model.record(edit self, id: Str, what: Str) { @events.push("{@now_ms} {id} {what}") }
+
 fn Model.blame(edit self, fault: Str, neighbor: Str) -> Text {
   @faults.push((neighbor, fault))
   "{fault} {neighbor}"
@@ -81,32 +84,45 @@ fn Model.withdraw_move(edit self, id: Str) {
 
 fn Model.lose(edit self, id: Str) {
   @put(id, :away)
-  @events.push("lost")
+  @totals.push("lost")
 }
 
+// Every wait and timeout is a multiple of 500 ms, so the model's clock stops at each deadline.
 fn Model.wait(edit self, ms: Int) {
-  @now_ms += ms
-  for id in phone_names {
+  for _ in 0..ms / 500 { @tick() }
+}
+
+fn Model.tick(edit self) {
+  @now_ms += 500
+  for id in phone_names.sorted() {
     age = @now_ms - @phones[id].since_ms
-    match @phones[id].place {
-      :expected(_) => if age >= @policy.reservation_timeout.ms() { @put(id, :away) }
+    match copy @phones[id].place {
+      :expected(source) => if age >= @policy.reservation_timeout.ms() {
+        @put(id, :away)
+        @record(id, "no_show {source}")
+      }
       :moving(target) => if age >= @policy.move_timeout.ms() {
         @phones[id].not_taken.push((target, @phones[id].since_ms + @policy.move_timeout.ms()))
         @withdraw_move(id)
+        @record(id, "unanswered {target}")
       }
       :away | :here => {}
     }
 
     if @now_ms - @phones[id].left_ms >= @policy.settling_time.ms() { @phones[id].left_for = none }
-    if @serves(id) and @now_ms - @phones[id].heard_ms >= @policy.silence_timeout.ms() { @lose(id) }
+    if @serves(id) and @now_ms - @phones[id].heard_ms >= @policy.silence_timeout.ms() {
+      @lose(id)
+      @record(id, "silent")
+    }
   }
 }
 
-fn Model.admit(edit self, id: Str, arrived_ms: Int?) -> Text {
+fn Model.admit(edit self, id: Str, arrived_ms: Int?, what: Str) -> Text {
   before = replace(edit @phones[id], Phone { place: :here, heard_ms: @now_ms, arrived_ms })
-  @events.push("admitted")
-  target = before.left_for else return "serving {id}"
-  "serving {id} {@blame("quick_return", target)}"
+  @totals.push("admitted")
+  ending = if before.left_for is some(target) { " {@blame("quick_return", target)}" } else { "" }
+  @record(id, "{what}{ending}")
+  "serving {id}{ending}"
 }
 
 fn Model.answer(edit self, caller: Str, verb: Str, id: Str) -> Text {
@@ -114,31 +130,35 @@ fn Model.answer(edit self, caller: Str, verb: Str, id: Str) -> Text {
     ("call", _) | ("offer", :away | :here | :moving(_)) if @is_short_of_memory =>
       "refused out_of_memory"
     ("call", :away) => if @free() > @policy.handover_room {
-      @admit(id, none)
+      @admit(id, none, "called")
     } else {
       "refused full"
     }
     ("offer", :away) if @free() == 0 => "refused full"
     ("offer", :expected(source)) if source != caller => "refused duplicate"
     ("offer", :away | :expected(_)) => {
+      if @phones[id].place is :away { @record(id, "reserved {caller}") }
       @put(id, :expected(caller))
       "reserved {id} {@policy.reservation_timeout.ms()}"
     }
     ("call" | "offer", _) => "refused duplicate"
-    ("arrive", :expected(source)) if source == caller => @admit(id, @now_ms)
+    ("arrive", :expected(source)) if source == caller => @admit(id, @now_ms, "arrived {caller}")
     ("cancel", :expected(source)) if source == caller => {
       @put(id, :away)
+      @record(id, "canceled {caller}")
       "canceled {id}"
     }
     ("arrive" | "cancel", _) => "refused no_reservation"
     ("confirm", :moving(target)) if target == caller => {
       @phones[id] = Phone { left_for: caller, left_ms: @now_ms }
-      @events.push("moved")
+      @totals.push("moved")
+      @record(id, "released {caller}")
       "released {id}"
     }
     ("decline", :moving(target)) if target == caller => {
       @phones[id].not_taken.push((caller, @now_ms))
       @withdraw_move(id)
+      @record(id, "declined {caller}")
       "serving {id}"
     }
     else => if @serves(id) { "refused no_move" } else { "refused unknown_session" }
@@ -173,6 +193,7 @@ fn Model.report(edit self, id: Str, phone_ms: Int, margins: [(Text, Int)]) -> Te
   for (name, _) in leaders.sorted_by(((_, margin)) => -margin) {
     if @phones[id].place is :here and has_lasted(@phones[id].reports, name, @policy) {
       @put(id, :moving(name))
+      @record(id, "move {name}")
     }
   }
 
@@ -201,12 +222,15 @@ fn Model.drop(edit self, id: Str, found: Str) -> Text {
 
   if not @serves(id) {
     @phones[id].left_for = none
+    @record(id, "judged {verdict}")
   } else if found == "here" {
     @withdraw_move(id)
     @phones[id].heard_ms = @now_ms
+    @record(id, "recovered {verdict}")
     return "serving {id} {verdict}"
   } else {
     @lose(id)
+    @record(id, "lost {verdict}")
   }
 
   "lost {id} {verdict}"
@@ -232,8 +256,7 @@ fn Model.moves(self, caller: Str, reply: Str) -> Text {
 }
 
 fn Model.status(self) -> Text {
-  totals =
-    ["admitted", "moved", "lost"].map(kind => "{kind}={@events.count(event => event == kind)}")
+  totals = ["admitted", "moved", "lost"].map(kind => "{kind}={@totals.count(word => word == kind)}")
   "status active={@active()} reserved={@reserved()} free={@free()} {totals.join(" ")}"
 }
 
@@ -247,6 +270,18 @@ fn Model.neighbors(self) -> Text {
   }
 
   text
+}
+
+fn Model.events_after(self, after: Int) -> Text {
+  var text = "", count = 0
+  for number in after + 1..=@events.size {
+    if number > @events.size - @policy.history and count < 1_000 {
+      text += "\nevent {number} {@events[number - 1]}"
+      count += 1
+    }
+  }
+
+  "events {count}{text}"
 }
 
 fn pick<T: Copy>(edit rng: random.Rng, choices: [T]) -> T { choices[rng.below(choices.size)] }
@@ -268,6 +303,7 @@ fn random_policy(edit rng: random.Rng) -> Policy {
     threshold: limits[1],
     max_threshold: limits[2],
     clock: pick(edit rng, ClockKind.all),
+    history: pick(edit rng, [1, 7, 1_000]),
   }
 }
 
@@ -357,11 +393,16 @@ fn compare_with_model(policy: Policy, seed: u64, requests: Int) -> Set<Text> {
     session = station.ask(caller, "session {id}")
     expect session == model.session(id)
 
-    for word in "{reply} {session}".words() { words.add(word) }
+    after = max(model.events.size - rng.below(10), 0)
+    events = station.ask(caller, "events {after}")
+    expect events == model.events_after(after)
+
+    for word in "{reply} {session} {events}".words() { words.add(word) }
     if moves.lines().size > 2 { words.add("several_moves") }
   }
 
   expect station.ask("bole", "neighbors") == model.neighbors()
+  expect station.ask("bole", "events 0") == model.events_after(0)
   words
 }
 
@@ -375,12 +416,13 @@ test "every reply matches under any flags" (seed: u64) {
   _ = compare_with_model(policy, u64(rng.below(1 << 32)), 300)
 }
 
-test "a long run matches too, and reaches every verdict, refusal and state" {
+test "a long run matches too, and reaches every verdict, refusal, state and event" {
   words = compare_with_model(small_policy, 1, 20_000)
   wanted = """
     too_late too_early wrong_cell quick_return not_taken coverage bad_arrival
     full duplicate no_reservation unknown_session unknown_neighbor stale_report no_move out_of_memory
     unknown expected serving moving departed several_moves
+    called arrived no_show unanswered declined recovered judged silent
     """
   expect wanted.words().filter(word => not words.has(word)).is_empty()
 }
@@ -410,6 +452,62 @@ test "every verdict matches for a phone that its neighbors keep failing to take"
   }
 
   expect station.ask("bole", "neighbors") == model.neighbors()
+  expect station.ask("bole", "events 0") == model.events_after(0)
+}
+
+fn times_of_sessions(station: Station) -> List<(SessionId, Time, Time, Time?)> {
+  station.cell.sessions.map((id, session) => {
+    (id, session.last_heard, session.next_check, session.move?.expires)
+  })
+}
+
+test "one jump leaves the same cell and history as any smaller steps" (seed: u64) {
+  var rng = random.new(seed)
+  policy = Policy { ..random_policy(edit rng), clock: :manual }
+  var jumper = station_with(policy), stepper = station_with(policy), model = Model { policy }
+  for _ in 0..10 {
+    for _ in 0..rng.below(80) {
+      caller = pick(edit rng, neighbor_names)
+      (line, expected) = model.random_request(edit rng, caller)
+      expect jumper.ask(caller, line) == expected and stepper.ask(caller, line) == expected
+    }
+
+    var stop_ms = model.now_ms
+    model.wait(500 * rng.below(20))
+    _ = jumper.ask("bole", "advance {model.now_ms}")
+    while stop_ms < model.now_ms {
+      stop_ms = min(stop_ms + pick(edit rng, [0, 1, 499, 500, 1_300]), model.now_ms)
+      _ = stepper.ask("piassa", "advance {stop_ms}")
+      _ = tasks.sleep(1m)
+    }
+
+    for line in ["events 0", "status", "neighbors", "moves", "clock"] {
+      expect jumper.ask("bole", line) == stepper.ask("bole", line)
+    }
+
+    expect times_of_sessions(jumper) == times_of_sessions(stepper)
+    expect jumper.cell.reservations == stepper.cell.reservations
+    expect jumper.cell.departures == stepper.cell.departures
+    expect jumper.ask("bole", "events 0") == model.events_after(0)
+  }
+}
+
+test "a timeout that isn't whole milliseconds doesn't end early, and its event is rounded down" {
+  var station = station_with(Policy { clock: :manual, reservation_timeout: 1_500us })
+  for line in ["offer abebe", "advance 1"] { _ = station.ask("bole", line) }
+  expect station.ask("bole", "events 1") == "events 0"
+  _ = station.ask("bole", "advance 2")
+  expect station.ask("bole", "events 1") == "events 1\nevent 2 1 abebe no_show bole"
+}
+
+test "the longest timeout outlasts the manual clock" {
+  longest = Duration.from_ms(Int.max_value())
+  var station = station_with(Policy { clock: :manual, silence_timeout: longest })
+  for line in ["advance 1", "call abebe", "advance 100000000000000"] {
+    _ = station.ask("bole", line)
+  }
+
+  expect station.ask("bole", "session abebe") == "serving abebe"
 }
 
 test "a neighbor is told of its thousand most urgent moves" {
