@@ -43,6 +43,10 @@ pub fn History.new(size: HistorySize, neighbors: [Neighbor]) -> History {
   History { slot_count: size, slot_size, slots: List.filled(size * slot_size, u8(' ')) }
 }
 
+pub fn bytes_for(size: HistorySize, neighbors: [Neighbor]) -> Int {
+  size * slot_size_for(neighbors)
+}
+
 // No event is longer than an arrival that's a quick return, since only that names two neighbors.
 fn slot_size_for(neighbors: [Neighbor]) -> SlotSize {
   name_size = neighbors.map(name => Text(name).size).max() else 0

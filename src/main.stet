@@ -12,6 +12,7 @@ import tasks
 import server/config
 import server/listener
 import ./cell { Cell }
+import ./history
 import ./names { Neighbor }
 import ./policy { Policy }
 import ./station { SharedStation, Station }
@@ -58,7 +59,12 @@ fn read_tokens() -> config.Tokens {
 fn main() {
   Options { listen: address, policy } = cli.read<Options>("cell")
   tokens = read_tokens()
-  with SharedStation = Station(Cell(policy, neighbors_of(tokens))) {
+  neighbors = neighbors_of(tokens)
+  if not config.has_memory_for_growth(history.bytes_for(policy.history, neighbors)) {
+    fail config.exit_error(2, "--history is more than the memory limit can hold")
+  }
+
+  with SharedStation = Station(Cell(policy, neighbors)) {
     has_listened = listener.serve(
       address.host,
       address.port,

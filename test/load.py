@@ -13,9 +13,12 @@ CAPACITY = 100_000
 HANDOVER_ROOM = 10_000
 TOKENS = {f"n{i}": secrets.token_hex(16) for i in range(129)}
 NAMES = list(TOKENS)[:20]
+LONGEST_NAME = "n" * 64
+TOKENS[LONGEST_NAME] = secrets.token_hex(16)
 BATCH = 200  # Lines sent before reading their replies, few enough that neither side blocks.
 SHORT_SILENCE = 10  # Seconds, which is many times what it takes to use up the memory.
 BRIEF_TIMEOUT = 2  # Seconds. On a slow machine, the cell just gets less full before it empties.
+HOUR = 3_600_000  # Milliseconds, and the length of every timeout that isn't given.
 PORT = int(os.environ["PORT"])
 
 
@@ -295,9 +298,78 @@ def refill_after_emptying():
     assert max(missing.values()) < 2_000, missing
 
 
+def read_events(neighbor, after=0):
+    """Returns every kept event that's numbered above `after`."""
+    events = []
+    while count := int(neighbor.ask(f"events {after}").split()[1]):
+        assert count <= 1_000
+        events += [neighbor.read() for _ in range(count)]
+        after = int(events[-1].split()[1])
+    return events
+
+
+def refuse_long_history():
+    command = [os.environ["PROGRAM"], "--listen", f"127.0.0.1:{PORT}", "--history", "1000000"]
+    environment = {"NEIGHBORS": f"n0:{TOKENS['n0']}", "STET_MEMORY": "16M"}
+    ended = subprocess.run(command, env=environment, capture_output=True, timeout=60)
+    assert ended.returncode == 2 and b"--history" in ended.stderr and not ended.stdout, ended
+
+
+def fill_longest_history(neighbors):
+    """The longest history keeps a million of the longest events, and forgets the ones before."""
+    target = neighbors[0]
+    name, s = target.name, "x" * 64
+    reports = [f"report {s} {ms} -100 {name}=-80" for ms in [0, 250, 500]]
+    target.ask_all([f"advance {10**14}", f"call {s}"])
+    target.ask_all([*reports, f"confirm {s}", f"offer {s}", f"arrive {s}"] * 250_001)
+    whats = [f"move {name}", f"released {name}", f"reserved {name}", f"arrived {name} quick_return {name}"]
+    assert read_events(target) == [f"event {n} {10**14} {s} {whats[(n - 2) % 4]}" for n in range(6, 1_000_006)]
+
+
+def jump_when_short(neighbors):
+    """With no memory left, the history can be read, and one jump records every timeout."""
+    target = neighbors[0]
+    calls = [f"call {s}" for s in ids("call", "", [target], CAPACITY)]
+    sessions = sorted(admit_until_short([target], lambda _: calls)[target.name])
+    levels = levels_led_by(target.name, neighbors)
+    target.ask_all([f"report {s} {ms} -100 {levels}" for ms in [0, 250, 500] for s in sessions])
+    count = len(sessions)
+    assert count > 1_000 and len(read_events(target)) == 2 * count
+
+    assert target.ask(f"advance {HOUR}") == f"clock {HOUR}"
+    timeouts = [f"{HOUR} {s} {what}" for s in sessions for what in [f"unanswered {target.name}", "silent"]]
+    assert read_events(target, 2 * count) == [f"event {2 * count + 1 + i} {t}" for i, t in enumerate(timeouts)]
+    assert target.ask("call one-more") == "serving one-more"
+
+
+def replay_largest_cell(neighbors):
+    """An advance is quick, though each one passes a deadline that was only just put off."""
+    target = neighbors[0]
+    sessions = ids("phone", target.name, [target], CAPACITY)
+
+    def replay(label, start, *lines):
+        began = time.monotonic()
+        steps = ["advance {ms}", *lines]
+        target.ask_all([step.format(ms=start + i, s=s) for i, s in enumerate(sessions) for step in steps])
+        seconds = time.monotonic() - began
+        print(f"{label}: {seconds:.1f}s")
+        assert seconds < 10  # It takes well under 1 s, and would take minutes if each searched the cell.
+
+    replay("advances and offers", 0, "offer {s}")
+    replay("advances and renewals", HOUR - 1, "offer {s}")
+    replay("advances and arrivals", 2 * HOUR - 2, "arrive {s}")
+    replay("advances and reports", 3 * HOUR - 3, "report {s} 0 -100")
+    assert target.ask("status").startswith(f"status active={CAPACITY} ")
+
+    replay("advances that each lose a session", 4 * HOUR - 3)
+    assert read_events(target, 3 * CAPACITY - 1) == [
+        f"event {3 * CAPACITY} {4 * HOUR - 4 + CAPACITY} {sessions[-1]} silent"
+    ]
+
+
 @contextmanager
-def running_cell(timeouts={}, names=NAMES, **environment):
-    command = [os.environ["PROGRAM"], "--listen", f"127.0.0.1:{PORT}"]
+def running_cell(timeouts={}, names=NAMES, flags=[], **environment):
+    command = [os.environ["PROGRAM"], "--listen", f"127.0.0.1:{PORT}", *flags]
     command += ["--capacity", str(CAPACITY), "--handover-room", str(HANDOVER_ROOM)]
     for flag in ["--reservation-timeout", "--move-timeout", "--settling-time", "--silence-timeout"]:
         command += [flag, timeouts.get(flag, "1h")]  # So that the machine's speed doesn't matter.
@@ -337,3 +409,15 @@ with running_cell({"--silence-timeout": f"{SHORT_SILENCE}s"}, STET_MEMORY="64M")
     recover_memory(everyone)
 
 refill_after_emptying()
+
+refuse_long_history()
+
+with running_cell(names=[LONGEST_NAME], flags=["--clock=manual", "--history=1000000"], STET_MEMORY="512M") as everyone:
+    fill_longest_history(everyone)
+
+for names, history, memory in [([LONGEST_NAME], 20_000, "16M"), (NAMES[:17], 30_000, "64M")]:
+    with running_cell(names=names, flags=["--clock=manual", f"--history={history}"], STET_MEMORY=memory) as everyone:
+        jump_when_short(everyone)
+
+with running_cell(names=NAMES[:1], flags=["--clock=manual"]) as everyone:
+    replay_largest_cell(everyone)
