@@ -21,6 +21,9 @@ import ./talk
 // Nothing reaches the cell except over a connection that has signed in.
 claim never uses SharedStation except [talk.handle_connection]
 
+// The history has to leave this much free, since its own block may be rounded up by 2 MB.
+const min_bytes_to_serve = 4 << 20
+
 // A simulated mobile cell, which hands sessions to and from its neighbors.
 data Options is cli.Cli {
   listen: net.Address,  // where neighbors connect
@@ -60,7 +63,8 @@ fn main() {
   Options { listen: address, policy } = cli.read<Options>("cell")
   tokens = read_tokens()
   neighbors = neighbors_of(tokens)
-  if not config.has_memory_for_growth(history.bytes_for(policy.history, neighbors)) {
+  history_bytes = history.bytes_for(policy.history, neighbors)
+  if not config.has_memory_for_growth(history_bytes + min_bytes_to_serve) {
     fail config.exit_error(2, "--history is more than the memory limit can hold")
   }
 

@@ -28,8 +28,15 @@ pub fn handle_connection(edit connection: listener.Connection, tokens: config.To
 
     // A bad line closes the connection, since the client may be speaking some other protocol.
     request = protocol.parse_request(line) else return connection.send("error bad_request\n")
-    connection.send("{SharedStation.respond(caller, request)}\n")
+    send_reply(edit connection, SharedStation.respond(caller, request))
   }
+}
+
+// A long listing isn't copied to add its newline, since there may be no memory for that.
+fn send_reply(edit connection: listener.Connection, reply: Str) {
+  if reply.size <= max_line_size { return connection.send("{reply}\n") }
+  connection.send(reply)
+  connection.send("\n")
 }
 
 // Answers the first line, and returns the neighbor whose token it has.

@@ -8,6 +8,7 @@ import time
 from collections import Counter
 from concurrent.futures import ThreadPoolExecutor
 from contextlib import contextmanager
+from itertools import takewhile
 
 CAPACITY = 100_000
 HANDOVER_ROOM = 10_000
@@ -219,6 +220,7 @@ def move_when_short(neighbors, at_least=10_000, after_declines=False):
         return [f"report {s} {start + ms} -100 {levels}" for s in admitted[name] for ms in [0, 250, 500]]
 
     assert all_at_once("reports", neighbors, reports)["move"] == served
+    assert len(read_events(neighbors[0])) >= min(2 * served, 10_000)
     for n in neighbors:
         listed = min(len(admitted[n.name]), 1_000)
         assert n.ask("moves") == f"moves {listed}"
@@ -308,11 +310,38 @@ def read_events(neighbor, after=0):
     return events
 
 
-def refuse_long_history():
-    command = [os.environ["PROGRAM"], "--listen", f"127.0.0.1:{PORT}", "--history", "1000000"]
-    environment = {"NEIGHBORS": f"n0:{TOKENS['n0']}", "STET_MEMORY": "16M"}
-    ended = subprocess.run(command, env=environment, capture_output=True, timeout=60)
-    assert ended.returncode == 2 and b"--history" in ended.stderr and not ended.stdout, ended
+def is_refused_at_16_mb(history, name):
+    command = [os.environ["PROGRAM"], "--listen", f"127.0.0.1:{PORT}", "--history", str(history)]
+    environment = {"NEIGHBORS": f"{name}:{TOKENS[name]}", "STET_MEMORY": "16M"}
+    with subprocess.Popen(command, env=environment, stdout=subprocess.PIPE, stderr=subprocess.PIPE) as server:
+        if server.stdout.readline():
+            server.kill()
+            return False
+        assert b"--history" in server.stderr.read() and server.wait(10) == 2
+        return True
+
+
+def read_when_short(neighbors):
+    """The longest listing can be read, though completed moves have used up the memory since."""
+    target = neighbors[0]
+    reports = [f"report {{}} {ms} -100 {target.name}=-80" for ms in [0, 250, 500]]
+
+    def each(sessions, *lines):
+        return target.ask_all([line.format(s) for s in sessions for line in lines])
+
+    def move_until_short(prefix):
+        sessions = ids(prefix, "", [target], 12_000)
+        assert "refused out_of_memory" in each(sessions, "call {}", *reports, "confirm {}")
+
+    returners = ids("return", "", [target], 1_000)
+    each(returners, "call {}", *reports, "confirm {}", "offer {}")
+    move_until_short("early")
+    each(returners, "arrive {}")
+    each(returners, "drop {}")  # So that no memory is kept spare for their places.
+    move_until_short("late")
+
+    arrivals = [event.split(maxsplit=3)[3] for event in read_events(target) if " arrived " in event]
+    assert arrivals == [f"{s} arrived {target.name} quick_return {target.name}" for s in returners]
 
 
 def fill_longest_history(neighbors):
@@ -410,7 +439,14 @@ with running_cell({"--silence-timeout": f"{SHORT_SILENCE}s"}, STET_MEMORY="64M")
 
 refill_after_emptying()
 
-refuse_long_history()
+assert is_refused_at_16_mb(1_000_000, NAMES[0])
+
+# These go up to about the longest history that the cell starts with, which varies by a few events.
+histories = list(takewhile(lambda size: not is_refused_at_16_mb(size + 200, LONGEST_NAME), range(26_700, 10**6, 1_000)))
+assert histories
+for history in histories:
+    with running_cell(names=[LONGEST_NAME], flags=["--clock=manual", f"--history={history}"], STET_MEMORY="16M") as everyone:
+        read_when_short(everyone)
 
 with running_cell(names=[LONGEST_NAME], flags=["--clock=manual", "--history=1000000"], STET_MEMORY="512M") as everyone:
     fill_longest_history(everyone)
