@@ -67,18 +67,19 @@ pub type Cell {
     cancel_reservation,
     end_reservation,
     expire,
+    act_on,
     shrink,
   ] { identical(@reservations, old @reservations) }
 
   // **Release.** No other method ends a session, and these say when they do.
-  claim every method except [confirm_move, drop, expire] {
+  claim every method except [confirm_move, drop, expire, act_on] {
     every id, _ in old @sessions { @sessions.has(id) }
   }
 
   // Every session is accounted for.
   claim @admitted == @sessions.size + @moved + @lost and @moved >= 0 and @lost >= 0
   claim every method except [confirm_move] { @moved == old @moved }
-  claim every method except [drop, expire] { @lost == old @lost }
+  claim every method except [drop, expire, act_on] { @lost == old @lost }
   claim every method except [admit_call, admit_arrival, admit] { @admitted == old @admitted }
 
   // Only a signal report starts a move.
@@ -94,7 +95,7 @@ pub type Cell {
   }
 
   // No other method withdraws a move or changes a session at all, and these say when they do.
-  claim every method except [hear_report, confirm_move, decline_move, drop, expire] {
+  claim every method except [hear_report, confirm_move, decline_move, drop, expire, act_on] {
     every id, was in old @sessions { identical(@sessions.get(id), was) }
   }
 
@@ -109,7 +110,7 @@ pub type Cell {
   }
 
   // A session starts with no misses, and only a decline or a move's timeout changes them.
-  claim every method except [decline_move, expire] {
+  claim every method except [decline_move, expire, act_on] {
     every id, _ in @sessions {
       every neighbor: Neighbor {
         last_miss(self, id, neighbor) == last_miss(old self, id, neighbor)
@@ -128,9 +129,16 @@ pub type Cell {
   claim every id, _ in @departures { not @sessions.has(id) }
 
   // No other method remembers or forgets a completed move, and these say when they do.
-  claim every method except [admit_call, admit_arrival, admit, confirm_move, drop, expire, shrink] {
-    identical(@departures, old @departures)
-  }
+  claim every method except [
+    admit_call,
+    admit_arrival,
+    admit,
+    confirm_move,
+    drop,
+    expire,
+    act_on,
+    shrink,
+  ] { identical(@departures, old @departures) }
 
   // Phones are only sent to neighbors.
   claim every _, session in @sessions {
@@ -165,6 +173,11 @@ spec fn timer_of(cell: Cell, id: SessionId, record: Record) -> Time? {
     :session => cell.sessions.get(id)?.next_check
     :departure => cell.departures.get(id)?.expires
   }
+}
+
+// Hearing from a phone at `now` can only put its silence off, so its timer needn't change.
+pub spec fn Cell.is_no_later_than(self, now: Time) -> Bool {
+  every _, session in @sessions { session.last_heard <= now }
 }
 
 pub fn Cell.new(policy: Policy, neighbors: [Neighbor]) -> Cell {
@@ -330,6 +343,8 @@ spec fn keeps_other_reservations(before: Cell, after: Cell, id: SessionId) -> Bo
 // Returns the neighbor that the phone should move to, if any. Until that move is settled, each
 // report repeats it.
 pub fn Cell.hear_report(edit self, id: SessionId, report: Report, now: Time) -> Neighbor? {
+  proved require @is_no_later_than(now)
+
   // **Spikes.** A phone is only sent to a neighbor whose lead has lasted for the time to trigger.
   claim if succeeds and (old @sessions).get(id)?.move is none and result is some(target) {
     @sessions[id].tracker.has_lasting_lead(target, @policy.time_to_trigger)
@@ -477,6 +492,8 @@ spec fn keeps_other_sessions(before: Cell, after: Cell, id: SessionId) -> Bool {
 // A caller says that a phone's link has dropped. The session is lost, unless the phone found this
 // cell again.
 pub fn Cell.drop(edit self, id: SessionId, reconnection: Reconnection, now: Time) -> Verdict {
+  proved require @is_no_later_than(now)
+
   claim every other, _ in old @sessions {
     @sessions.has(other) == (fails or other != id or reconnection is :here)
   }
@@ -616,18 +633,78 @@ pub fn Cell.expire(edit self, now: Time) {
 
   // A move that runs out doesn't end its session.
   claim every id, session in old @sessions {
-    @sessions.has(id) == (now - session.last_heard < @policy.silence_timeout)
+    @sessions.has(id) == (now < session.last_heard + @policy.silence_timeout)
   }
 
   claim every id, session in @sessions {
     (old @sessions).get(id) is some(was) and session.is_swept_from(was, now, @tuner)
   }
 
-  while @timers.first_due(now) is some(timer) { @act_on(timer) }
+  while @timers.first_due(now) is some(timer) {
+    invariant @policy == old @policy and identical(@tuner, old @tuner)
+    invariant @admitted == old @admitted and @moved == old @moved
+    invariant every id: SessionId {
+      held = (old @reservations).get(id)
+      @reservations.get(id) == held
+        or (not @reservations.has(id) and held is some(record) and record.expires <= now)
+    }
+
+    invariant every id: SessionId {
+      left = (old @departures).get(id)
+      @departures.get(id) == left
+        or (not @departures.has(id) and left is some(record) and record.expires <= now)
+    }
+
+    invariant every id, was in old @sessions {
+      @sessions.has(id) or was.last_heard + @policy.silence_timeout <= now
+    }
+
+    invariant every id, session in @sessions {
+      (old @sessions).get(id) is some(was)
+        and session.last_heard == was.last_heard
+        and identical(session.tracker.history, was.tracker.history)
+        and (session.is_same_but_for_timer(was) or session.is_swept_from(was, now, @tuner))
+    }
+
+    @act_on(timer)
+  }
+
+  prove every id, held in @reservations {
+    @timers.has(Timer { at: held.expires, id, record: :reservation }) and now < held.expires
+  }
+
+  prove every id, left in @departures {
+    @timers.has(Timer { at: left.expires, id, record: :departure }) and now < left.expires
+  }
+
+  prove every id, session in @sessions {
+    @timers.has(Timer { at: session.next_check, id, record: :session }) and now < session.next_check
+  }
 }
 
 fn Cell.act_on(edit self, timer: Timer) {
   proved require @timers.has(timer)
+
+  // Only the timer's own record is touched, and as of the time that it was set for.
+  claim every id: SessionId {
+    is_due = id == timer.id and timer.record is :reservation
+    @reservations.get(id) == if is_due { none } else { (old @reservations).get(id) }
+  }
+
+  claim every id: SessionId {
+    is_due = id == timer.id and timer.record is :departure
+    @departures.get(id) == if is_due { none } else { (old @departures).get(id) }
+  }
+
+  claim keeps_other_sessions(old self, self, timer.id)
+  claim if timer.record is :session and (old @sessions).get(timer.id) is some(was) {
+    @sessions.has(timer.id) == (timer.at < was.last_heard + @policy.silence_timeout)
+      and if @sessions.get(timer.id) is some(session) {
+        session.is_swept_from(was, timer.at, @tuner)
+      }
+  } else {
+    identical(@sessions, old @sessions)
+  }
 
   Timer { at, id, record } = timer
   @timers.stop(at, id, record)
@@ -681,8 +758,12 @@ spec fn Session.is_swept_from(self, before: Session, now: Time, tuner: Tuner) ->
     @is_withdrawn_from(before)
       and @misses.has_recorded(before.misses, move.target, move.expires, tuner)
   } else {
-    identical(self, before)
+    @is_same_but_for_timer(before)
   }
+}
+
+spec fn Session.is_same_but_for_timer(self, before: Session) -> Bool {
+  identical(self, Session { ..before, next_check: @next_check })
 }
 
 // ## Memory

@@ -5,30 +5,31 @@ pub type Time = Duration
 
 pub type ClockKind = real | manual
 
-pub type CellClock = real(started: MonotonicTime) | manual(now: Time)
+pub type CellClock {
+  pub readonly kind: ClockKind,
+  pub readonly now: Time = 0s,
+  started: MonotonicTime,
+}
+  // The clock never goes back, which the cell's timers rely on.
+  claim every method {
+    @now >= old @now and @kind == old @kind and @started == old @started
+  }
 
 pub fn CellClock.new(kind: ClockKind) -> CellClock {
-  claim if kind is :manual { result == :manual(0s) } else { result is :real(_) }
+  claim result.kind == kind and result.now == 0s
 
-  match kind {
-    :real => :real(Clock.monotonic())
-    :manual => :manual(0s)
-  }
+  CellClock { kind, started: Clock.monotonic() }
 }
 
-pub fn CellClock.now(self) -> Time {
-  claim match self {
-    :real(started) => last Clock.monotonic returned at and result == at - started
-    :manual(now) => result == now
+// Brings the clock up to date, and returns its time. Only a manual one heeds `asked`.
+pub fn CellClock.tick(edit self, asked: Time?) -> Time {
+  claim result == @now
+  claim match @kind {
+    :real => last Clock.monotonic returned at and @now == max(old @now, at - @started)
+    :manual => @now == if asked is some(to) and to > old @now { to } else { old @now }
   }
 
-  match self {
-    :real(started) => Clock.monotonic() - started
-    :manual(now) => now
-  }
-}
-
-// Only a manual clock can be moved, and only forward.
-pub fn CellClock.advance(edit self, to: Time) {
-  if self is :manual(now) and to > now { self = :manual(to) }
+  reached = if @kind is :real { some(Clock.monotonic() - @started) } else { asked }
+  if reached is some(time) and time > @now { @now = time }
+  @now
 }

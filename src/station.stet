@@ -19,8 +19,11 @@ const bytes_per_miss = 16
 pub shared port SharedStation = Station { respond }
 
 pub type Station { cell: Cell, clock: CellClock, spare_bytes_per_place: Int }
+  claim @cell.is_no_later_than(@clock.now)
 
 pub fn Station.new(take cell: Cell) -> Station {
+  proved require cell.sessions.is_empty()
+
   // A phone that has a place is never refused for lack of memory. So enough is kept free for each
   // one to arrive, and for every neighbor to lead in its reports and to fail to take it.
   var spare_bytes_per_place = bytes_per_session
@@ -36,17 +39,17 @@ pub fn Station.new(take cell: Cell) -> Station {
 fn Station.respond(edit self, caller: Neighbor, request: Request) -> Text {
   // The cell is given this caller's request, and a time that the clock has reached.
   claim before answer(_, who, asked, at, _) {
-    who == caller and identical(asked, request) and CellClock.now returned at
+    who == caller and identical(asked, request) and CellClock.tick returned at
   }
 
-  claim before Cell.expire(_, at) { CellClock.now returned at }
+  claim before Cell.expire(_, at) { CellClock.tick returned at }
 
   // Each request is answered once, and no check here can turn it away first.
   claim answer.calls.size == 1 and last answer returned reply and reply == result
 
   // Besides the request, only its own timeout ends a session, a move or a reservation.
   claim last answer(now: at) returned _ and every id, was in old @cell.sessions {
-    at - was.last_heard >= @cell.policy.silence_timeout or match @cell.sessions.get(id) {
+    at >= was.last_heard + @cell.policy.silence_timeout or match @cell.sessions.get(id) {
       none => may_end_session(request, caller, id, was)
       some(session) => if was.move is some(move) and at < move.expires {
         session.move == move or may_settle_move(request, caller, id, was)
@@ -62,8 +65,7 @@ fn Station.respond(edit self, caller: Neighbor, request: Request) -> Text {
 
   claim @cell.policy == old @cell.policy
 
-  if request is :advance(to) { @clock.advance(to) }
-  now = @clock.now()
+  now = @clock.tick(if request is :advance(to) { to } else { none })
   @cell.expire(now)
 
   // These come after the timeouts, since those may be the only thing that can free any memory.
@@ -79,6 +81,8 @@ fn Station.is_short_of_memory(self) -> Bool {
 
 fn answer(edit cell: Cell, caller: Neighbor, request: Request, now: Time, is_short: Bool) -> Text
     uses nothing {
+  proved require cell.is_no_later_than(now)
+
   // These are the rules as callers see them, so they cover a request that's added later, and a cell
   // that's short of memory.
 
@@ -252,6 +256,8 @@ fn asks_for_place(cell: Cell, request: Request) -> Bool {
 }
 
 fn carry_out(edit cell: Cell, caller: Neighbor, request: Request, now: Time) -> Text {
+  proved require cell.is_no_later_than(now)
+
   match request {
     :call(id) => with_verdict("serving {id}", cell.admit_call(id, now))
     :offer(id) => {

@@ -354,7 +354,7 @@ fn Station.ask(edit self, caller: Str, line: Str) -> Text {
 
 fn Station.ask_when_short(edit self, caller: Str, line: Str) -> Text {
   request = protocol.parse_request(line) else panic("the test sends only requests")
-  answer(edit @cell, Neighbor(caller), request, @clock.now(), is_short: true)
+  answer(edit @cell, Neighbor(caller), request, @clock.tick(none), is_short: true)
 }
 
 // Real time always passes, though a manual clock shouldn't notice.
