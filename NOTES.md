@@ -32,4 +32,3 @@ None.
 - On either clock, a timeout never ends early, and a request that comes at its deadline or later finds it ended.
 - A timeout that isn't whole milliseconds keeps its exact length. Its event's TIME is rounded down, and the manual clock only ends it at the next whole millisecond.
 - Moves that began at the same moment are equally urgent. `moves` lists them in no promised order, but in the same one whenever a drive is replayed.
-- The history takes all of its memory at startup, so a longer one leaves less for places.

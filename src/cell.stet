@@ -165,7 +165,17 @@ pub type Cell {
       and if session.move is some(move) { session.next_check <= move.expires }
   }
 
+  // **Events.** Every admission, and every end of a session, makes exactly one event.
+  claim @history.events.count(event => event.what is :called(_) | :arrived(_, _)) == @admitted
+  claim @history.events.count(event => event.what is :released(_)) == @moved
+  claim @history.events.count(event => event.what is :lost(_) | :silent) == @lost
+
   claim every method { @policy == old @policy }
+
+// This one event was recorded, and no other.
+spec fn records(before: Cell, after: Cell, at: Time, id: SessionId, what: What) -> Bool {
+  after.history.events == before.history.events + [Event { at, id, what }]
+}
 
 spec fn timer_of(cell: Cell, id: SessionId, record: Record) -> Time? {
   match record {
@@ -206,6 +216,7 @@ pub fn Cell.admit_call(edit self, id: SessionId, now: Time) -> Verdict? {
   claim succeeds == (is_unused(old self, id) and old @free_places() > @policy.handover_room)
   claim if fails { identical(self, old self) }
   claim if succeeds { judges_return(old self, self, id, result) }
+  claim if succeeds { records(old self, self, now, id, :called(result)) }
 
   if @holds(id) { fail Refusal.duplicate }
   if @free_places() <= @policy.handover_room { fail Refusal.full }
@@ -225,6 +236,12 @@ pub fn Cell.reserve(edit self, source: Neighbor, id: SessionId, now: Time) {
   // It never displaces another promise.
   claim if (old @reservations).get(id) is some(held) { succeeds == (held.source == source) }
   claim keeps_other_reservations(old self, self, id)
+
+  claim if succeeds and is_unused(old self, id) {
+    records(old self, self, now, id, :reserved(source))
+  } else {
+    identical(@history, old @history)
+  }
 
   if not @is_reserved_by(source, id) {
     if @holds(id) { fail Refusal.duplicate }
@@ -253,6 +270,7 @@ pub fn Cell.admit_arrival(edit self, source: Neighbor, id: SessionId, now: Time)
   claim keeps_other_sessions(old self, self, id)
   claim keeps_other_reservations(old self, self, id)
   claim if succeeds { judges_return(old self, self, id, result) }
+  claim if succeeds { records(old self, self, now, id, :arrived(source, result)) }
 
   @end_reservation(source, id)
   @admit(id, now, source)
@@ -262,6 +280,7 @@ pub fn Cell.cancel_reservation(edit self, source: Neighbor, id: SessionId, now: 
   claim succeeds == ((old @reservations).get(id)?.source == source)
   claim if succeeds { not @reservations.has(id) } else { identical(self, old self) }
   claim keeps_other_reservations(old self, self, id)
+  claim if succeeds { records(old self, self, now, id, :canceled(source)) }
 
   @end_reservation(source, id)
   @history.record(now, id, :canceled(source))
@@ -386,6 +405,12 @@ pub fn Cell.hear_report(edit self, id: SessionId, report: Report, now: Time) -> 
     identical(self, old self)
   }
 
+  claim if succeeds and (old @sessions)[id].move is none and result is some(target) {
+    records(old self, self, now, id, :move(target))
+  } else {
+    identical(@history, old @history)
+  }
+
   edit session = @sessions.get(id) else fail Refusal.unknown_session
   if report.levels.any((name, _) => not @tuner.knows(name)) { fail Refusal.unknown_neighbor }
   if session.tracker.is_stale(report) { fail Refusal.stale_report }
@@ -421,6 +446,7 @@ pub fn Cell.confirm_move(edit self, caller: Neighbor, id: SessionId, now: Time) 
   }
 
   claim keeps_other_departures(old self, self, id)
+  claim if succeeds { records(old self, self, now, id, :released(caller)) }
 
   @check_moving_to(caller, id)
   @timers.stop(@sessions[id].next_check, id, :session)
@@ -443,6 +469,7 @@ pub fn Cell.decline_move(edit self, caller: Neighbor, id: SessionId, now: Time) 
   }
 
   claim keeps_other_sessions(old self, self, id)
+  claim if succeeds { records(old self, self, now, id, :declined(caller)) }
 
   @check_moving_to(caller, id)
   @sessions[id].misses.record(caller, now, @tuner)
@@ -532,6 +559,16 @@ pub fn Cell.drop(edit self, id: SessionId, reconnection: Reconnection, now: Time
       and (threshold >= was or (reconnection == :at(neighbor) and (old @sessions).has(id)))
       and (threshold <= was
         or (reconnection != :at(neighbor) and progress_of(old self, id, now)?.sent_to == neighbor))
+  }
+
+  claim if succeeds {
+    what: What = match ((old @sessions).has(id), @sessions.has(id)) {
+      (true, true) => :recovered(result)
+      (true, false) => :lost(result)
+      (false, _) => :judged(result)
+    }
+
+    records(old self, self, now, id, what)
   }
 
   if reconnection is :at(name) and not @tuner.knows(name) { fail Refusal.unknown_neighbor }
@@ -706,6 +743,8 @@ fn Cell.act_on(edit self, timer: Timer) {
     identical(@sessions, old @sessions)
   }
 
+  claim @history.events == old @history.events + timeouts_of(old self, timer)
+
   Timer { at, id, record } = timer
   @timers.stop(at, id, record)
   match record {
@@ -729,6 +768,24 @@ fn Cell.act_on(edit self, timer: Timer) {
       }
     }
   }
+}
+
+// A timeout's event has its deadline. If a move and a silence end together, the move's is first.
+spec fn timeouts_of(cell: Cell, timer: Timer) -> [Event] {
+  Timer { at, id, record } = timer
+  if record is :reservation and cell.reservations.get(id) is some(held) {
+    return [Event { at: held.expires, id, what: :no_show(held.source) }]
+  }
+
+  if record is not :session { return [] }
+  session = cell.sessions.get(id) else return []
+  unanswered: [Event] = match session.move {
+    some(move) if move.expires == at => [Event { at, id, what: :unanswered(move.target) }]
+    else => []
+  }
+
+  is_silent = session.last_heard + cell.policy.silence_timeout == at
+  if is_silent { unanswered + [Event { at, id, what: :silent }] } else { unanswered }
 }
 
 // Sets the session's timer for the first of its deadlines.

@@ -19,10 +19,11 @@ const bytes_per_miss = 16
 pub shared port SharedStation = Station { respond }
 
 pub type Station { cell: Cell, clock: CellClock, spare_bytes_per_place: Int }
-  claim @cell.is_no_later_than(@clock.now)
+  claim @clock.kind == @cell.policy.clock and @cell.is_no_later_than(@clock.now)
 
 pub fn Station.new(take cell: Cell) -> Station {
   proved require cell.sessions.is_empty()
+  claim result.clock.now == 0s
 
   // A phone that has a place is never refused for lack of memory. So enough is kept free for each
   // one to arrive, and for every neighbor to lead in its reports and to fail to take it.
@@ -65,12 +66,31 @@ fn Station.respond(edit self, caller: Neighbor, request: Request) -> Text {
 
   claim @cell.policy == old @cell.policy
 
+  // Only `advance` moves the manual clock, and only forward.
+  claim if @cell.policy.clock is :manual {
+    last answer(now: at) returned _
+      and at == @clock.now
+      and at == if request is :advance(to) { max(to, old @clock.now) } else { old @clock.now }
+  }
+
+  // No request finds anything that's past its deadline.
+  claim before answer(found, _, _, at, _) { has_nothing_overdue(found, at) }
+
   now = @clock.tick(if request is :advance(to) { to } else { none })
   @cell.expire(now)
 
   // These come after the timeouts, since those may be the only thing that can free any memory.
   @cell.shrink()
   answer(edit @cell, caller, request, now, is_short: @is_short_of_memory())
+}
+
+spec fn has_nothing_overdue(cell: Cell, now: Time) -> Bool {
+  (every _, held in cell.reservations { now < held.expires })
+    and (every _, left in cell.departures { now < left.expires })
+    and every _, session in cell.sessions {
+      now < session.last_heard + cell.policy.silence_timeout
+        and if session.move is some(move) { now < move.expires }
+    }
 }
 
 fn Station.is_short_of_memory(self) -> Bool {
