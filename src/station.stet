@@ -29,7 +29,9 @@ pub fn Station.new(take cell: Cell) -> Station {
   // one to arrive, and for every neighbor to lead in its reports and to fail to take it.
   var spare_bytes_per_place = bytes_per_session
   for name, _ in cell.tuner.thresholds {
-    spare_bytes_per_place += bytes_per_lead + Text(name).size + bytes_per_miss
+    for_neighbor = bytes_per_lead + Text(name).size + bytes_per_miss
+    spare_bytes_per_place = spare_bytes_per_place.checked_add(for_neighbor)
+      else panic("no cell has billions of neighbors")
   }
 
   clock = CellClock(cell.policy.clock)
