@@ -593,6 +593,26 @@ test "a short history keeps the latest events, for every neighbor and every read
   })
 }
 
+test "the README's replay has no quick return, and shows the loss" {
+  with_manual_cell(["--report-gap=2048ms"], () => {
+    _ = send("bole", "call abebe")
+    for ms in [0, 2_048, 4_096] {
+      _ = send("bole", "advance {ms}\nreport abebe {ms} -100 bole=-90")
+    }
+
+    _ = send("bole", "confirm abebe\nadvance 600000\noffer abebe\narrive abebe\nadvance 900000")
+    expect send("bole", "events 0") == """
+      events 6
+      event 1 0 abebe called
+      event 2 4096 abebe move bole
+      event 3 4096 abebe released bole
+      event 4 600000 abebe reserved bole
+      event 5 600000 abebe arrived bole
+      event 6 660000 abebe silent
+      """
+  })
+}
+
 test "on the real clock, a timeout's event has its deadline" {
   with_neighbors(["bole", "piassa"], ["--silence-timeout=200ms"], () => {
     _ = send("bole", "call a")
