@@ -1,7 +1,8 @@
 # Notes
 
 ## Open questions
-None.
+- **What should `capacity PLACES` do when the cell holds more sessions and reservations than that?** The ticket says to set it, but that would break rule 1, or else rule 3 or 4 to make room. So it gets `refused in_use` and changes nothing. A replay has to hand phones over or drop them first, and then ask again. Letting the cell drain down to the new capacity would need the owner to change rule 1, which is SPEC.md's.
+- **May the capacity be set below the handover room?** The flags can't start a cell that way, but the ticket allows any PLACES from 1, and no rule below is against it. So it's accepted. Until it's raised above the room, every call is refused, and offers may take every place.
 
 ## What must always hold
 1. The cell never takes on more than it can carry: its sessions and reservations together stay within its capacity.
@@ -15,6 +16,8 @@ None.
 9. A neighbor's threshold never falls over a phone that it has just failed to take.
 10. On the manual clock, one jump leaves the same cell and history as any smaller steps to the same time, and real waiting changes neither.
 11. Every admission, and every end of a session, makes exactly one event.
+12. Raising the capacity never turns away a call or an offer that the cell would otherwise have taken at that moment.
+13. A change of capacity moves no threshold, restarts no timer and breaks no neighbor's lead.
 
 ## Other rules
 - Any neighbor may place a call or report a drop for any phone, since one team plays them all.
@@ -32,3 +35,5 @@ None.
 - On either clock, a timeout never ends early, and a request that comes at its deadline or later finds it ended.
 - A timeout that isn't whole milliseconds keeps its exact length. Its event's TIME is rounded down, and the manual clock only ends it at the next whole millisecond.
 - Moves that began at the same moment are equally urgent. `moves` lists them in no promised order, but in the same one whenever a drive is replayed.
+- The capacity may be lowered to just what the cell holds, even if that leaves none of the handover room free.
+- A refused change of capacity isn't remembered, so it doesn't take effect when the cell has emptied.
