@@ -4,7 +4,7 @@ import ./clock { Time }
 import ./history { Event, History, What }
 import ./misses { Misses }
 import ./names { Neighbor, SessionId }
-import ./policy { Policy }
+import ./policy { Capacity, Policy }
 import ./signals { Heard, Report, Tracker }
 import ./timers { Record, Timer, Timers }
 import ./tuning { Tuner }
@@ -19,6 +19,7 @@ pub type Refusal =
   | unknown_neighbor  // The request names a cell that isn't a neighbor.
   | stale_report      // The cell has already had this report, or a later one.
   | no_move           // This session isn't moving to the caller.
+  | in_use            // The cell's sessions and reservations wouldn't fit in that capacity.
 
 // A place that's held for a session that a neighbor has offered.
 pub data Reservation { source: Neighbor, expires: Time }
@@ -43,6 +44,7 @@ data Peaks { sessions: Size = 0, reservations: Size = 0, departures: Size = 0 }
 
 pub type Cell {
   pub readonly policy: Policy,
+  pub readonly capacity: Capacity,  // This is the one in force. The policy only has the first.
   pub readonly tuner: Tuner,
   pub readonly history: History,
   pub readonly sessions: Map<SessionId, Session> = Map(),
@@ -55,7 +57,7 @@ pub type Cell {
   peaks: Peaks = Peaks {},
 }
   // **Capacity.** The cell never holds or promises more than it can carry.
-  claim @sessions.size + @reservations.size <= @policy.capacity
+  claim @sessions.size + @reservations.size <= @capacity
 
   // No phone takes two places.
   claim every id, _ in @reservations { not @sessions.has(id) }
@@ -192,16 +194,27 @@ pub spec fn Cell.is_no_later_than(self, now: Time) -> Bool {
 
 pub fn Cell.new(policy: Policy, neighbors: [Neighbor]) -> Cell {
   // The other claims read their limits from the cell, so those have to be the ones that were set.
-  claim result.policy == policy
+  claim result.policy == policy and result.capacity == policy.capacity
   claim every neighbor in neighbors { result.tuner.thresholds.get(neighbor) == policy.threshold }
 
-  Cell { policy, tuner: Tuner(policy, neighbors), history: History(policy.history, neighbors) }
+  Cell {
+    policy,
+    capacity: policy.capacity,
+    tuner: Tuner(policy, neighbors),
+    history: History(policy.history, neighbors),
+  }
 }
 
 pub fn Cell.free_places(self) -> Int {
-  claim result + @sessions.size + @reservations.size == @policy.capacity
+  claim result + @sessions.size + @reservations.size == @capacity
 
-  @policy.capacity - @sessions.size - @reservations.size
+  @capacity - @sessions.size - @reservations.size
+}
+
+// The cell may neither end a session nor break a promise to make room, so all of them have to fit.
+pub fn Cell.set_capacity(edit self, places: Capacity) {
+  if places < @sessions.size + @reservations.size { fail Refusal.in_use }
+  @capacity = places
 }
 
 // ## Admission

@@ -11,7 +11,7 @@ pub type Timeout = Duration where it > 0s, "must be above 0"
 pub type TimeToTrigger = Duration where it >= 100ms, "must be at least 100ms"
 
 pub data Policy {
-  capacity: Capacity = 100,                // how many sessions and reservations the cell can hold
+  capacity: Capacity = 100,                // how many sessions and reservations fit at first
   handover_room: Size = 10,                // how many of those places new calls have to leave free
   reservation_timeout: Timeout = 5s,       // how long room is held for an offered session
   move_timeout: Timeout = 5s,              // how long a neighbor has to confirm a move

@@ -1,6 +1,7 @@
 // Reads a caller's line. README.md describes the protocol.
 import ./clock { Time }
 import ./names { Neighbor, SessionId }
+import ./policy { Capacity }
 import ./signals { Dbm, Report }
 import ./verdicts { Reconnection }
 
@@ -28,6 +29,8 @@ pub type Request =
   | clock
   | advance(Time)
   | events(after: Size)
+  | capacity
+  | set_capacity(Capacity)
 
 // Returns the token from a connection's first line, or none if that isn't a greeting.
 pub fn parse_hello(line: [u8]) -> Text? {
@@ -57,6 +60,8 @@ pub fn parse_request(line: [u8]) -> Request? {
     ["clock"] => :clock
     ["advance", to] => :advance(Duration.from_ms(try ManualTime.of(try to.parse_digits(10))))
     ["events", after] => :events(try EventNumber.of(try after.parse_digits(10)))
+    ["capacity"] => :capacity
+    ["capacity", places] => :set_capacity(try Capacity.of(try places.parse_digits(10)))
     else => none
   }
 }

@@ -33,6 +33,9 @@ test "a line with a missing, extra or out-of-range word isn't a request" {
     "events x",
     "events 0 1",
     "events 1000000000000001",
+    "capacity +4",
+    "capacity x",
+    "capacity 99999999999999999999",
   )
   expect parse_request(line) is none
 }

@@ -318,6 +318,11 @@ fn carry_out(edit cell: Cell, caller: Neighbor, request: Request, now: Time) -> 
     :status => describe_cell(cell)
     :neighbors => listing("neighbors", describe_neighbors(cell.tuner).sorted())
     :events(after) => listing("events", cell.history.lines_after(after, max_listed_events))
+    :capacity => "capacity {cell.capacity}"
+    :set_capacity(places) => {
+      cell.set_capacity(places)
+      "capacity {cell.capacity}"
+    }
     // If the clock could be advanced, `respond` has already done so.
     :advance(_) if cell.policy.clock is :real => "refused real_clock"
     :advance(to) if to < now => "refused stale_time"
