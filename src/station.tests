@@ -40,6 +40,7 @@ data Phone {
 
 data Model {
   policy: Policy,
+  changed_capacity: Int? = none,
   now_ms: Int = 0,
   is_short_of_memory: Bool = false,
   phones: Map<Text, Phone> = Map.of(phone_names, name => (name, Phone {})),
@@ -62,7 +63,14 @@ fn Model.threshold(self, neighbor: Str) -> Int {
 fn Model.serves(self, id: Str) -> Bool { @phones[id].place is :here | :moving(_) }
 fn Model.active(self) -> Int { phone_names.count(id => @serves(id)) }
 fn Model.reserved(self) -> Int { @phones.count((_, phone) => phone.place is :expected(_)) }
-fn Model.free(self) -> Int { @policy.capacity - @active() - @reserved() }
+fn Model.capacity(self) -> Int { @changed_capacity else @policy.capacity }
+fn Model.free(self) -> Int { @capacity() - @active() - @reserved() }
+
+fn Model.set_capacity(edit self, places: Int) -> Text {
+  if @active() + @reserved() > places { return "refused in_use" }
+  @changed_capacity = places
+  "capacity {places}"
+}
 
 fn Model.put(edit self, id: Str, place: Place) {
   @phones[id].place = place
@@ -318,7 +326,7 @@ fn Model.random_margins(self, edit rng: random.Rng) -> List<(Text, Int)> {
 // Makes up a request and runs it. Returns its line and the model's reply.
 fn Model.random_request(edit self, edit rng: random.Rng, caller: Str) -> (Text, Text) {
   id = pick(edit rng, phone_names)
-  match rng.below(20) {
+  match rng.below(21) {
     0 => {
       found: Text = pick(edit rng, ["", "here", stranger] + neighbor_names)
       ending = if found == "" or found == "here" { found } else { "at {found}" }
@@ -329,6 +337,10 @@ fn Model.random_request(edit self, edit rng: random.Rng, caller: Str) -> (Text, 
         "call", "offer", "arrive", "arrive", "cancel", "confirm", "confirm", "decline",
       ])
       ("{verb} {id}", @answer(caller, verb, id))
+    }
+    10 => {
+      places = 1 + rng.below(5)
+      ("capacity {places}", @set_capacity(places))
     }
     else => {
       step = if rng.below(5) > 0 {
@@ -389,6 +401,7 @@ fn compare_with_model(policy: Policy, seed: u64, requests: Int) -> Set<Text> {
 
     expect (line, reply) == (line, expected)
     expect station.ask(caller, "status") == model.status()
+    expect station.ask(caller, "capacity") == "capacity {model.capacity()}"
     id = pick(edit rng, phone_names)
     session = station.ask(caller, "session {id}")
     expect session == model.session(id)
@@ -421,7 +434,7 @@ test "a long run matches too, and reaches every verdict, refusal, state and even
   wanted = """
     too_late too_early wrong_cell quick_return not_taken coverage bad_arrival
     full duplicate no_reservation unknown_session unknown_neighbor stale_report no_move out_of_memory
-    unknown expected serving moving departed several_moves
+    in_use unknown expected serving moving departed several_moves
     called arrived no_show unanswered declined recovered judged silent
     """
   expect wanted.words().filter(word => not words.has(word)).is_empty()
@@ -481,7 +494,7 @@ test "one jump leaves the same cell and history as any smaller steps" (seed: u64
       _ = tasks.sleep(1m)
     }
 
-    for line in ["events 0", "status", "neighbors", "moves", "clock"] {
+    for line in ["events 0", "status", "neighbors", "moves", "clock", "capacity"] {
       expect jumper.ask("bole", line) == stepper.ask("bole", line)
     }
 

@@ -103,6 +103,14 @@ def fill(neighbors):
     assert neighbors[0].ask("status").startswith(f"status active={CAPACITY} reserved=0 free=0")
 
 
+def resize_when_full(neighbors):
+    """A change of capacity is quick however much the cell holds, and all of that has to fit."""
+    start = time.monotonic()
+    replies = neighbors[0].ask_all([f"capacity {places}" for places in range(1, CAPACITY + 1)])
+    assert replies == ["refused in_use"] * (CAPACITY - 1) + [f"capacity {CAPACITY}"]
+    assert time.monotonic() - start < 10  # It takes well under 1 s.
+
+
 def hand_over(neighbors):
     """Moves every call to one neighbor, with reports that are as long as a line may be."""
     calls = CAPACITY - HANDOVER_ROOM
@@ -227,6 +235,17 @@ def move_when_short(neighbors, at_least=10_000, after_declines=False):
         assert all(n.read().startswith("move ") for _ in range(listed))
     counts = all_at_once("confirmations", neighbors, lambda n: [f"confirm {s}" for s in admitted[n]])
     assert counts == {"released": served}
+
+
+def raise_capacity_at_memory_limit(neighbors):
+    """Places cost no memory until they're taken, and a cell that's short can still change them."""
+    target = neighbors[0]
+    lines = [f"capacity {HANDOVER_ROOM + 1}", "call a", "call b", f"capacity {CAPACITY}", "call b"]
+    assert target.ask_all(lines) == [lines[0], "serving a", "refused full", lines[3], "serving b"]
+
+    held = 2 + use_up_memory(neighbors)
+    lines = [f"capacity {places}" for places in [held - 1, held, CAPACITY]]
+    assert target.ask_all(lines) == ["refused in_use", *lines[1:]]
 
 
 def lapse_when_short(neighbors):
@@ -415,6 +434,7 @@ def running_cell(timeouts={}, names=NAMES, flags=[], **environment):
 
 with running_cell() as everyone:
     fill(everyone)
+    resize_when_full(everyone)
     hand_over(everyone)
 
 for scenario in [run_out_of_memory, arrive_when_short, confirm_when_short, move_when_short]:
@@ -438,6 +458,9 @@ with running_cell({"--silence-timeout": f"{SHORT_SILENCE}s"}, STET_MEMORY="64M")
     recover_memory(everyone)
 
 refill_after_emptying()
+
+with running_cell(names=NAMES[:1], STET_MEMORY="16M") as everyone:
+    raise_capacity_at_memory_limit(everyone)
 
 assert is_refused_at_16_mb(1_000_000, NAMES[0])
 
