@@ -58,6 +58,7 @@ pub type Cell {
 }
   // **Capacity.** The cell never holds or promises more than it can carry.
   claim @sessions.size + @reservations.size <= @capacity
+  claim every method except [set_capacity] { @capacity == old @capacity }
 
   // No phone takes two places.
   claim every id, _ in @reservations { not @sessions.has(id) }
@@ -213,8 +214,17 @@ pub fn Cell.free_places(self) -> Int {
 
 // The cell may neither end a session nor break a promise to make room, so all of them have to fit.
 pub fn Cell.set_capacity(edit self, places: Capacity) {
+  claim succeeds == (old @sessions.size + old @reservations.size <= places)
+  claim @capacity == if succeeds { places } else { old @capacity }
+  claim is_same_but_for_capacity(self, old self)
+
   if places < @sessions.size + @reservations.size { fail Refusal.in_use }
   @capacity = places
+}
+
+// Every session, lead, reservation, timer, threshold and event is as it was.
+pub spec fn is_same_but_for_capacity(after: Cell, before: Cell) -> Bool {
+  identical(after, Cell { ..before, capacity: after.capacity })
 }
 
 // ## Admission

@@ -1,6 +1,9 @@
 // The one cell that all connections share. It carries out each request, and words its reply.
 import server/config
-import ./cell { Cell, Reservation, Session, has_just_missed, is_unused, is_valid_report, last_miss }
+import ./cell {
+  Cell, Reservation, Session, has_just_missed, is_same_but_for_capacity, is_unused, is_valid_report,
+  last_miss,
+}
 import ./clock { CellClock, Time }
 import ./names { Neighbor, SessionId }
 import ./protocol { Request }
@@ -67,6 +70,7 @@ fn Station.respond(edit self, caller: Neighbor, request: Request) -> Text {
   }
 
   claim @cell.policy == old @cell.policy
+  claim @cell.capacity == old @cell.capacity or request == :set_capacity(@cell.capacity)
 
   // Only `advance` moves the manual clock, and only forward.
   claim if @cell.policy.clock is :manual {
@@ -208,7 +212,22 @@ fn answer(edit cell: Cell, caller: Neighbor, request: Request, now: Time, is_sho
     cell.sessions.get(id)?.last_heard == now
   }
 
-  // Only a drop or a return moves a threshold, and no request changes a setting.
+  // The capacity changes just when it's asked to and all that the cell holds would fit.
+  claim match request {
+    :set_capacity(places) if old cell.sessions.size + old cell.reservations.size <= places =>
+      cell.capacity == places and result == "capacity {places}"
+    else => cell.capacity == old cell.capacity
+  }
+
+  // That moves no threshold, restarts no timer, breaks no lead and isn't an event.
+  claim if request is :set_capacity(_) { is_same_but_for_capacity(cell, old cell) }
+
+  // Raising it takes no room away.
+  claim if request is :set_capacity(places) and places >= old cell.capacity {
+    cell.capacity == places and cell.free_places() >= old cell.free_places()
+  }
+
+  // Only a drop or a return moves a threshold, and no request changes any other setting.
   claim identical(cell.tuner, old cell.tuner) or match request {
     :drop(_, _) => true
     :call(id) | :arrive(id) => (old cell.departures).has(id)
@@ -237,6 +256,7 @@ fn answer(edit cell: Cell, caller: Neighbor, request: Request, now: Time, is_sho
       | :neighbors
       | :clock
       | :events(_)
+      | :capacity
       | :advance(_) {
     identical(cell, old cell)
   }
