@@ -1,0 +1,64 @@
+#!/usr/bin/env python3
+"""Replays drives on the built cell, by the very commands that README.md shows."""
+import os
+import re
+import signal
+import subprocess
+import textwrap
+from contextlib import contextmanager
+from pathlib import Path
+
+from harness import PORT, TOKENS, running_cell
+
+README = (Path(__file__).parent.parent / "README.md").read_text()
+SECTION = README.split("### Replaying a drive\n")[1].split("\n#")[0]
+WRITE_SAMPLE, REPLAY, SAMPLE_ENDING = map(textwrap.dedent, re.findall(r"(?:^    .*\n)+", SECTION, re.M))
+TOKENS.update(bole="demo-token-for-bole", piassa="demo-token-for-piassa")
+PHONES = [f"+2519000000{i}" for i in range(10, 100)]
+PATIENCE = 45  # Seconds. A replay takes about one, and a stuck one is only cut off after 60.
+
+
+def run(commands):
+    shell = subprocess.Popen(["bash", "-c", commands.replace("9000", str(PORT))], start_new_session=True)
+    try:
+        shell.wait(PATIENCE)
+    except subprocess.TimeoutExpired:
+        os.killpg(shell.pid, signal.SIGKILL)
+        raise
+
+
+@contextmanager
+def replayed():
+    """Replays drive.txt on a new cell. Gives the replies, and a neighbor to ask how it ended."""
+    flags = ["--clock=manual", "--report-gap=2048ms"]
+    timeouts = {"--settling-time": "5s", "--silence-timeout": "60s"}
+    with running_cell(timeouts, ["bole", "piassa"], flags) as neighbors:
+        run(REPLAY)
+        yield Path("replies.txt").read_text().splitlines(), neighbors[0]
+
+
+def drive_until(end_ms):
+    """Returns each line of a drive of 90 phones, paired with its reply."""
+    steps = [(f"hello {TOKENS['bole']}", "welcome bole")]
+    steps += [(f"call {phone}", f"serving {phone}") for phone in PHONES]
+    for ms in range(0, end_ms + 1, 250):
+        steps.append((f"advance {ms}", f"clock {ms}"))
+        steps += [(f"report {phone} {ms} -80 bole=-90", f"stay {phone}") for phone in PHONES]
+    return steps
+
+
+def replay_sample():
+    run(WRITE_SAMPLE)
+    with replayed() as (replies, _):
+        assert replies[12:] == SAMPLE_ENDING.splitlines()
+
+
+def replay_ten_minutes():
+    Path("drive.txt").write_text("".join(f"{line}\n" for line, _ in drive_until(600_000)))
+    with replayed() as (replies, bole):
+        assert len(replies) == 218_582 and replies[-1] == "stay +251900000099"
+        assert bole.ask("clock") == "clock 600000"
+
+
+replay_sample()
+replay_ten_minutes()
