@@ -613,6 +613,23 @@ test "the README's replay has no quick return, and shows the loss" {
   })
 }
 
+test "a caller that stops reading is cut off, and the clock shows how far its drive got" {
+  with_manual_cell([], () => {
+    for id in 0..90 { _ = send("bole", "call {id}") }
+
+    // Each listing is about 2 KB, and the network holds 64 KB of unread replies.
+    drive = List.filled_by(200, ms => "advance {ms}\nevents 0\n")
+    _ = write_bytes("piassa", drive.join(""), 0s)
+    wait(61s)
+    unread = write_bytes("piassa", "", 1s)
+    expect unread.is_closed() and not unread.bytes().contains("error")
+
+    reached = send("bole", "clock").trim_prefix("clock ").to_int() else panic("it has a time")
+    expect 0 < reached < 199
+    expect send("bole", "status").starts_with("status active=90 ")
+  })
+}
+
 test "on the real clock, a timeout's event has its deadline" {
   with_neighbors(["bole", "piassa"], ["--silence-timeout=200ms"], () => {
     _ = send("bole", "call a")

@@ -60,5 +60,23 @@ def replay_ten_minutes():
         assert bole.ask("clock") == "clock 600000"
 
 
+def replay_every_kind():
+    """However long a drive or its replies are, each line is answered in order, up to a bad one."""
+    listing = "\n".join(["events 90"] + [f"event {n} 0 {phone} called" for n, phone in enumerate(PHONES, 1)])
+    for end_ms in [0, 60_000, 1_800_000]:
+        steps = drive_until(end_ms)
+        half = len(steps) // 2
+        for sent, answered, line_end, file_end in [
+            (steps, None, "\r\n", "\r\n"),
+            (steps, None, "\n", ""),
+            (steps + [("events 0", listing)] * 5_000, None, "\n", "\n"),
+            (steps[:half] + [("dial", "error bad_request")] + steps[half:], half + 1, "\n", "\n"),
+        ]:
+            Path("drive.txt").write_bytes((line_end.join(line for line, _ in sent) + file_end).encode())
+            with replayed() as (replies, _):
+                assert replies == "\n".join(reply for _, reply in sent[:answered]).splitlines()
+
+
 replay_sample()
+replay_every_kind()
 replay_ten_minutes()
