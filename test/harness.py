@@ -38,9 +38,9 @@ class Neighbor:
 
 
 @contextmanager
-def running_cell(timeouts={}, names=NAMES, flags=[], **environment):
+def running_cell(timeouts={}, names=NAMES, flags=[], room=HANDOVER_ROOM, **environment):
     command = [os.environ["PROGRAM"], "--listen", f"127.0.0.1:{PORT}", *flags]
-    command += ["--capacity", str(CAPACITY), "--handover-room", str(HANDOVER_ROOM)]
+    command += ["--capacity", str(CAPACITY), "--handover-room", str(room)]
     for flag in ["--reservation-timeout", "--move-timeout", "--settling-time", "--silence-timeout"]:
         command += [flag, timeouts.get(flag, "1h")]  # So that the machine's speed doesn't matter.
     tokens = ",".join(f"{name}:{TOKENS[name]}" for name in names)
