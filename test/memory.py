@@ -1,6 +1,8 @@
 #!/usr/bin/env python3
 """Fills the built cell's memory with calls, and checks what's left for handovers."""
-from harness import CAPACITY, NAMES, decline_all, running_cell
+from bisect import bisect
+
+from harness import CAPACITY, LONGEST_NAME, NAMES, decline_all, ids, read_events, running_cell
 
 
 def manual_cell(names, room, memory):
@@ -34,6 +36,65 @@ def refuse_calls_if_room_is_too_large():
         assert neighbors[0].ask_all(["call a", "offer b"]) == ["refused out_of_memory", "reserved b 5000"]
 
 
+def hand_over(neighbor, sessions):
+    for ms in [0, 250, 500]:
+        neighbor.ask_all([f"report {s} {ms} -100 {neighbor.name}=-80" for s in sessions])
+    assert neighbor.ask_all([f"confirm {s}" for s in sessions]) == [f"released {s}" for s in sessions]
+
+
+def drop(neighbor, sessions):
+    assert neighbor.ask_all([f"drop {s}" for s in sessions]) == [f"lost {s} coverage" for s in sessions]
+
+
+def takes_a_call(names, room, memory):
+    with manual_cell(names, room, memory) as neighbors:
+        return neighbors[0].ask("call a") == "serving a"
+
+
+def keep_room(names, room, memory, history):
+    """Whatever the calls have done, a roomful of offers is seen through, and then another."""
+    with manual_cell(names, room, memory) as neighbors:
+        first = neighbors[0]
+        calls = call_until_short(first, [f"c{i}" for i in range(40_000)])
+        assert calls
+        if history == "handed over":
+            hand_over(first, calls[::2])
+            calls = calls[1::2]
+        decline_all(neighbors, calls)
+        if history == "thinned out":
+            drop(first, calls[::2])
+        decline_all(neighbors, call_until_short(first, ids("late", "", [first], 40_000)))
+
+        for prefix in ["offer", "again"]:
+            offers = ids(prefix, "", [first], room)
+            take_offers(first, offers)
+            decline_all(neighbors, offers)
+            assert read_events(first)
+            drop(first, offers)
+
+
+def keep_every_room():
+    for names, memory in [([LONGEST_NAME], "16M"), (NAMES[:2], "32M"), (NAMES[:17], "16M")]:
+        # With about the largest room that lets a call in, the calls' own spare memory hides nothing.
+        largest = bisect(range(CAPACITY), False, key=lambda room: not takes_a_call(names, room, memory))
+        for room in [1, 1_025, largest * 95 // 100]:
+            for history in ["declined", "handed over", "thinned out"]:
+                keep_room(names, room, memory, history)
+
+
+def run_out_by_handovers():
+    """The room is no way around the limit, though each phone that passes through frees its place."""
+    with manual_cell([LONGEST_NAME], 1_000, "16M") as (neighbor,):
+        assert neighbor.ask("call a") == "serving a"
+        for batch in range(100):
+            offers = ids(f"offer{batch}", "", [neighbor], 1_000)
+            replies = neighbor.ask_all([line for s in offers for line in [f"offer {s}", f"arrive {s}"]])
+            hand_over(neighbor, [s for s, reply in zip(offers, replies[1::2]) if reply == f"serving {s}"])
+        assert "refused out_of_memory" in replies and read_events(neighbor)
+
+
 keep_room_at_64_mb(after_declines=False)
 keep_room_at_64_mb(after_declines=True)
 refuse_calls_if_room_is_too_large()
+keep_every_room()
+run_out_by_handovers()
