@@ -6,7 +6,7 @@
 
 ## What must always hold
 1. The cell never takes on more than it can carry: its sessions and reservations together stay within its capacity.
-2. A new call never takes the room that's kept for handovers.
+2. A new call never takes the room that's kept for handovers, neither its places nor its memory.
 3. A phone that was promised room gets it, if it arrives in time.
 4. The cell keeps my session until the cell that I was sent to confirms it, or it's declared lost.
 5. One brief signal spike never moves my phone.
@@ -36,4 +36,5 @@
 - A timeout that isn't whole milliseconds keeps its exact length. Its event's TIME is rounded down, and the manual clock only ends it at the next whole millisecond.
 - Moves that began at the same moment are equally urgent. `moves` lists them in no promised order, but in the same one whenever a drive is replayed.
 - The capacity may be lowered to just what the cell holds, even if that leaves none of the handover room free.
+- A call needs memory for the whole handover room, even while the capacity is below that.
 - A refused change of capacity isn't remembered, so it doesn't take effect when the cell has emptied.

@@ -700,9 +700,15 @@ pub fn Cell.expire(edit self, now: Time) {
     (old @sessions).get(id) is some(was) and session.is_swept_from(was, now, @tuner)
   }
 
+  claim @lost >= old @lost
+    and @reservations.size <= old @reservations.size
+    and @departures.size <= old @departures.size
+
   while @timers.first_due(now) is some(timer) {
     invariant @policy == old @policy and identical(@tuner, old @tuner)
-    invariant @admitted == old @admitted and @moved == old @moved
+    invariant @admitted == old @admitted and @moved == old @moved and @lost >= old @lost
+    invariant @reservations.size <= old @reservations.size
+      and @departures.size <= old @departures.size
     invariant every id: SessionId {
       held = (old @reservations).get(id)
       @reservations.get(id) == held

@@ -1,5 +1,5 @@
 // The one cell that all connections share. It carries out each request, and words its reply.
-import server/config
+import ./budget { Budget }
 import ./cell {
   Cell, Reservation, Session, has_just_missed, is_same_but_for_capacity, is_unused, is_valid_report,
   last_miss,
@@ -14,31 +14,18 @@ import ./verdicts { Fault, with_verdict }
 const max_listed_moves = 1_000
 const max_listed_events = 1_000
 
-// These are more than each record takes, not counting the neighbor's name in a lead.
-const bytes_per_session = 256
-const bytes_per_lead = 192
-const bytes_per_miss = 16
-
 pub shared port SharedStation = Station { respond }
 
-pub type Station { cell: Cell, clock: CellClock, spare_bytes_per_place: Int }
+pub type Station { cell: Cell, clock: CellClock, budget: Budget }
   claim @clock.kind == @cell.policy.clock and @cell.is_no_later_than(@clock.now)
 
 pub fn Station.new(take cell: Cell) -> Station {
   proved require cell.sessions.is_empty()
   claim result.clock.now == 0s
 
-  // A phone that has a place is never refused for lack of memory. So enough is kept free for each
-  // one to arrive, and for every neighbor to lead in its reports and to fail to take it.
-  var spare_bytes_per_place = bytes_per_session
-  for name, _ in cell.tuner.thresholds {
-    for_neighbor = bytes_per_lead + Text(name).size + bytes_per_miss
-    spare_bytes_per_place = spare_bytes_per_place.checked_add(for_neighbor)
-      else panic("no cell has billions of neighbors")
-  }
-
+  budget = Budget(cell.tuner)
   clock = CellClock(cell.policy.clock)
-  Station { cell, clock, spare_bytes_per_place }
+  Station { cell, clock, budget }
 }
 
 // Callers only see the cell through its replies, so it needs no timer of its own.
@@ -82,12 +69,34 @@ fn Station.respond(edit self, caller: Neighbor, request: Request) -> Text {
   // No request finds anything that's past its deadline.
   claim before answer(found, _, _, at, _) { has_nothing_overdue(found, at) }
 
+  // **Handover room.** A call that gets in leaves memory for a roomful of offers. Only an offer
+  // takes from that, and while any is left, no offer is turned away for lack of memory.
+  claim if request is :call(_) and @cell.admitted > old @cell.admitted {
+    @budget.offers_left(@cell) >= @cell.policy.handover_room
+  }
+
+  claim @budget.offers_left(@cell) + (if request is :offer(_) { 1 } else { 0 })
+    >= min(old @budget.offers_left(old @cell), @cell.policy.handover_room)
+
+  claim before answer(_, _, asked, _, is_short) {
+    if asked is :offer(_) and is_short {
+      min(old @budget.offers_left(old @cell), old @cell.policy.handover_room) <= 0
+    }
+  }
+
   now = @clock.tick(if request is :advance(to) { to } else { none })
   @cell.expire(now)
 
   // These come after the timeouts, since those may be the only thing that can free any memory.
   @cell.shrink()
-  answer(edit @cell, caller, request, now, is_short: @is_short_of_memory())
+  @budget.trim(@cell)
+  is_short = match request {
+    :call(_) => not @budget.make_room_for_call(@cell)
+    :offer(_) => not @budget.has_room_for_offer(@cell)
+    else => false
+  }
+
+  answer(edit @cell, caller, request, now, is_short)
 }
 
 spec fn has_nothing_overdue(cell: Cell, now: Time) -> Bool {
@@ -97,12 +106,6 @@ spec fn has_nothing_overdue(cell: Cell, now: Time) -> Bool {
       now < session.last_heard + cell.policy.silence_timeout
         and if session.move is some(move) { now < move.expires }
     }
-}
-
-fn Station.is_short_of_memory(self) -> Bool {
-  places = @cell.sessions.size + @cell.reservations.size
-  spare = places.checked_mul(@spare_bytes_per_place) else panic("no cell has billions of neighbors")
-  not config.has_memory_for_growth(spare)
 }
 
 fn answer(edit cell: Cell, caller: Neighbor, request: Request, now: Time, is_short: Bool) -> Text
@@ -194,6 +197,18 @@ fn answer(edit cell: Cell, caller: Neighbor, request: Request, now: Time, is_sho
   claim if not is_short and request is :offer(id) and is_unused(old cell, id) {
     (cell.reservations.get(id)?.source == caller) == (old cell.free_places() > 0)
   }
+
+  // Only a call or an offer takes a place, and only a phone that gives one up is remembered.
+  claim cell.sessions.size + cell.reservations.size + cell.moved
+    <= old cell.sessions.size
+      + old cell.reservations.size
+      + old cell.moved
+      + (if not is_short and request is :call(_) | :offer(_) { 1 } else { 0 })
+
+  claim cell.moved >= old cell.moved
+    and cell.departures.size - old cell.departures.size <= cell.moved - old cell.moved
+
+  claim if is_short and request is :call(_) { identical(cell, old cell) }
 
   // Each timer that a request starts has its whole length, and no request turns one back.
   claim every id, session in cell.sessions {

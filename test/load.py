@@ -12,7 +12,13 @@ from harness import decline_all, ids, levels_led_by, read_events, running_cell
 
 SHORT_SILENCE = 10  # Seconds, which is many times what it takes to use up the memory.
 BRIEF_TIMEOUT = 2  # Seconds. On a slow machine, the cell just gets less full before it empties.
+FEWEST_PLACES = 290  # 16 MB holds about 300 with 129 neighbors.
 HOUR = 3_600_000  # Milliseconds, and the length of every timeout that isn't given.
+
+
+def short_cell(memory, timeouts={}, names=NAMES, flags=[], room=0):
+    """With no memory kept for a handover room, calls can take the cell right up to its limit."""
+    return running_cell(timeouts, names, flags, room, STET_MEMORY=memory)
 
 
 def replies_to(neighbors, lines_for):
@@ -188,7 +194,7 @@ def move_when_short(neighbors, at_least=10_000, after_declines=False):
 def raise_capacity_at_memory_limit(neighbors):
     """Places cost no memory until they're taken, and a cell that's short can still change them."""
     target = neighbors[0]
-    lines = [f"capacity {HANDOVER_ROOM + 1}", "call a", "call b", f"capacity {CAPACITY}", "call b"]
+    lines = ["capacity 2", "call a", "call b", f"capacity {CAPACITY}", "call b"]
     assert target.ask_all(lines) == [lines[0], "serving a", "refused full", lines[3], "serving b"]
 
     held = 2 + use_up_memory(neighbors)
@@ -239,7 +245,7 @@ def handing_over(*then):
 def places_after(history, timeout, verb):
     """Returns how many places `verb` gets, once `history` and any `timeout` have emptied a cell."""
     timeouts = {timeout: f"{BRIEF_TIMEOUT}s"} if timeout else {}
-    with running_cell(timeouts, NAMES[:1], STET_MEMORY="32M") as neighbors:
+    with short_cell("32M", timeouts, NAMES[:1]) as neighbors:
         history(neighbors)
         if timeout:
             time.sleep(BRIEF_TIMEOUT + 0.1)
@@ -360,27 +366,27 @@ with running_cell() as everyone:
 
 for scenario in [run_out_of_memory, arrive_when_short, confirm_when_short, move_when_short]:
     for count, memory in [(1, "64M"), (4, "64M"), (20, "192M")]:
-        with running_cell(names=NAMES[:count], STET_MEMORY=memory) as everyone:
+        with short_cell(memory, names=NAMES[:count]) as everyone:
             scenario(everyone)
 
 # Leads take the most memory when there's one more of them than a power of two.
 for count in [17, 33, 65, 129]:
-    with running_cell(names=list(TOKENS)[:count], STET_MEMORY="16M") as everyone:
-        move_when_short(everyone, at_least=300)
+    with short_cell("16M", names=list(TOKENS)[:count]) as everyone:
+        move_when_short(everyone, at_least=FEWEST_PLACES)
 
 for count in [1, 4, 17, 129]:
-    with running_cell(names=list(TOKENS)[:count], STET_MEMORY="16M") as everyone:
-        move_when_short(everyone, at_least=300, after_declines=True)
+    with short_cell("16M", names=list(TOKENS)[:count]) as everyone:
+        move_when_short(everyone, at_least=FEWEST_PLACES, after_declines=True)
 
-with running_cell({"--move-timeout": f"{BRIEF_TIMEOUT}s"}, NAMES[:17], STET_MEMORY="64M") as everyone:
+with short_cell("64M", {"--move-timeout": f"{BRIEF_TIMEOUT}s"}, NAMES[:17]) as everyone:
     lapse_when_short(everyone)
 
-with running_cell({"--silence-timeout": f"{SHORT_SILENCE}s"}, STET_MEMORY="64M") as everyone:
+with short_cell("64M", {"--silence-timeout": f"{SHORT_SILENCE}s"}) as everyone:
     recover_memory(everyone)
 
 refill_after_emptying()
 
-with running_cell(names=NAMES[:1], STET_MEMORY="16M") as everyone:
+with short_cell("16M", names=NAMES[:1], room=1) as everyone:
     raise_capacity_at_memory_limit(everyone)
 
 assert is_refused_at_16_mb(1_000_000, NAMES[0])
@@ -389,14 +395,14 @@ assert is_refused_at_16_mb(1_000_000, NAMES[0])
 histories = list(takewhile(lambda size: not is_refused_at_16_mb(size + 200, LONGEST_NAME), range(26_700, 10**6, 1_000)))
 assert histories
 for history in histories:
-    with running_cell(names=[LONGEST_NAME], flags=["--clock=manual", f"--history={history}"], STET_MEMORY="16M") as everyone:
+    with short_cell("16M", names=[LONGEST_NAME], flags=["--clock=manual", f"--history={history}"]) as everyone:
         read_when_short(everyone)
 
 with running_cell(names=[LONGEST_NAME], flags=["--clock=manual", "--history=1000000"], STET_MEMORY="512M") as everyone:
     fill_longest_history(everyone)
 
 for names, history, memory in [([LONGEST_NAME], 20_000, "16M"), (NAMES[:17], 30_000, "64M")]:
-    with running_cell(names=names, flags=["--clock=manual", f"--history={history}"], STET_MEMORY=memory) as everyone:
+    with short_cell(memory, names=names, flags=["--clock=manual", f"--history={history}"]) as everyone:
         jump_when_short(everyone)
 
 with running_cell(names=NAMES[:1], flags=["--clock=manual"]) as everyone:

@@ -55,7 +55,7 @@ def keep_room(names, room, memory, history):
     """Whatever the calls have done, a roomful of offers is seen through, and then another."""
     with manual_cell(names, room, memory) as neighbors:
         first = neighbors[0]
-        calls = call_until_short(first, [f"c{i}" for i in range(40_000)])
+        calls = call_until_short(first, [f"c{i}" for i in range(15_000)])
         assert calls
         if history == "handed over":
             hand_over(first, calls[::2])
@@ -63,7 +63,7 @@ def keep_room(names, room, memory, history):
         decline_all(neighbors, calls)
         if history == "thinned out":
             drop(first, calls[::2])
-        decline_all(neighbors, call_until_short(first, ids("late", "", [first], 40_000)))
+        decline_all(neighbors, call_until_short(first, ids("late", "", [first], 15_000)))
 
         for prefix in ["offer", "again"]:
             offers = ids(prefix, "", [first], room)
@@ -74,7 +74,7 @@ def keep_room(names, room, memory, history):
 
 
 def keep_every_room():
-    for names, memory in [([LONGEST_NAME], "16M"), (NAMES[:2], "32M"), (NAMES[:17], "16M")]:
+    for names, memory in [([LONGEST_NAME], "16M"), (NAMES[:2], "16M"), (NAMES[:17], "16M")]:
         # With about the largest room that lets a call in, the calls' own spare memory hides nothing.
         largest = bisect(range(CAPACITY), False, key=lambda room: not takes_a_call(names, room, memory))
         for room in [1, 1_025, largest * 95 // 100]:
