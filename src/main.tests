@@ -415,6 +415,62 @@ fn with_manual_cell(flags: [Text], scenario: fn()) {
   with_neighbors(["bole", "piassa"], ["--clock=manual"] + flags, scenario)
 }
 
+test "neighbors that never answer don't keep a phone from a third" {
+  with_neighbors(["bole", "piassa", "kera"], ["--clock=manual"], () => {
+    _ = send("bole", "call a")
+    for ms in 0..=20_500 by 250 {
+      _ = send("bole", "advance {ms}\nreport a {ms} -110 bole=-70 piassa=-71 kera=-72")
+    }
+
+    expect send("bole", "events 1") == """
+      events 9
+      event 2 500 a move bole
+      event 3 5500 a unanswered bole
+      event 4 5500 a move piassa
+      event 5 10500 a unanswered piassa
+      event 6 10500 a move kera
+      event 7 15500 a unanswered kera
+      event 8 15500 a move bole
+      event 9 20500 a unanswered bole
+      event 10 20500 a move piassa
+      """
+  })
+}
+
+test "neighbors that decline at once are each asked, and then the strongest is asked again" {
+  with_neighbors(["bole", "piassa", "kera", "saris"], ["--clock=manual"], () => {
+    levels = "-110 saris=-73 kera=-72 piassa=-71 bole=-70"
+    _ = send("bole", "call a")
+    for ms in [0, 250] { expect send("bole", "report a {ms} {levels}") == "stay a" }
+
+    for turn, name in ["bole", "piassa", "kera", "saris", "bole"] {
+      expect send("bole", "report a {500 + 250 * turn} {levels}") == "move a {name}"
+      expect send(name, "decline a") == "serving a"
+    }
+  })
+}
+
+// Both neighbors lead, and Bole is the stronger.
+fn lead_both(from_ms: Int, expected: Str) {
+  replies =
+    [0, 250, 500].map(ms => send("bole", "report a {from_ms + ms} -100 bole=-80 piassa=-90"))
+  expect replies == ["stay a", "stay a", "move a {expected}"]
+}
+
+test "a decline puts a neighbor last for that session, but a withdrawn move doesn't" {
+  with_manual_cell([], () => {
+    _ = send("bole", "call a")
+    lead("a", "bole", from_ms: 0)
+    expect send("bole", "drop a here") == "serving a too_early bole"
+    lead_both(from_ms: 750, expected: "bole")
+    _ = send("bole", "decline a\nreport a 1500 -100")
+    lead_both(from_ms: 1_750, expected: "piassa")
+    _ = send("piassa", "confirm a")
+    expect send("bole", "call a") == "serving a quick_return piassa"
+    lead_both(from_ms: 2_500, expected: "bole")
+  })
+}
+
 test "only advance moves the manual clock, and never back" {
   with_manual_cell([], () => {
     _ = send("bole", "call a\nreport a 10240 -100")
