@@ -130,6 +130,17 @@ fn answer(edit cell: Cell, caller: Neighbor, request: Request, now: Time, is_sho
     }
   }
 
+  // A neighbor that has missed a session isn't asked while one that hasn't is waiting its turn.
+  claim every id, session in cell.sessions {
+    if session.move is some(move) and (old cell.sessions).get(id)?.move is none {
+      last_miss(cell, id, move.target) is none or every other: Neighbor {
+        if session.tracker.has_lasting_lead(other, cell.policy.time_to_trigger) {
+          last_miss(cell, id, other) is not none
+        }
+      }
+    }
+  }
+
   // A move stays as it is until its target answers, or its phone drops.
   claim every id, was in old cell.sessions {
     was.move is none

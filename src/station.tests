@@ -188,6 +188,11 @@ fn has_lasted(reports: [Heard], neighbor: Str, policy: Policy) -> Bool {
   false
 }
 
+// This is before the clock's start for a neighbor that has never missed the session.
+fn Phone.last_missed_ms(self, neighbor: Str) -> Int {
+  @not_taken.filter(((name, _)) => name == neighbor).map(((_, ms)) => ms).max() else -1
+}
+
 fn Model.report(edit self, id: Str, phone_ms: Int, margins: [(Text, Int)]) -> Text {
   if not @serves(id) { return "refused unknown_session" }
   if margins.any(((name, _)) => name == stranger) { return "refused unknown_neighbor" }
@@ -198,7 +203,8 @@ fn Model.report(edit self, id: Str, phone_ms: Int, margins: [(Text, Int)]) -> Te
   leaders = margins.filter(((name, margin)) => margin > @threshold(name))
   @phones[id].heard_ms = @now_ms
   @phones[id].reports.push(Heard { phone_ms, leaders })
-  for (name, _) in leaders.sorted_by(((_, margin)) => -margin) {
+  in_turn = leaders.sorted_by(((name, margin)) => (@phones[id].last_missed_ms(name), -margin))
+  for (name, _) in in_turn {
     if @phones[id].place is :here and has_lasted(@phones[id].reports, name, @policy) {
       @put(id, :moving(name))
       @record(id, "move {name}")
@@ -466,6 +472,28 @@ test "every verdict matches for a phone that its neighbors keep failing to take"
 
   expect station.ask("bole", "neighbors") == model.neighbors()
   expect station.ask("bole", "events 0") == model.events_after(0)
+}
+
+// This one is about a phone that several neighbors lead at once, and that they keep missing.
+test "every choice of a neighbor matches, however they have missed the phone" (seed: u64) {
+  var rng = random.new(seed)
+  policy = Policy { ..random_policy(edit rng), handover_room: 0, time_to_trigger: 500ms }
+  var station = station_with(policy), model = Model { policy }
+  for step in 0..200 {
+    name = pick(edit rng, neighbor_names)
+    expect station.ask(name, "call abebe") == model.answer(name, "call", "abebe")
+    margins = model.random_margins(edit rng).map(((neighbor, margin)) => (neighbor, margin + 1))
+    levels = margins.map(((neighbor, margin)) => "{neighbor}={margin - 100}")
+    expect station.ask(name, "report abebe {250 * step} -100 {levels.join(" ")}")
+      == model.report("abebe", 250 * step, margins)
+
+    match rng.below(20) {
+      0 => expect station.ask(name, "drop abebe here") == model.drop("abebe", "here")
+      1 => expect station.ask(name, "confirm abebe") == model.answer(name, "confirm", "abebe")
+      2..=5 => pass_time(edit station, edit model, 500 * (1 + rng.below(4)))
+      else => expect station.ask(name, "decline abebe") == model.answer(name, "decline", "abebe")
+    }
+  }
 }
 
 fn times_of_sessions(station: Station) -> List<(SessionId, Time, Time, Time?)> {
