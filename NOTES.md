@@ -18,6 +18,7 @@
 11. Every admission, and every end of a session, makes exactly one event.
 12. Raising the capacity never turns away a call or an offer that the cell would otherwise have taken at that moment.
 13. A change of capacity moves no threshold, restarts no timer and breaks no neighbor's lead.
+14. A neighbor that has missed a session is never asked ahead of one that hasn't and whose lead has lasted.
 
 ## Other rules
 - Any neighbor may place a call or report a drop for any phone, since one team plays them all.
@@ -26,7 +27,7 @@
 - A phone that has only a reservation isn't served yet, so its reports are refused.
 - Once a move is asked for, each report repeats it until it's settled, even if the signal recovers, since the target may already be acting on it.
 - A confirmation that comes after the move's timeout is refused, and the session stays here.
-- If two neighbors are equally strong, the phone goes to the one that its last report lists first.
+- If neither misses nor strength decide between two neighbors, the phone goes to the one that its last report lists first.
 - A report that leaves a neighbor out ends that neighbor's lead.
 - Only an admission, an accepted report or `drop ID here` restarts a session's silence timer. A session that's lost to silence gets no verdict.
 - `drop ID here` withdraws a pending move. For a phone that was already released it only gives a verdict, and the phone needs a `call` or an `offer` to get back in.

@@ -397,9 +397,14 @@ pub fn Cell.hear_report(edit self, id: SessionId, report: Report, now: Time) -> 
     not signals.is_one_spike(@sessions[id].tracker.history, target, @policy.time_to_trigger)
   }
 
-  // A lead that has lasted does start a move, and the strongest such neighbor gets the phone.
+  // A lead that has lasted does start a move, and the neighbor whose turn it is gets the phone.
   claim if succeeds and (old @sessions).get(id)?.move is none {
-    @sessions[id].tracker.is_best_choice(result, @policy.time_to_trigger)
+    @sessions[id].tracker.is_best_choice(
+      result,
+      @policy.time_to_trigger,
+      @sessions[id].misses,
+      @tuner,
+    )
   }
 
   // A report is only refused for these reasons.
@@ -440,7 +445,9 @@ pub fn Cell.hear_report(edit self, id: SessionId, report: Report, now: Time) -> 
 
   session.last_heard = now
   session.tracker.record(report, @tuner.thresholds, @policy.report_gap)
-  if session.move is none and session.tracker.best_target(@policy.time_to_trigger) is some(best) {
+  if session.move is none
+      and session.tracker.best_target(@policy.time_to_trigger, session.misses, @tuner)
+        is some(best) {
     session.move = Move { target: best, expires: now + @policy.move_timeout }
     session.reset_timer(id, @policy, edit @timers)
     @history.record(now, id, :move(best))

@@ -1,6 +1,8 @@
 // Follows one phone's signal reports, to tell a neighbor that's really better from a brief spike.
+import ./misses { Misses }
 import ./names { Neighbor }
 import ./policy { Decibels }
+import ./tuning { Tuner }
 
 const min_reports = 3
 
@@ -89,15 +91,26 @@ pub spec fn Tracker.has_lasting_lead(self, neighbor: Neighbor, time: Duration) -
   }
 }
 
-// The choice is the strongest of the neighbors whose leads have lasted, or none if there are none.
-pub spec fn Tracker.is_best_choice(self, choice: Neighbor?, time: Duration) -> Bool {
+// There's a choice if any lead has lasted, and no such neighbor should have been asked first.
+pub spec fn Tracker.is_best_choice(
+  self,
+  choice: Neighbor?,
+  time: Duration,
+  misses: Misses,
+  tuner: Tuner,
+) -> Bool {
   every other: Neighbor {
     if @has_lasting_lead(other, time) {
       choice is some(chosen)
         and @history.last() is some(heard)
         and heard.report.levels.get(chosen) is some(level)
         and heard.report.levels.get(other) is some(other_level)
-        and level >= other_level
+        and match (misses.latest(chosen, tuner), misses.latest(other, tuner)) {
+          (none, none) => level >= other_level
+          (none, some(_)) => true
+          (some(_), none) => false
+          (some(at), some(other_at)) => at < other_at or (at == other_at and level >= other_level)
+        }
     }
   }
 }
@@ -184,17 +197,26 @@ pub fn Tracker.record(edit self, report: Report, thresholds: Thresholds, max_gap
   @history = proof_only(@history + [Heard { report, thresholds, max_gap }])
 }
 
-// Returns the strongest neighbor whose lead has lasted. A tie goes to the first in the last report.
-pub fn Tracker.best_target(self, time_to_trigger: Duration) -> Neighbor? {
+// Returns a neighbor whose lead has lasted. Those that have never missed the phone come first, and
+// then the oldest miss. Among equals it's the strongest, and then the first in the last report.
+pub fn Tracker.best_target(
+  self,
+  time_to_trigger: Duration,
+  misses: Misses,
+  tuner: Tuner,
+) -> Neighbor? {
   claim if result is some(target) { @has_lasting_lead(target, time_to_trigger) }
-  claim @is_best_choice(result, time_to_trigger)
+  claim @is_best_choice(result, time_to_trigger, misses, tuner)
 
   latest = try @latest
   lasting = @leads.entry_list().filter(entry => {
     entry.value.reports >= min_reports and latest - entry.value.since >= time_to_trigger
   })
 
-  lasting.max_by(entry => entry.value.level)?.key
+  lasting.min_by(entry => {
+    missed = misses.latest(entry.key, tuner)
+    (missed is not none, missed else 0s, -entry.value.level)
+  })?.key
 }
 
 // Makes a neighbor earn its lead again.

@@ -189,7 +189,12 @@ fn answer(edit cell: Cell, caller: Neighbor, request: Request, now: Time, is_sho
       and session.last_heard == now
       and identical(session.tracker.history, was.tracker.history + [heard])
       and if was.move is none {
-        session.tracker.is_best_choice(session.move?.target, cell.policy.time_to_trigger)
+        session.tracker.is_best_choice(
+          session.move?.target,
+          cell.policy.time_to_trigger,
+          session.misses,
+          cell.tuner,
+        )
       }
   }
 

@@ -183,11 +183,14 @@ def move_when_short(neighbors, at_least=10_000, after_declines=False):
 
     assert all_at_once("reports", neighbors, reports)["move"] == served
     assert len(read_events(neighbors[0])) >= min(2 * served, 10_000)
+
+    # Once every neighbor has declined, each phone goes to the one that did so first.
+    asked = {neighbors[0].name: sum(admitted.values(), [])} if after_declines else admitted
     for n in neighbors:
-        listed = min(len(admitted[n.name]), 1_000)
+        listed = min(len(asked.get(n.name, [])), 1_000)
         assert n.ask("moves") == f"moves {listed}"
         assert all(n.read().startswith("move ") for _ in range(listed))
-    counts = all_at_once("confirmations", neighbors, lambda n: [f"confirm {s}" for s in admitted[n]])
+    counts = all_at_once("confirmations", neighbors, lambda n: [f"confirm {s}" for s in asked.get(n, [])])
     assert counts == {"released": served}
 
 
