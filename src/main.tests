@@ -471,6 +471,34 @@ test "a decline puts a neighbor last for that session, but a withdrawn move does
   })
 }
 
+test "late copies of the reports that moved a phone don't move it again after a quick return" {
+  with_manual_cell([], () => {
+    _ = send("bole", "call a")
+    lead("a", "bole", from_ms: 0)
+    _ = send("bole", "confirm a\noffer a")
+    expect send("bole", "arrive a") == "serving a quick_return bole"
+    for ms in [0, 250, 500] {
+      expect send("piassa", "report a {ms} -100 bole=-90") == "refused stale_report"
+    }
+
+    _ = send("bole", "advance 30000")
+    expect send("piassa", "report a 500 -100 bole=-90") == "refused stale_report"
+    expect send("bole", "report a 501 -60 bole=-120\nsession a") == "stay a\nserving a"
+  })
+}
+
+test "a phone that comes back after its move was judged or has settled may report any time" {
+  with_manual_cell([], () => {
+    _ = send("bole", "call a\ncall b")
+    for id in ["a", "b"] { lead(id, "bole", from_ms: 0) }
+    _ = send("bole", "confirm a\nconfirm b")
+    expect send("bole", "drop b here") == "lost b too_early bole"
+    expect send("bole", "call b\nreport b 0 -80") == "serving b\nstay b"
+    _ = send("bole", "advance 5000")
+    expect send("bole", "call a\nreport a 0 -80") == "serving a\nstay a"
+  })
+}
+
 test "only advance moves the manual clock, and never back" {
   with_manual_cell([], () => {
     _ = send("bole", "call a\nreport a 10240 -100")
