@@ -33,6 +33,7 @@ data Phone {
   heard_ms: Int = 0,
   arrived_ms: Int? = none,
   reports: List<Heard> = [],
+  latest_ms: Int? = none,  // The time of its last accepted report, which outlasts a quick return.
   not_taken: List<(Text, Int)> = [],  // Each is who declined a move or let it run out, and when.
   left_for: Text? = none,
   left_ms: Int = 0,
@@ -127,6 +128,7 @@ fn Model.tick(edit self) {
 
 fn Model.admit(edit self, id: Str, arrived_ms: Int?, what: Str) -> Text {
   before = replace(edit @phones[id], Phone { place: :here, heard_ms: @now_ms, arrived_ms })
+  if before.left_for is not none { @phones[id].latest_ms = before.latest_ms }
   @totals.push("admitted")
   ending = if before.left_for is some(target) { " {@blame("quick_return", target)}" } else { "" }
   @record(id, "{what}{ending}")
@@ -158,7 +160,7 @@ fn Model.answer(edit self, caller: Str, verb: Str, id: Str) -> Text {
     }
     ("arrive" | "cancel", _) => "refused no_reservation"
     ("confirm", :moving(target)) if target == caller => {
-      @phones[id] = Phone { left_for: caller, left_ms: @now_ms }
+      @phones[id] = Phone { left_for: caller, left_ms: @now_ms, latest_ms: @phones[id].latest_ms }
       @totals.push("moved")
       @record(id, "released {caller}")
       "released {id}"
@@ -196,12 +198,11 @@ fn Phone.last_missed_ms(self, neighbor: Str) -> Int {
 fn Model.report(edit self, id: Str, phone_ms: Int, margins: [(Text, Int)]) -> Text {
   if not @serves(id) { return "refused unknown_session" }
   if margins.any(((name, _)) => name == stranger) { return "refused unknown_neighbor" }
-  if @phones[id].reports.last() is some(last) and phone_ms <= last.phone_ms {
-    return "refused stale_report"
-  }
+  if @phones[id].latest_ms is some(latest) and phone_ms <= latest { return "refused stale_report" }
 
   leaders = margins.filter(((name, margin)) => margin > @threshold(name))
   @phones[id].heard_ms = @now_ms
+  @phones[id].latest_ms = phone_ms
   @phones[id].reports.push(Heard { phone_ms, leaders })
   in_turn = leaders.sorted_by(((name, margin)) => (@phones[id].last_missed_ms(name), -margin))
   for (name, _) in in_turn {
@@ -356,7 +357,7 @@ fn Model.random_request(edit self, edit rng: random.Rng, caller: Str) -> (Text, 
         pick(edit rng, [-100_000, -2_001, -2_000, -1, 0, 1, 249, gap, gap + 1])
       }
 
-      phone_ms = (@phones[id].reports.last()?.phone_ms else 10_000_000) + step
+      phone_ms = (@phones[id].latest_ms else 10_000_000) + step
       serving = -150 + rng.below(100)
       margins = @random_margins(edit rng)
       levels = margins.map(((name, margin)) => "{name}={serving + margin}")
@@ -494,6 +495,34 @@ test "every choice of a neighbor matches, however they have missed the phone" (s
       else => expect station.ask(name, "decline abebe") == model.answer(name, "decline", "abebe")
     }
   }
+}
+
+// This needs no model. Both cells get the same drive, but one hears its old reports again too.
+test "late copies change no reply or event, during a session or after a quick return" (seed: u64) {
+  var rng = random.new(seed), accepted = List<Text>()
+  policy = Policy { clock: :manual, max_threshold: 3, silence_timeout: 6s }
+  var plain = station_with(policy), echoed = station_with(policy), now_ms = 0
+  for step in 0..200 {
+    caller = pick(edit rng, neighbor_names)
+    if rng.below(8) == 0 { now_ms += 500 * rng.below(12) }
+    levels = neighbor_names.map(name => "{name}={-98 + rng.below(10)}")
+    verb = pick(edit rng, ["call", "offer", "arrive", "confirm", "confirm", "confirm", "decline"])
+    for line in [
+      "advance {now_ms}",
+      "report abebe {250 * step} -100 {levels.join(" ")}",
+      if rng.below(30) == 0 { "drop abebe here" } else { "{verb} abebe" },
+    ] {
+      reply = plain.ask(caller, line)
+      expect echoed.ask(caller, line) == reply
+      if reply == "serving abebe" and verb != "decline" { accepted.clear() }
+      if line.starts_with("report") and not reply.starts_with("refused") { accepted.push(line) }
+      for late in accepted.last_items(rng.below(8)) {
+        expect echoed.ask(caller, late).starts_with("refused")
+      }
+    }
+  }
+
+  expect echoed.ask("bole", "events 0") == plain.ask("bole", "events 0")
 }
 
 fn times_of_sessions(station: Station) -> List<(SessionId, Time, Time, Time?)> {
