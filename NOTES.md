@@ -12,7 +12,7 @@
 5. One brief signal spike never moves my phone.
 6. A neighbor's threshold never leaves the set limits. It falls only when a handover came too late, and rises only when one came too soon.
 7. A shortage of memory only turns away new calls and offers, even when every neighbor has declined every phone. A phone that has a place is still heard and handed over, the clock still moves, and no event is lost.
-8. A late copy of a report never starts, delays or prevents a move, as long as its session lasts.
+8. A late copy of a report never starts, delays or prevents a move, during its session or after a quick return.
 9. A neighbor's threshold never falls over a phone that it has just failed to take.
 10. On the manual clock, one jump leaves the same cell and history as any smaller steps to the same time, and real waiting changes neither.
 11. Every admission, and every end of a session, makes exactly one event.

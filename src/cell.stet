@@ -31,13 +31,17 @@ pub data Session {
   last_heard: Time,
   arrived: Time?,    // This is none for a call that began here.
   next_check: Time,  // When its timer goes off. That may be early, so a report needn't reset it.
-  tracker: Tracker = Tracker(),
+  tracker: Tracker,
   move: Move? = none,
   misses: Misses = Misses(),
 }
 
 // A session that has moved on, but whose drop or return would still be blamed on that move.
-pub data Departure { target: Neighbor, expires: Time }
+pub data Departure {
+  target: Neighbor,
+  expires: Time,
+  latest_report: Duration?,  // This is by the phone's clock, and a quick return carries on from it.
+}
 
 // The most entries that each map has had since it last gave its spare memory back.
 data Peaks { sessions: Size = 0, reservations: Size = 0, departures: Size = 0 }
@@ -109,6 +113,13 @@ pub type Cell {
         some(was) => identical(session.tracker.history, was.tracker.history)
         none => session.tracker.history.size == 0
       }
+    }
+  }
+
+  // Nothing else moves a phone's time, which lasts through its release and a quick return.
+  claim every method except [hear_report] {
+    every id: SessionId {
+      if knows_phone(self, id) { phone_time(self, id) == phone_time(old self, id) }
     }
   }
 
@@ -232,7 +243,7 @@ pub spec fn is_same_but_for_capacity(after: Cell, before: Cell) -> Bool {
 pub fn Cell.admit_call(edit self, id: SessionId, now: Time) -> Verdict? {
   // **Handover room.** After a new call, all of the room that's kept for handovers is still free.
   claim if succeeds { @free_places() >= @policy.handover_room }
-  claim if succeeds { has_new_session(self, id, now, arrived: none) }
+  claim if succeeds { has_new_session(old self, self, id, now, arrived: none) }
   claim keeps_other_sessions(old self, self, id)
 
   // A call is only turned away for that reason, or if its id is in use.
@@ -285,7 +296,7 @@ pub fn Cell.admit_arrival(edit self, source: Neighbor, id: SessionId, now: Time)
   // **Promises.** A phone that has a reservation gets in, however full the cell is.
   claim succeeds == ((old @reservations).get(id)?.source == source)
   claim if succeeds {
-    has_new_session(self, id, now, arrived: now)
+    has_new_session(old self, self, id, now, arrived: now)
   } else {
     identical(self, old self)
   }
@@ -321,7 +332,8 @@ fn Cell.admit(edit self, id: SessionId, now: Time, source: Neighbor?) -> Verdict
   proved require @free_places() > 0 and not @holds(id)
 
   next_check = now + @policy.silence_timeout
-  @sessions[id] = Session { last_heard: now, arrived: source.map(_ => now), next_check }
+  tracker = Tracker(@departures.get(id)?.latest_report)
+  @sessions[id] = Session { last_heard: now, arrived: source.map(_ => now), next_check, tracker }
   @timers.start(next_check, id, :session)
   @admitted += 1
 
@@ -338,9 +350,17 @@ fn Cell.admit(edit self, id: SessionId, now: Time, source: Neighbor?) -> Verdict
   verdict
 }
 
-spec fn has_new_session(cell: Cell, id: SessionId, now: Time, arrived: Time?) -> Bool {
-  next_check = now + cell.policy.silence_timeout
-  identical(cell.sessions.get(id), Session { last_heard: now, arrived, next_check })
+// It has no leads or misses. Only the phone's time carries on, and only from a remembered move.
+spec fn has_new_session(
+  before: Cell,
+  after: Cell,
+  id: SessionId,
+  now: Time,
+  arrived: Time?,
+) -> Bool {
+  next_check = now + after.policy.silence_timeout
+  tracker = Tracker(phone_time(before, id))
+  identical(after.sessions.get(id), Session { last_heard: now, arrived, next_check, tracker })
 }
 
 // An admission is a quick return exactly if the phone's move is still remembered. That move is then
@@ -458,9 +478,22 @@ pub fn Cell.hear_report(edit self, id: SessionId, report: Report, now: Time) -> 
 
 // The report isn't stale, and the cell knows its session and its neighbors.
 pub spec fn is_valid_report(cell: Cell, id: SessionId, report: Report) -> Bool {
-  cell.sessions.get(id) is some(session)
+  cell.sessions.has(id)
     and (every name, _ in report.levels { cell.tuner.thresholds.has(name) })
-    and signals.is_newest(session.tracker.history, report)
+    and if phone_time(cell, id) is some(latest) { report.at > latest }
+}
+
+// The cell serves the phone, or still remembers its move.
+pub spec fn knows_phone(cell: Cell, id: SessionId) -> Bool {
+  cell.sessions.has(id) or cell.departures.has(id)
+}
+
+// The time of the last report that was accepted since the cell came to know the phone.
+pub spec fn phone_time(cell: Cell, id: SessionId) -> Duration? {
+  match cell.sessions.get(id) {
+    some(session) => session.tracker.latest
+    none => cell.departures.get(id)?.latest_report
+  }
 }
 
 pub fn Cell.confirm_move(edit self, caller: Neighbor, id: SessionId, now: Time) {
@@ -472,20 +505,25 @@ pub fn Cell.confirm_move(edit self, caller: Neighbor, id: SessionId, now: Time) 
   // The move is counted, and is remembered for the settling time.
   claim if succeeds {
     @moved == old @moved + 1
-      and @departures.get(id) == Departure { target: caller, expires: now + @policy.settling_time }
+      and @departures.get(id) == Departure {
+        target: caller,
+        expires: now + @policy.settling_time,
+        latest_report: phone_time(old self, id),
+      }
   }
 
   claim keeps_other_departures(old self, self, id)
   claim if succeeds { records(old self, self, now, id, :released(caller)) }
 
   @check_moving_to(caller, id)
+  latest_report = @sessions[id].tracker.latest
   @timers.stop(@sessions[id].next_check, id, :session)
   @sessions.swap_remove(id)
   @moved += 1
   @history.record(now, id, :released(caller))
 
   expires = now + @policy.settling_time
-  @departures[id] = Departure { target: caller, expires }
+  @departures[id] = Departure { target: caller, expires, latest_report }
   @timers.start(expires, id, :departure)
 }
 
@@ -736,6 +774,7 @@ pub fn Cell.expire(edit self, now: Time) {
       (old @sessions).get(id) is some(was)
         and session.last_heard == was.last_heard
         and identical(session.tracker.history, was.tracker.history)
+        and session.tracker.latest == was.tracker.latest
         and (session.is_same_but_for_timer(was) or session.is_swept_from(was, now, @tuner))
     }
 

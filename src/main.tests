@@ -213,7 +213,7 @@ test "a late batch of old reports doesn't start a move" {
   })
 }
 
-test "a phone's time only starts again with a new session" {
+test "a phone's time starts again after a loss, but not after a drop here" {
   with_default_cell(() => {
     _ = send("bole", "call a")
     expect send("bole", "report a 900000 -80") == "stay a"
@@ -558,7 +558,7 @@ test "a return is judged by the manual clock, and the history shows it" {
     expect send("bole", "advance 4999") == "clock 4999"
     _ = send("bole", "offer a")
     expect send("bole", "arrive a") == "serving a quick_return bole"
-    lead("a", "bole", from_ms: 0)
+    lead("a", "bole", from_ms: 750)
     _ = send("bole", "confirm a\nadvance 9999")
     expect send("bole", "call a") == "serving a"
     expect send("bole", "events 0") == """

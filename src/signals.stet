@@ -23,12 +23,12 @@ pub data Heard { report: Report, thresholds: Thresholds, max_gap: Duration }
 pub spec data Restart { after: Int }
 
 pub type Tracker {
-  latest: Duration? = none,
+  pub readonly latest: Duration? = none,  // Before any report, this is what it was started with.
   leads: Map<Neighbor, Lead> = Map(),
   pub readonly history: ProofOnly<List<Heard>> = proof_only([]),
   pub readonly restarts: ProofOnly<SpecMap<Neighbor, Restart>> = proof_only(SpecMap()),
 }
-  claim @latest == @history.last()?.report.at
+  claim if @history.last() is some(heard) { @latest == heard.report.at }
 
   // Time only goes forward.
   claim every heard in @history { @latest is some(latest) and heard.report.at <= latest }
@@ -138,11 +138,8 @@ pub spec fn is_one_spike(history: [Heard], neighbor: Neighbor, time: Duration) -
   }
 }
 
-pub spec fn is_newest(history: [Heard], report: Report) -> Bool {
-  every heard in history { report.at > heard.report.at }
-}
-
-pub fn Tracker.new() -> Tracker { Tracker {} }
+// `latest` is the time of the phone's last report, if that carries on from an earlier session.
+pub fn Tracker.new(latest: Duration? = none) -> Tracker { Tracker { latest } }
 
 // A stale report is a repeat, or was overtaken on its way. A clock that was reset looks the same.
 pub fn Tracker.is_stale(self, report: Report) -> Bool {
@@ -222,6 +219,7 @@ pub fn Tracker.best_target(
 // Makes a neighbor earn its lead again.
 pub fn Tracker.forget_lead(edit self, neighbor: Neighbor) {
   claim identical(@history, old @history) and @has_forgotten(old self, neighbor)
+  claim @latest == old @latest
 
   @leads.swap_remove(neighbor)
   @restarts = proof_only(@restarts.with_entry(neighbor, Restart { after: @history.size }))

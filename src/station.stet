@@ -2,7 +2,7 @@
 import ./budget { Budget }
 import ./cell {
   Cell, Reservation, Session, has_just_missed, is_same_but_for_capacity, is_unused, is_valid_report,
-  last_miss,
+  knows_phone, last_miss, phone_time,
 }
 import ./clock { CellClock, Time }
 import ./names { Neighbor, SessionId }
@@ -202,6 +202,20 @@ fn answer(edit cell: Cell, caller: Neighbor, request: Request, now: Time, is_sho
   claim if request is :report(id, report) and (old cell.sessions).get(id) is some(was) {
     every heard in was.tracker.history {
       if report.at <= heard.report.at { identical(cell, old cell) }
+    }
+  }
+
+  // That's so after a quick return too. A phone's time is that of its last valid report, for as
+  // long as the cell knows the phone, and one that it didn't know has none.
+  claim if request is :report(id, report) and phone_time(old cell, id) is some(latest) {
+    if report.at <= latest { identical(cell, old cell) }
+  }
+
+  claim every id: SessionId {
+    if request is :report(named, report) and named == id and is_valid_report(old cell, id, report) {
+      phone_time(cell, id) == report.at
+    } else {
+      not knows_phone(cell, id) or phone_time(cell, id) == phone_time(old cell, id)
     }
   }
 

@@ -658,6 +658,13 @@ const move_abebe = """
   report abebe 500 -100 bole=-80
   """
 
+const move_abebe_again = """
+  call abebe
+  report abebe 750 -100 bole=-80
+  report abebe 1000 -100 bole=-80
+  report abebe 1250 -100 bole=-80
+  """
+
 test "a timeout never ends early, or late" {
   (lines, timeout, before, after) = each(
     ("offer abebe", 5s, "expected abebe bole", "unknown abebe"),
@@ -703,7 +710,13 @@ test "a timeout that was put off ends at its new deadline, and not at the old on
     ("call abebe", 59s, "report abebe 0 -100", 60s, "serving abebe"),
     ("call abebe", 59s, "drop abebe\ncall abebe", 60s, "serving abebe"),
     (move_abebe, 4s, "drop abebe here", 60s, "serving abebe"),
-    ("{move_abebe}\nconfirm abebe", 4s, "{move_abebe}\nconfirm abebe", 5s, "departed abebe bole"),
+    (
+      "{move_abebe}\nconfirm abebe",
+      4s,
+      "{move_abebe_again}\nconfirm abebe",
+      5s,
+      "departed abebe bole",
+    ),
   )
   var station = default_station()
   for line in lines.lines() { _ = station.ask("bole", line) }

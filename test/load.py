@@ -314,9 +314,13 @@ def fill_longest_history(neighbors):
     """The longest history keeps a million of the longest events, and forgets the ones before."""
     target = neighbors[0]
     name, s = target.name, "x" * 64
-    reports = [f"report {s} {ms} -100 {name}=-80" for ms in [0, 250, 500]]
+
+    def round_trip(start):
+        reports = [f"report {s} {start + ms} -100 {name}=-80" for ms in [0, 250, 500]]
+        return [*reports, f"confirm {s}", f"offer {s}", f"arrive {s}"]
+
     target.ask_all([f"advance {10**14}", f"call {s}"])
-    target.ask_all([*reports, f"confirm {s}", f"offer {s}", f"arrive {s}"] * 250_001)
+    target.ask_all([line for trip in range(250_001) for line in round_trip(750 * trip)])
     whats = [f"move {name}", f"released {name}", f"reserved {name}", f"arrived {name} quick_return {name}"]
     assert read_events(target) == [f"event {n} {10**14} {s} {whats[(n - 2) % 4]}" for n in range(6, 1_000_006)]
 
