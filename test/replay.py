@@ -1,14 +1,15 @@
 #!/usr/bin/env python3
-"""Replays drives on the built cell, by the very commands that README.md shows."""
+"""Checks what README.md says of replays on the built cell, by the very commands that it shows."""
 import os
 import re
 import signal
 import subprocess
 import textwrap
+import time
 from contextlib import contextmanager
 from pathlib import Path
 
-from harness import PORT, TOKENS, running_cell
+from harness import NAMES, PORT, TOKENS, running_cell
 
 README = (Path(__file__).parent.parent / "README.md").read_text()
 SECTION = README.split("### Replaying a drive\n")[1].split("\n#")[0]
@@ -77,6 +78,31 @@ def replay_every_kind():
                 assert replies == "\n".join(reply for _, reply in sent[:answered]).splitlines()
 
 
+def thin_out_and_refill(calls, pause):
+    """Returns every reply, with a real pause before the last round of calls."""
+    levels = " ".join(f"{name}=-90" for name in NAMES)
+    with running_cell(flags=["--clock=manual"], room=0, STET_MEMORY="192M") as (first, *_):
+
+        def call(prefix):
+            return first.ask_all([f"call {prefix}{i}" for i in range(calls)])
+
+        replies = call("a")
+        phones = [reply.split()[1] for reply in replies if reply.startswith("serving")]
+        replies += first.ask_all([f"report {phone} 0 -100 {levels}" for phone in phones])
+        replies += first.ask_all([f"drop {phone}" for i, phone in enumerate(phones) if i % 10])
+        replies += call("b")
+        time.sleep(pause)
+        return replies + call("c") + [first.ask("status")]
+
+
+def pause_at_memory_limit():
+    runs = [thin_out_and_refill(40_000, pause) for pause in [0, 5]]
+    assert all("refused out_of_memory" in replies for replies in runs)
+    limit = "replay in which a request gets `refused out_of_memory` may not repeat exactly"
+    assert runs[0][-1] == runs[1][-1] or limit in SECTION, [replies[-1] for replies in runs]
+
+
 replay_sample()
 replay_every_kind()
 replay_ten_minutes()
+pause_at_memory_limit()
