@@ -14,7 +14,7 @@
 7. A shortage of memory only turns away new calls and offers, even when every neighbor has declined every phone. A phone that has a place is still heard and handed over, the clock still moves, and no event is lost.
 8. A late copy of a report never starts, delays or prevents a move, during its session or after a quick return.
 9. A neighbor's threshold never falls over a phone that it has just failed to take.
-10. On the manual clock, one jump leaves the same cell and history as any smaller steps to the same time, and real waiting changes neither.
+10. On the manual clock, one jump leaves the same cell and history as any smaller steps to the same time, and real waiting changes neither. But a replay in which a request gets `refused out_of_memory` may not repeat exactly.
 11. Every admission, and every end of a session, makes exactly one event.
 12. Raising the capacity never turns away a call or an offer that the cell would otherwise have taken at that moment.
 13. A change of capacity moves no threshold, restarts no timer and breaks no neighbor's lead.

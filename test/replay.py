@@ -95,6 +95,12 @@ def thin_out_and_refill(calls, pause):
         return replies + call("c") + [first.ask("status")]
 
 
+def pause_below_memory_limit():
+    """The same drive repeats exactly, if it's small enough that nothing is refused."""
+    runs = [thin_out_and_refill(6_000, pause) for pause in [0, 5]]
+    assert runs[0] == runs[1] and "refused out_of_memory" not in runs[0]
+
+
 def pause_at_memory_limit():
     runs = [thin_out_and_refill(40_000, pause) for pause in [0, 5]]
     assert all("refused out_of_memory" in replies for replies in runs)
@@ -105,4 +111,5 @@ def pause_at_memory_limit():
 replay_sample()
 replay_every_kind()
 replay_ten_minutes()
+pause_below_memory_limit()
 pause_at_memory_limit()
