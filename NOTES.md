@@ -1,8 +1,7 @@
 # Notes
 
 ## Open questions
-- **What should `capacity PLACES` do when the cell holds more sessions and reservations than that?** The ticket says to set it, but that would break rule 1, or else rule 3 or 4 to make room. So it gets `refused in_use` and changes nothing. A replay has to hand phones over or drop them first, and then ask again. Letting the cell drain down to the new capacity would need the owner to change rule 1, which is SPEC.md's.
-- **May the capacity be set below the handover room?** The flags can't start a cell that way, but the ticket allows any PLACES from 1, and no rule below is against it. So it's accepted. Until it's raised above the room, every call is refused, and offers may take every place.
+None.
 
 ## What must always hold
 1. The cell never takes on more than it can carry: its sessions and reservations together stay within its capacity.
