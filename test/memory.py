@@ -1,6 +1,7 @@
 #!/usr/bin/env python3
 """Fills the built cell's memory with calls, and checks what's left for handovers."""
 from bisect import bisect
+from concurrent.futures import ThreadPoolExecutor
 
 from harness import CAPACITY, LONGEST_NAME, NAMES, decline_all, ids, read_events, running_cell
 
@@ -82,6 +83,16 @@ def keep_every_room():
                 keep_room(names, room, memory, history)
 
 
+def keep_room_during_rush():
+    """The room is kept though other neighbors go on calling while it's being offered."""
+    with manual_cell(NAMES[:4], 2_000, "16M") as (first, *others), ThreadPoolExecutor() as pool:
+        assert call_until_short(first, ids("early", "", [first], 15_000))
+        rushes = [pool.submit(call_until_short, n, ids("rush", n.name, others, 45_000)) for n in others]
+        take_offers(first, ids("offer", "", [first], 2_000))
+        for rush in rushes:
+            rush.result()
+
+
 def run_out_by_handovers():
     """The room is no way around the limit, though each phone that passes through frees its place."""
     with manual_cell([LONGEST_NAME], 1_000, "16M") as (neighbor,):
@@ -97,4 +108,5 @@ keep_room_at_64_mb(after_declines=False)
 keep_room_at_64_mb(after_declines=True)
 refuse_calls_if_room_is_too_large()
 keep_every_room()
+keep_room_during_rush()
 run_out_by_handovers()
