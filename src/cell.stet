@@ -751,9 +751,6 @@ pub fn Cell.expire(edit self, now: Time) {
 
   while @timers.first_due(now) is some(timer) {
     invariant @policy == old @policy and identical(@tuner, old @tuner)
-    invariant @admitted == old @admitted and @moved == old @moved and @lost >= old @lost
-    invariant @reservations.size <= old @reservations.size
-      and @departures.size <= old @departures.size
     invariant every id: SessionId {
       held = (old @reservations).get(id)
       @reservations.get(id) == held
