@@ -9,7 +9,7 @@ import time
 from contextlib import contextmanager
 from pathlib import Path
 
-from harness import NAMES, PORT, TOKENS, running_cell
+from harness import NAMES, PORT, TOKENS, running_cell, short_cell
 
 README = (Path(__file__).parent.parent / "README.md").read_text()
 SECTION = README.split("### Replaying a drive\n")[1].split("\n#")[0]
@@ -31,9 +31,8 @@ def run(commands):
 @contextmanager
 def replayed():
     """Replays drive.txt on a new cell. Gives the replies, and a neighbor to ask how it ended."""
-    flags = ["--clock=manual", "--report-gap=2048ms"]
-    timeouts = {"--settling-time": "5s", "--silence-timeout": "60s"}
-    with running_cell(timeouts, ["bole", "piassa"], flags) as neighbors:
+    flags = dict(clock="manual", report_gap="2048ms", settling_time="5s", silence_timeout="60s")
+    with running_cell(["bole", "piassa"], **flags) as neighbors:
         run(REPLAY)
         yield Path("replies.txt").read_text().splitlines(), neighbors[0]
 
@@ -80,8 +79,8 @@ def replay_every_kind():
 
 def thin_out_and_refill(calls, pause):
     """Returns every reply, with a real pause before the last round of calls."""
-    levels = " ".join(f"{name}=-90" for name in NAMES)
-    with running_cell(flags=["--clock=manual"], room=0, STET_MEMORY="192M") as (first, *_):
+    levels = " ".join(f"{name}=-90" for name in NAMES[:20])
+    with short_cell(NAMES[:20], "192M", clock="manual") as (first, *_):
 
         def call(prefix):
             return first.ask_all([f"call {prefix}{i}" for i in range(calls)])
