@@ -31,6 +31,15 @@ def refuse_calls_if_room_is_too_large():
         assert first.ask_all(["call a", "offer b"]) == ["refused out_of_memory", f"reserved b {HOUR}"]
 
 
+def refuse_for_memory_first():
+    """A lack of memory comes before a call's other refusals, here `full` and then `duplicate`."""
+    flags = dict(handover_room=50_000, clock="manual", reservation_timeout="5s")
+    with short_cell(NAMES[:2], "16M", **flags) as (first, _):
+        assert first.ask_all(["capacity 1", "call a"]) == ["capacity 1", "refused out_of_memory"]
+        assert first.ask_all(["offer b", "arrive b"]) == ["reserved b 5000", "serving b"]
+        assert first.ask_all(["call b", "offer c"]) == ["refused out_of_memory", "refused full"]
+
+
 def takes_a_call(names, room):
     with short_cell(names, "16M", handover_room=room, clock="manual") as neighbors:
         return neighbors[0].ask("call a") == "serving a"
@@ -93,6 +102,7 @@ def run_out_by_handovers():
 keep_room_at_64_mb(are_calls_declined=False)
 keep_room_at_64_mb(are_calls_declined=True)
 refuse_calls_if_room_is_too_large()
+refuse_for_memory_first()
 keep_every_room()
 keep_room_during_rush()
 run_out_by_handovers()
