@@ -5,36 +5,64 @@ import server/scenarios { checkpoint, close, send_sigterm, start, wait, write_by
 
 with scenarios
 
-const neighbor_names: List<Text> = ["bole", "merkato", "piassa"]
+// ## Starting a cell
+
+const manual_clock: List<Text> = ["--clock=manual"]
+
+// One of the three is kept for handovers.
+const three_places: List<Text> = ["--capacity=3", "--handover-room=1"]
+
+const two_neighbors: List<Text> = ["bole", "piassa"]
+const three_neighbors: List<Text> = ["bole", "merkato", "piassa"]
 
 fn token_of(name: Str) -> Text { "{name}-0123456789abcdef" }
 
+// Each setting is a flag, or an environment variable as NAME=value.
+fn run_main(settings: [Text], autostart: Bool = true, scene: fn()) {
+  scenarios.run(main, autostart, settings: ["--listen=127.0.0.1:8090"] + settings, scene: scene)
+}
+
 // Starts a cell, and signs each neighbor in on a connection that has its name.
-fn with_neighbors(names: [Text], flags: [Text], scenario: fn()) {
-  neighbors = "NEIGHBORS={names.map(name => "{name}:{token_of(name)}").join(",")}"
-  scenarios.run(main, settings: [neighbors, "--listen=127.0.0.1:8090"] + flags, () => {
-    for name in names {
+fn with_cell(flags: [Text] = [], neighbors: [Text] = two_neighbors, scene: fn()) {
+  tokens = neighbors.map(name => "{name}:{token_of(name)}").join(",")
+  run_main(["NEIGHBORS={tokens}"] + flags, () => {
+    for name in neighbors {
       expect send(name, "hello {token_of(name)}") == "welcome {name}"
     }
 
-    scenario()
+    scene()
   })
 }
 
-// This cell has three places, one of which is kept for handovers.
-fn with_cell(scenario: fn()) {
-  with_neighbors(neighbor_names, ["--capacity=3", "--handover-room=1"], scenario)
+// ## Playing its neighbors
+
+// Sends lines on the named connection, and returns the replies. This takes 100 ms.
+fn send(connection: Str, lines: Str) -> Text {
+  write_bytes(connection, "{lines}\n", 1s).bytes().utf8_lossy().trim_end()
 }
 
-fn with_default_cell(scenario: fn()) { with_neighbors(["bole", "piassa"], [], scenario) }
-
-// Sends a line on the named connection, and returns the reply. This takes 100 ms.
-fn send(connection: Str, line: Str) -> Text {
-  write_bytes(connection, "{line}\n", 1s).bytes().utf8_lossy().trim_end()
+// The lines of three reports that are just enough for a lead to last. This cell is at -100 dBm.
+fn lead_reports(id: Str, levels: Str, from_ms: Int = 0) -> Text {
+  [0, 250, 500].map(ms => "report {id} {from_ms + ms} -100 {levels}").join("\n")
 }
+
+// Starts a move. Unless `levels` says otherwise, the phone only hears `to`, which leads by 20 dB.
+fn lead(id: Str, to: Str, from_ms: Int = 0, levels: Str? = none, reporter: Str = "bole") {
+  only_target = "{to}=-80"
+  replies = send(reporter, lead_reports(id, levels else only_target, from_ms))
+  expect replies == "stay {id}\nstay {id}\nmove {id} {to}"
+}
+
+fn call_and_hand_over(id: Str, to: Str) {
+  expect send(to, "call {id}") == "serving {id}"
+  lead(id, to)
+  expect send(to, "confirm {id}") == "released {id}"
+}
+
+// ## Tests
 
 test "new calls are admitted until only the handover room is left" {
-  with_cell(() => {
+  with_cell(three_places, () => {
     expect send("bole", "call abebe") == "serving abebe"
     expect send("piassa", "call abebe") == "refused duplicate"
     expect send("piassa", "call hana") == "serving hana"
@@ -43,9 +71,9 @@ test "new calls are admitted until only the handover room is left" {
 }
 
 test "calls that come at once can't take the handover room" {
-  with_cell(() => {
+  with_cell(three_places, three_neighbors, () => {
     replies = simulate(only: [], () => {
-      tasks.map(neighbor_names, name => send(name, "call from-{name}"))
+      tasks.map(three_neighbors, name => send(name, "call from-{name}"))
     })
 
     expect replies.count(reply => reply.starts_with("serving")) == 2
@@ -54,7 +82,7 @@ test "calls that come at once can't take the handover room" {
 }
 
 test "a handover can take the room that calls can't, and no more" {
-  with_cell(() => {
+  with_cell(three_places, () => {
     expect send("bole", "call abebe\ncall hana") == "serving abebe\nserving hana"
     expect send("bole", "offer dawit") == "reserved dawit 5000"
     expect send("piassa", "offer meron") == "refused full"
@@ -67,7 +95,7 @@ test "a handover can take the room that calls can't, and no more" {
 }
 
 test "a reservation belongs to the neighbor that asked for it" {
-  with_cell(() => {
+  with_cell(three_places, () => {
     expect send("bole", "offer dawit") == "reserved dawit 5000"
     expect send("piassa", "offer dawit") == "refused duplicate"
     expect send("piassa", "call dawit") == "refused duplicate"
@@ -79,7 +107,7 @@ test "a reservation belongs to the neighbor that asked for it" {
 }
 
 test "a reservation runs out, unless the offer is repeated" {
-  with_cell(() => {
+  with_cell(three_places, () => {
     _ = send("bole", "offer dawit\noffer meron")
     wait(3s)
     expect send("bole", "offer meron") == "reserved meron 5000"
@@ -90,26 +118,20 @@ test "a reservation runs out, unless the offer is repeated" {
 }
 
 test "of the offers that come at once for the last place, one gets it" {
-  with_cell(() => {
+  with_cell(three_places, three_neighbors, () => {
     _ = send("bole", "call abebe\ncall hana")
     replies =
-      simulate(only: [], () => tasks.map(neighbor_names, name => send(name, "offer {name}")))
+      simulate(only: [], () => tasks.map(three_neighbors, name => send(name, "offer {name}")))
     expect replies.count(reply => reply.starts_with("reserved")) == 1
     expect replies.count(reply => reply == "refused full") == 2
   })
 }
 
-// Reports three times that `target` is 20 dB stronger, which is enough to move the phone.
-fn start_move(id: Str, target: Str) {
-  reports = [0, 250, 500].map(ms => "report {id} {ms} -100 {target}=-80")
-  expect send("merkato", reports.join("\n")) == "stay {id}\nstay {id}\nmove {id} {target}"
-}
-
 test "a session keeps its place until its new cell confirms" {
-  with_cell(() => {
+  with_cell(three_places, three_neighbors, () => {
     _ = send("bole", "call abebe\ncall hana")
     expect send("bole", "confirm abebe") == "refused no_move"
-    start_move("abebe", "bole")
+    lead("abebe", to: "bole", reporter: "merkato")
     expect send("bole", "moves") == "moves 1\nmove abebe bole"
     expect send("piassa", "moves") == "moves 0"
     expect send("piassa", "report abebe 750 -70") == "move abebe bole"
@@ -125,9 +147,9 @@ test "a session keeps its place until its new cell confirms" {
 }
 
 test "a move that isn't confirmed in time is withdrawn, and the session stays" {
-  with_cell(() => {
+  with_cell(three_places, () => {
     _ = send("bole", "call abebe")
-    start_move("abebe", "bole")
+    lead("abebe", to: "bole")
     wait(5s)
     expect send("bole", "confirm abebe") == "refused no_move"
     expect send("bole", "session abebe") == "serving abebe"
@@ -135,11 +157,11 @@ test "a move that isn't confirmed in time is withdrawn, and the session stays" {
 }
 
 test "a move outlasts whatever happens to another phone's" {
-  with_cell(() => {
+  with_cell(three_places, () => {
     _ = send("bole", "call abebe\ncall hana")
-    start_move("hana", "bole")
+    lead("hana", to: "bole")
     wait(2s)
-    start_move("abebe", "bole")
+    lead("abebe", to: "bole")
     _ = send("bole", each("confirm hana", "decline hana", "drop hana", "drop hana here", "status"))
     wait(4s)  // Hana's move runs out here, if it's still pending.
     expect send("bole", "moves") == "moves 1\nmove abebe bole"
@@ -148,7 +170,7 @@ test "a move outlasts whatever happens to another phone's" {
 }
 
 test "when a neighbor declines, the next best gets the phone" {
-  with_cell(() => {
+  with_cell(three_places, () => {
     _ = send("bole", "call abebe")
     for ms in [0, 250, 500] {
       _ = send("bole", "report abebe {ms} -100 piassa=-90 bole=-80")
@@ -160,26 +182,20 @@ test "when a neighbor declines, the next best gets the phone" {
 }
 
 test "one spike moves nothing, even if every neighbor passes it along" {
-  with_cell(() => {
+  with_cell(three_places, three_neighbors, () => {
     _ = send("bole", "call abebe")
     expect send("bole", "report abebe 40 -100 bole=-40") == "stay abebe"
-    for name in neighbor_names {
+    for name in three_neighbors {
       wait(400ms)
       expect send(name, "report abebe 40 -100 bole=-40") == "refused stale_report"
     }
   })
 }
 
-// Bole reports three times that `target` is 10 dB stronger, which starts a move.
-fn lead(id: Str, target: Str, from_ms: Int) {
-  replies = [0, 250, 500].map(ms => send("bole", "report {id} {from_ms + ms} -100 {target}=-90"))
-  expect replies == ["stay {id}", "stay {id}", "move {id} {target}"]
-}
-
 test "sparse reports only move a phone if the report gap allows for them" {
   (flags, last_reply): (List<Text>, Text) =
     each((["--report-gap=5120ms"], "move a bole"), ([], "stay a"))
-  with_neighbors(["bole", "piassa"], flags, () => {
+  with_cell(flags, () => {
     _ = send("bole", "call a\ncall b")
     replies = [0, 5_120, 10_240].map(ms => send("bole", "report a {ms} -100 bole=-90"))
     expect replies == ["stay a", "stay a", last_reply]
@@ -190,7 +206,7 @@ test "sparse reports only move a phone if the report gap allows for them" {
 }
 
 test "a report that's relayed late doesn't hold up a move" {
-  with_default_cell(() => {
+  with_cell(() => {
     _ = send("bole", "call a")
     expect send("bole", "report a 10000 -100 bole=-90") == "stay a"
     expect send("bole", "report a 10250 -100 bole=-90") == "stay a"
@@ -200,9 +216,9 @@ test "a report that's relayed late doesn't hold up a move" {
 }
 
 test "a late batch of old reports doesn't start a move" {
-  with_default_cell(() => {
+  with_cell(() => {
     _ = send("bole", "call a")
-    lead("a", "bole", from_ms: 0)
+    lead("a", to: "bole")
     _ = send("bole", "decline a")
     expect send("bole", "report a 10000 -60 bole=-120") == "stay a"
     for ms in [0, 250, 500] {
@@ -214,7 +230,7 @@ test "a late batch of old reports doesn't start a move" {
 }
 
 test "a phone's time starts again after a loss, but not after a drop here" {
-  with_default_cell(() => {
+  with_cell(() => {
     _ = send("bole", "call a")
     expect send("bole", "report a 900000 -80") == "stay a"
     expect send("bole", "drop a here") == "serving a coverage"
@@ -225,7 +241,7 @@ test "a phone's time starts again after a loss, but not after a drop here" {
 }
 
 test "a phone whose clock went back is lost to silence, though it keeps reporting" {
-  with_default_cell(() => {
+  with_cell(() => {
     _ = send("bole", "call a\nreport a 1000000000000000 -80")
     wait(59s)
     expect send("bole", "report a 0 -80 gondar=-80") == "refused unknown_neighbor"
@@ -236,7 +252,7 @@ test "a phone whose clock went back is lost to silence, though it keeps reportin
 }
 
 test "a report has to be about a session and neighbors that the cell knows" {
-  with_cell(() => {
+  with_cell(three_places, () => {
     _ = send("bole", "call abebe\noffer hana")
     expect send("bole", "report hana 0 -100") == "refused unknown_session"
     expect send("bole", "report abebe 0 -100 gondar=-80") == "refused unknown_neighbor"
@@ -245,7 +261,7 @@ test "a report has to be about a session and neighbors that the cell knows" {
 }
 
 test "a drop frees the session's place, unless the phone found this cell again" {
-  with_cell(() => {
+  with_cell(three_places, () => {
     _ = send("bole", "call abebe")
     expect send("bole", "drop abebe at gondar") == "refused unknown_neighbor"
     expect send("bole", "drop abebe here") == "serving abebe coverage"
@@ -256,7 +272,7 @@ test "a drop frees the session's place, unless the phone found this cell again" 
 }
 
 test "a session outlives its caller's connection, and is lost after a minute of silence" {
-  with_cell(() => {
+  with_cell(three_places, () => {
     _ = send("bole", "call abebe\ncall hana")
     close("bole")
     wait(59s)
@@ -269,9 +285,9 @@ test "a session outlives its caller's connection, and is lost after a minute of 
 }
 
 test "a session that's confirmed and dropped at once ends just once" {
-  with_cell(() => {
+  with_cell(three_places, () => {
     _ = send("bole", "call abebe")
-    start_move("abebe", "bole")
+    lead("abebe", to: "bole")
     (confirmed, _) = simulate(only: [], () => {
       tasks.all(() => send("bole", "confirm abebe"), () => send("piassa", "drop abebe"))
     })
@@ -281,16 +297,9 @@ test "a session that's confirmed and dropped at once ends just once" {
   })
 }
 
-// Admits a call, and hands it to `target`.
-fn hand_out(id: Str, target: Str) {
-  expect send(target, "call {id}") == "serving {id}"
-  start_move(id, target)
-  expect send(target, "confirm {id}") == "released {id}"
-}
-
 test "a drop soon after a move is blamed on that move, once" {
-  with_cell(() => {
-    hand_out("abebe", "bole")
+  with_cell(three_places, () => {
+    call_and_hand_over("abebe", to: "bole")
     expect send("piassa", "session abebe") == "departed abebe bole"
     expect send("bole", "drop abebe here") == "lost abebe too_early bole"
     expect send("piassa", "drop abebe here") == "refused unknown_session"
@@ -299,9 +308,9 @@ test "a drop soon after a move is blamed on that move, once" {
 }
 
 test "a phone that's handed back is a quick return only within the settling time" {
-  with_cell(() => {
+  with_cell(three_places, () => {
     (away, reply) = each((4s, "serving abebe quick_return bole"), (5s, "serving abebe"))
-    hand_out("abebe", "bole")
+    call_and_hand_over("abebe", to: "bole")
     wait(away)
     expect send("bole", "offer abebe") == "reserved abebe 5000"
     expect send("bole", "arrive abebe") == reply
@@ -309,7 +318,7 @@ test "a phone that's handed back is a quick return only within the settling time
 }
 
 test "a drop is its last cell's fault until an arrival has settled" {
-  with_cell(() => {
+  with_cell(three_places, () => {
     (stay, verdict) = each((4s, "bad_arrival"), (5s, "too_late bole"))
     _ = send("bole", "offer abebe\narrive abebe")
     wait(stay)
@@ -318,7 +327,7 @@ test "a drop is its last cell's fault until an arrival has settled" {
 }
 
 test "after a late handover, phones move to that neighbor sooner" {
-  with_cell(() => {
+  with_cell(three_places, () => {
     _ = send("bole", "call abebe\ncall hana")
     for ms in [0, 250, 500] {
       expect send("bole", "report abebe {ms} -100 bole=-97") == "stay abebe"
@@ -332,72 +341,72 @@ test "after a late handover, phones move to that neighbor sooner" {
 }
 
 test "a neighbor that declined a session doesn't get a lower threshold from its drop" {
-  with_default_cell(() => {
+  with_cell(() => {
     _ = send("bole", "call a")
-    lead("a", "bole", from_ms: 0)
+    lead("a", to: "bole")
     _ = send("bole", "decline a")
-    lead("a", "bole", from_ms: 750)
+    lead("a", to: "bole", from_ms: 750)
     expect send("bole", "drop a at bole") == "lost a not_taken bole"
     expect send("bole", "neighbors").lines()[1]
       == "neighbor bole threshold=3 too_late=0 too_early=0 wrong_cell=0 quick_return=0 not_taken=1"
     expect send("bole", "status").ends_with("lost=1")
 
     _ = send("bole", "call a")
-    lead("a", "bole", from_ms: 0)
+    lead("a", to: "bole")
     expect send("bole", "drop a at bole") == "lost a too_late bole"
     expect send("bole", "neighbors").contains("bole threshold=2 ")
   })
 }
 
 test "each decline counts against its own neighbor" {
-  with_default_cell(() => {
+  with_cell(() => {
     _ = send("bole", "call a")
-    lead("a", "bole", from_ms: 0)
+    lead("a", to: "bole")
     _ = send("bole", "decline a")
-    lead("a", "piassa", from_ms: 750)
+    lead("a", to: "piassa", from_ms: 750)
     expect send("piassa", "decline a") == "serving a"
     expect send("bole", "drop a at bole") == "lost a not_taken bole"
 
     _ = send("bole", "call b")
-    lead("b", "bole", from_ms: 0)
+    lead("b", to: "bole")
     _ = send("bole", "decline b")
     expect send("bole", "drop b at piassa") == "lost b too_late piassa"
   })
 }
 
 test "a decline doesn't hide a bad arrival or a wrong cell" {
-  with_default_cell(() => {
+  with_cell(() => {
     _ = send("bole", "offer a\narrive a")
-    lead("a", "bole", from_ms: 0)
+    lead("a", to: "bole")
     _ = send("bole", "decline a")
     expect send("bole", "drop a at bole") == "lost a bad_arrival"
 
     _ = send("bole", "call b")
-    lead("b", "bole", from_ms: 0)
+    lead("b", to: "bole")
     _ = send("bole", "decline b")
-    lead("b", "piassa", from_ms: 750)
+    lead("b", to: "piassa", from_ms: 750)
     expect send("bole", "drop b at bole") == "lost b wrong_cell piassa"
   })
 }
 
 test "a move that ran out counts for the settling time from its deadline" {
-  with_neighbors(["bole", "piassa"], ["--move-timeout=200ms", "--settling-time=2s"], () => {
+  with_cell(["--move-timeout=200ms", "--settling-time=2s"], () => {
     _ = send("bole", "call a")
-    lead("a", "bole", from_ms: 0)
+    lead("a", to: "bole")
     wait(1s)
     expect send("bole", "drop a at bole") == "lost a not_taken bole"
 
     _ = send("bole", "call b")
-    lead("b", "bole", from_ms: 0)
+    lead("b", to: "bole")
     wait(3s)
     expect send("bole", "drop b at bole") == "lost b too_late bole"
   })
 }
 
 test "each neighbor's threshold stops at its limit" {
-  with_cell(() => {
+  with_cell(three_places, three_neighbors, () => {
     for _ in 0..9 {
-      hand_out("abebe", "bole")
+      call_and_hand_over("abebe", to: "bole")
       expect send("bole", "call abebe") == "serving abebe quick_return bole"
       expect send("piassa", "drop abebe at piassa") == "lost abebe too_late piassa"
     }
@@ -411,12 +420,8 @@ test "each neighbor's threshold stops at its limit" {
   })
 }
 
-fn with_manual_cell(flags: [Text], scenario: fn()) {
-  with_neighbors(["bole", "piassa"], ["--clock=manual"] + flags, scenario)
-}
-
 test "neighbors that never answer don't keep a phone from a third" {
-  with_neighbors(["bole", "piassa", "kera"], ["--clock=manual"], () => {
+  with_cell(manual_clock, neighbors: ["bole", "piassa", "kera"], () => {
     _ = send("bole", "call a")
     for ms in 0..=20_500 by 250 {
       _ = send("bole", "advance {ms}\nreport a {ms} -110 bole=-70 piassa=-71 kera=-72")
@@ -438,7 +443,7 @@ test "neighbors that never answer don't keep a phone from a third" {
 }
 
 test "neighbors that decline at once are each asked, and then the strongest is asked again" {
-  with_neighbors(["bole", "piassa", "kera", "saris"], ["--clock=manual"], () => {
+  with_cell(manual_clock, neighbors: ["bole", "piassa", "kera", "saris"], () => {
     levels = "-110 saris=-73 kera=-72 piassa=-71 bole=-70"
     _ = send("bole", "call a")
     for ms in [0, 250] { expect send("bole", "report a {ms} {levels}") == "stay a" }
@@ -450,31 +455,25 @@ test "neighbors that decline at once are each asked, and then the strongest is a
   })
 }
 
-// Both neighbors lead, and Bole is the stronger.
-fn lead_both(from_ms: Int, expected: Str) {
-  replies =
-    [0, 250, 500].map(ms => send("bole", "report a {from_ms + ms} -100 bole=-80 piassa=-90"))
-  expect replies == ["stay a", "stay a", "move a {expected}"]
-}
-
 test "a decline puts a neighbor last for that session, but a withdrawn move doesn't" {
-  with_manual_cell([], () => {
+  both = "bole=-80 piassa=-90"  // Both neighbors lead, and Bole is the stronger.
+  with_cell(manual_clock, () => {
     _ = send("bole", "call a")
-    lead("a", "bole", from_ms: 0)
+    lead("a", to: "bole")
     expect send("bole", "drop a here") == "serving a too_early bole"
-    lead_both(from_ms: 750, expected: "bole")
+    lead("a", to: "bole", from_ms: 750, levels: both)
     _ = send("bole", "decline a\nreport a 1500 -100")
-    lead_both(from_ms: 1_750, expected: "piassa")
+    lead("a", to: "piassa", from_ms: 1_750, levels: both)
     _ = send("piassa", "confirm a")
     expect send("bole", "call a") == "serving a quick_return piassa"
-    lead_both(from_ms: 2_500, expected: "bole")
+    lead("a", to: "bole", from_ms: 2_500, levels: both)
   })
 }
 
 test "late copies of the reports that moved a phone don't move it again after a quick return" {
-  with_manual_cell([], () => {
+  with_cell(manual_clock, () => {
     _ = send("bole", "call a")
-    lead("a", "bole", from_ms: 0)
+    lead("a", to: "bole")
     _ = send("bole", "confirm a\noffer a")
     expect send("bole", "arrive a") == "serving a quick_return bole"
     for ms in [0, 250, 500] {
@@ -488,9 +487,9 @@ test "late copies of the reports that moved a phone don't move it again after a 
 }
 
 test "a phone that comes back after its move was judged or has settled may report any time" {
-  with_manual_cell([], () => {
+  with_cell(manual_clock, () => {
     _ = send("bole", "call a\ncall b")
-    for id in ["a", "b"] { lead(id, "bole", from_ms: 0) }
+    for id in ["a", "b"] { lead(id, to: "bole") }
     _ = send("bole", "confirm a\nconfirm b")
     expect send("bole", "drop b here") == "lost b too_early bole"
     expect send("bole", "call b\nreport b 0 -80") == "serving b\nstay b"
@@ -500,7 +499,7 @@ test "a phone that comes back after its move was judged or has settled may repor
 }
 
 test "only advance moves the manual clock, and never back" {
-  with_manual_cell([], () => {
+  with_cell(manual_clock, () => {
     _ = send("bole", "call a\nreport a 10240 -100")
     wait(2m)
     expect send("bole", "clock\nadvance 0\nsession a") == "clock 0\nclock 0\nserving a"
@@ -513,7 +512,7 @@ test "only advance moves the manual clock, and never back" {
 }
 
 test "the real clock can't be advanced" {
-  with_default_cell(() => {
+  with_cell(() => {
     _ = send("bole", "call a")
     expect send("bole", "advance {each(0, 5, 100_000_000_000_000)}") == "refused real_clock"
     expect send("bole", "session a") == "serving a"
@@ -521,14 +520,14 @@ test "the real clock can't be advanced" {
 }
 
 test "a number that's missing or out of range is a bad request on either clock" {
-  with_neighbors(["bole"], [each("--clock=real", "--clock=manual")], () => {
+  with_cell([each("--clock=real", "--clock=manual")], neighbors: ["bole"], () => {
     expect send("bole", each("advance -1", "advance 100000000000001", "events"))
       == "error bad_request"
   })
 }
 
 test "when neighbors advance at once, the latest time wins" {
-  with_manual_cell([], () => {
+  with_cell(manual_clock, () => {
     _ = send("bole", "offer a")
     (early, late) = simulate(only: [], () => {
       tasks.all(() => send("bole", "advance 5000"), () => send("piassa", "advance 6000"))
@@ -540,7 +539,7 @@ test "when neighbors advance at once, the latest time wins" {
 }
 
 test "an idle connection is closed in real time, whatever the manual clock says" {
-  with_manual_cell([], () => {
+  with_cell(manual_clock, () => {
     _ = send("bole", "advance 1800000000000")
     wait(9m)
     expect send("piassa", "clock") == "clock 1800000000000"
@@ -551,14 +550,14 @@ test "an idle connection is closed in real time, whatever the manual clock says"
 }
 
 test "a return is judged by the manual clock, and the history shows it" {
-  with_manual_cell([], () => {
+  with_cell(manual_clock, () => {
     _ = send("bole", "call a")
-    lead("a", "bole", from_ms: 0)
+    lead("a", to: "bole")
     _ = send("bole", "confirm a")
     expect send("bole", "advance 4999") == "clock 4999"
     _ = send("bole", "offer a")
     expect send("bole", "arrive a") == "serving a quick_return bole"
-    lead("a", "bole", from_ms: 750)
+    lead("a", to: "bole", from_ms: 750)
     _ = send("bole", "confirm a\nadvance 9999")
     expect send("bole", "call a") == "serving a"
     expect send("bole", "events 0") == """
@@ -577,10 +576,10 @@ test "a return is judged by the manual clock, and the history shows it" {
 
 test "timeouts happen in order of deadline and then of id, wherever the clock stops" {
   stops: List<Int> = each([], [5_999, 6_000, 8_500])
-  with_manual_cell(["--silence-timeout=8s"], () => {
+  with_cell(manual_clock + ["--silence-timeout=8s"], () => {
     _ = send("bole", "call b\ncall a\nadvance 1000")
     _ = send("piassa", "offer c")
-    lead("a", "bole", from_ms: 0)
+    lead("a", to: "bole")
     for ms in stops { _ = send("bole", "advance {ms}") }
     _ = send("bole", "advance 1800000000000")
     expect send("bole", "status") == "status active=0 reserved=0 free=100 admitted=2 moved=0 lost=2"
@@ -595,7 +594,7 @@ test "timeouts happen in order of deadline and then of id, wherever the clock st
 }
 
 test "ids are ordered by their bytes, whatever has run out" {
-  with_manual_cell(["--silence-timeout=5s"], () => {
+  with_cell(manual_clock + ["--silence-timeout=5s"], () => {
     _ = send("bole", "call a9\noffer a10\ncall a\noffer B\ncall +1\nadvance 5000")
     expect send("bole", "events 5").lines()[1..].map(line => line.words().list()[3])
       == ["+1", "B", "a", "a10", "a9"]
@@ -607,36 +606,39 @@ test "a move runs out before a silence that ends with it, and not after one that
     ("--silence-timeout=5s", "events 2\nevent 3 5000 a unanswered bole\nevent 4 5000 a silent"),
     ("--silence-timeout=4s", "events 1\nevent 3 4000 a silent"),
   )
-  with_manual_cell([flag], () => {
+  with_cell(manual_clock + [flag], () => {
     _ = send("bole", "call a")
-    lead("a", "bole", from_ms: 0)
+    lead("a", to: "bole")
     _ = send("bole", "advance 20000")
     expect send("bole", "events 2") == events
   })
 }
 
 test "a reservation outlasts real waiting, and its renewal isn't an event" {
-  with_manual_cell(["--capacity=1", "--handover-room=0", "--reservation-timeout=100ms"], () => {
-    _ = send("bole", "offer a")
-    wait(1s)
-    expect send("bole", "call b") == "refused full"
-    _ = send("bole", "advance 99\noffer a\nadvance 198")
-    expect send("bole", "session a") == "expected a bole"
-    _ = send("bole", "advance 199")
-    expect send("bole", "arrive a") == "refused no_reservation"
-    expect send("bole", "advance 199") == "clock 199"
-    expect send("piassa", "advance 198") == "refused stale_time"
-    expect send("bole", "clock") == "clock 199"
-    expect send("bole", "events 0")
-      == "events 2\nevent 1 0 a reserved bole\nevent 2 199 a no_show bole"
-  })
+  with_cell(
+    manual_clock + ["--capacity=1", "--handover-room=0", "--reservation-timeout=100ms"],
+    () => {
+      _ = send("bole", "offer a")
+      wait(1s)
+      expect send("bole", "call b") == "refused full"
+      _ = send("bole", "advance 99\noffer a\nadvance 198")
+      expect send("bole", "session a") == "expected a bole"
+      _ = send("bole", "advance 199")
+      expect send("bole", "arrive a") == "refused no_reservation"
+      expect send("bole", "advance 199") == "clock 199"
+      expect send("piassa", "advance 198") == "refused stale_time"
+      expect send("bole", "clock") == "clock 199"
+      expect send("bole", "events 0")
+        == "events 2\nevent 1 0 a reserved bole\nevent 2 199 a no_show bole"
+    },
+  )
 }
 
 test "a move that ran out during a jump counts from its deadline" {
-  with_manual_cell([], () => {
+  with_cell(manual_clock, () => {
     _ = send("bole", "call a\ncall b")
-    lead("a", "bole", from_ms: 0)
-    lead("b", "bole", from_ms: 0)
+    lead("a", to: "bole")
+    lead("b", to: "bole")
     _ = send("bole", "advance 9999")
     expect send("bole", "drop a at bole") == "lost a not_taken bole"
     _ = send("bole", "advance 10000")
@@ -652,11 +654,11 @@ test "a move that ran out during a jump counts from its deadline" {
 }
 
 test "a short history keeps the latest events, for every neighbor and every reading" {
-  with_manual_cell(["--history=5"], () => {
+  with_cell(manual_clock + ["--history=5"], () => {
     _ = send("bole", "offer b\ncancel b\ncall a")
-    lead("a", "bole", from_ms: 0)
+    lead("a", to: "bole")
     _ = send("bole", "decline a\ndrop a here")
-    lead("a", "piassa", from_ms: 750)
+    lead("a", to: "piassa", from_ms: 750)
     _ = send("piassa", "confirm a")
     _ = send("bole", "drop a here")
     for name in ["bole", "piassa", "bole"] {
@@ -678,7 +680,7 @@ test "a short history keeps the latest events, for every neighbor and every read
 }
 
 test "the README's replay has no quick return, and shows the loss" {
-  with_manual_cell(["--report-gap=2048ms"], () => {
+  with_cell(manual_clock + ["--report-gap=2048ms"], () => {
     _ = send("bole", "call abebe")
     for ms in [0, 2_048, 4_096] {
       _ = send("bole", "advance {ms}\nreport abebe {ms} -100 bole=-90")
@@ -698,7 +700,7 @@ test "the README's replay has no quick return, and shows the loss" {
 }
 
 test "a caller that stops reading is cut off, and the clock shows how far its drive got" {
-  with_manual_cell([], () => {
+  with_cell(manual_clock, () => {
     for id in 0..90 { _ = send("bole", "call {id}") }
 
     // Each listing is about 2 KB, and the network holds 64 KB of unread replies.
@@ -715,7 +717,7 @@ test "a caller that stops reading is cut off, and the clock shows how far its dr
 }
 
 test "on the real clock, a timeout's event has its deadline" {
-  with_neighbors(["bole", "piassa"], ["--silence-timeout=200ms"], () => {
+  with_cell(["--silence-timeout=200ms"], () => {
     _ = send("bole", "call a")
     wait(1s)
     reply = send("bole", "events 0")
@@ -724,12 +726,8 @@ test "on the real clock, a timeout's event has its deadline" {
   })
 }
 
-fn with_small_manual_cell(scenario: fn()) {
-  with_manual_cell(["--capacity=3", "--handover-room=1"], scenario)
-}
-
 test "a higher capacity takes more calls and offers, and keeps the handover room" {
-  with_small_manual_cell(() => {
+  with_cell(manual_clock + three_places, () => {
     expect send("bole", "capacity") == "capacity 3"
     _ = send("bole", "call a\ncall b")
     expect send("bole", "call c") == "refused full"
@@ -741,7 +739,7 @@ test "a higher capacity takes more calls and offers, and keeps the handover room
 }
 
 test "one neighbor lowers the capacity for all of them" {
-  with_small_manual_cell(() => {
+  with_cell(manual_clock + three_places, () => {
     _ = send("bole", "call a")
     expect send("piassa", "capacity 2") == "capacity 2"
     expect send("bole", "capacity") == "capacity 2"
@@ -753,7 +751,7 @@ test "one neighbor lowers the capacity for all of them" {
 }
 
 test "a change of capacity isn't an event, and restarts no timer" {
-  with_small_manual_cell(() => {
+  with_cell(manual_clock + three_places, () => {
     _ = send("bole", "offer a\nadvance 4000\ncapacity 50\nadvance 5000")
     expect send("bole", "events 0")
       == "events 2\nevent 1 0 a reserved bole\nevent 2 5000 a no_show bole"
@@ -762,7 +760,7 @@ test "a change of capacity isn't an event, and restarts no timer" {
 }
 
 test "a change of capacity keeps every lead, move and threshold" {
-  with_small_manual_cell(() => {
+  with_cell(manual_clock + three_places, () => {
     _ = send("bole", "call a\ncall b")
     expect send("bole", "drop b at piassa") == "lost b too_late piassa"
     for ms in [0, 250] {
@@ -777,7 +775,7 @@ test "a change of capacity keeps every lead, move and threshold" {
 }
 
 test "the capacity can be changed on the real clock too, up to its limit" {
-  with_cell(() => {
+  with_cell(three_places, () => {
     expect send("bole", "capacity 3\ncapacity 100000") == "capacity 3\ncapacity 100000"
     expect send("bole", "status")
       == "status active=0 reserved=0 free=100000 admitted=0 moved=0 lost=0"
@@ -786,14 +784,14 @@ test "the capacity can be changed on the real clock too, up to its limit" {
 }
 
 test "a capacity that isn't one whole number in range is a bad request" {
-  with_small_manual_cell(() => {
+  with_cell(manual_clock + three_places, () => {
     expect send("bole", "capacity {each("0", "100001", "-1", "2.5", "4 5")}") == "error bad_request"
     expect send("piassa", "capacity") == "capacity 3"
   })
 }
 
 test "the capacity can't go below what the cell holds and has promised" {
-  with_small_manual_cell(() => {
+  with_cell(manual_clock + three_places, () => {
     _ = send("bole", "call a\ncall b\noffer c")
     expect send("piassa", "capacity {each(1, 2)}\ncapacity") == "refused in_use\ncapacity 3"
     expect send("bole", "arrive c") == "serving c"
@@ -805,7 +803,7 @@ test "the capacity can't go below what the cell holds and has promised" {
 }
 
 test "a reservation stands in the way of a lower capacity only until its deadline" {
-  with_small_manual_cell(() => {
+  with_cell(manual_clock + three_places, () => {
     _ = send("bole", "call a\noffer b")
     expect send("bole", "advance 4999\ncapacity 1") == "clock 4999\nrefused in_use"
     expect send("bole", "advance 5000\ncapacity 1") == "clock 5000\ncapacity 1"
@@ -813,7 +811,7 @@ test "a reservation stands in the way of a lower capacity only until its deadlin
 }
 
 test "a capacity below the handover room is all for handovers, and the room keeps its size" {
-  with_default_cell(() => {
+  with_cell(() => {
     expect send("bole", "capacity 1\ncall a") == "capacity 1\nrefused full"
     expect send("bole", "offer a\noffer b") == "reserved a 5000\nrefused full"
     expect send("bole", "capacity 11\ncall b") == "capacity 11\nrefused full"
@@ -822,10 +820,10 @@ test "a capacity below the handover room is all for handovers, and the room keep
 }
 
 test "of a lower capacity and offers that come at once for the last place, one succeeds" {
-  with_cell(() => {
+  with_cell(three_places, three_neighbors, () => {
     _ = send("bole", "call abebe\ncall hana")
     replies = simulate(only: [], () => {
-      tasks.map(neighbor_names, name => {
+      tasks.map(three_neighbors, name => {
         send(name, if name == "bole" { "capacity 2" } else { "offer {name}" })
       })
     })
@@ -837,7 +835,7 @@ test "of a lower capacity and offers that come at once for the last place, one s
 }
 
 test "each start takes its capacity from the flag" {
-  with_cell(() => {
+  with_cell(three_places, () => {
     expect send("bole", "capacity 50") == "capacity 50"
     send_sigterm()
     start([])
@@ -846,7 +844,7 @@ test "each start takes its capacity from the flag" {
 }
 
 test "a stranger can't do anything" {
-  with_cell(() => {
+  with_cell(three_places, () => {
     (greeting, answer) = each(("", "error hello_first\n"), ("hello bole\n", "error bad_token\n"))
     reply = write_bytes("stranger", "{greeting}call abebe\ncall abebe\n", 1s)
     expect reply.bytes() == answer and reply.is_closed()
@@ -855,7 +853,7 @@ test "a stranger can't do anything" {
 }
 
 test "a token has to match exactly, and a connection can't change its neighbor" {
-  with_cell(() => {
+  with_cell(three_places, () => {
     token = token_of("bole")
     guess = each(token.first_bytes(token.size - 1), "{token}0", token.upper_ascii())
     expect send("stranger", "hello {guess}") == "error bad_token"
@@ -865,15 +863,15 @@ test "a token has to match exactly, and a connection can't change its neighbor" 
 
 // Returns all that the cell says to its neighbors and to strangers, if each token ends in `secret`.
 fn replies_with_secret(secret: Str) -> List<Text> {
-  neighbors = "NEIGHBORS={neighbor_names.map(name => "{name}:{name}-{secret}").join(",")}"
+  neighbors = three_neighbors.map(name => "{name}:{name}-{secret}").join(",")
   var replies = List<Text>()
-  scenarios.run(main, settings: [neighbors, "--listen=127.0.0.1:8090"], () => {
-    for name in neighbor_names { replies.push(send(name, "hello {name}-{secret}")) }
+  run_main(["NEIGHBORS={neighbors}"], () => {
+    for name in three_neighbors { replies.push(send(name, "hello {name}-{secret}")) }
     for line in ["hello bole", "hello bole-0123456789abcdef", "status"] {
       replies.push(send("stranger who says {line}", line))
     }
 
-    hand_out("abebe", "bole")
+    call_and_hand_over("abebe", to: "bole")
     for line in ["offer hana", "arrive abebe", "session abebe", "moves", "status", "neighbors"] {
       replies.push(send("piassa", line))
     }
@@ -886,6 +884,19 @@ fn replies_with_secret(secret: Str) -> List<Text> {
 
 test "no reply depends on what the tokens are" {
   expect replies_with_secret("0123456789abcde0") == replies_with_secret("fedcba9876543210fedcba")
+}
+
+// Starts a cell, and returns its exit codes and all that it prints or logs.
+fn startup_with(settings: [Text]) -> (List<Int>, Text) {
+  var exit_codes = List<Int>(), output = ""
+  run_main(settings, autostart: false, () => {
+    since = checkpoint()
+    start([])
+    exit_codes = since.exit_codes()
+    output = since.output() + since.log_lines().join("\n")
+  })
+
+  (exit_codes, output)
 }
 
 test "a bad setting stops the cell from starting" {
@@ -901,38 +912,12 @@ test "a bad setting stops the cell from starting" {
     ("NEIGHBORS=bole:0123456789abcdef", "--history=1000001"),
     ("OTHER=1", "--capacity=10"),
   )
-  scenarios.run(
-    main,
-    autostart: false,
-    settings: [neighbors, "--listen=127.0.0.1:8090", flag],
-    () => {
-      since = checkpoint()
-      start([])
-      expect since.exit_codes() == [2]
-    },
-  )
-}
-
-// Starts a cell with these neighbors, and returns its exit codes and all that it prints or logs.
-fn startup_with(neighbors: Str) -> (List<Int>, Text) {
-  var exit_codes = List<Int>(), output = ""
-  scenarios.run(
-    main,
-    autostart: false,
-    settings: ["NEIGHBORS={neighbors}", "--listen=127.0.0.1:8090"],
-    () => {
-      since = checkpoint()
-      start([])
-      exit_codes = since.exit_codes()
-      output = since.output() + since.log_lines().join("\n")
-    },
-  )
-
-  (exit_codes, output)
+  (exit_codes, _) = startup_with([neighbors, flag])
+  expect exit_codes == [2]
 }
 
 test "a token that's put where its name belongs stops the cell, and isn't logged" {
-  (exit_codes, output) = startup_with("c2VjcmV0/dG9rZW4gaGVyZQ==:bole")
+  (exit_codes, output) = startup_with(["NEIGHBORS=c2VjcmV0/dG9rZW4gaGVyZQ==:bole"])
   expect exit_codes == [2] and output.contains("NEIGHBORS")
   expect not output.contains("c2VjcmV0")
 }
@@ -940,15 +925,14 @@ test "a token that's put where its name belongs stops the cell, and isn't logged
 // Starts a cell with these neighbors, and returns its reply to the token.
 fn greeting_for(neighbors: Str, token: Str) -> Text {
   var reply = ""
-  scenarios.run(main, settings: ["NEIGHBORS={neighbors}", "--listen=127.0.0.1:8090"], () => {
-    reply = send("caller", "hello {token}")
-  })
+  run_main(["NEIGHBORS={neighbors}"], () => { reply = send("caller", "hello {token}") })
 
   reply
 }
 
 test "a token that hello can't carry stops the cell, and the longest that it can signs in" {
-  (exit_codes, output) = startup_with("bole:{each("demo token for bole", "x".repeat(4_091))}")
+  token = each("demo token for bole", "x".repeat(4_091))
+  (exit_codes, output) = startup_with(["NEIGHBORS=bole:{token}"])
   expect exit_codes == [2] and output.contains("NEIGHBORS")
   expect not ["listening", "demo", "bole", "xx"].any(word => output.contains(word))
 
@@ -982,7 +966,7 @@ test "the cell starts exactly when a token can sign in, in either form of NEIGHB
   if is_word and size <= 4_090 {
     expect greeting_for(neighbors, token) == "welcome bole"
   } else {
-    (exit_codes, output) = startup_with(neighbors)
+    (exit_codes, output) = startup_with(["NEIGHBORS={neighbors}"])
     expect exit_codes == [2] and output.contains("NEIGHBORS") and not output.contains("listening")
   }
 }
@@ -1000,12 +984,12 @@ test "nothing that's said at startup depends on a token, however NEIGHBORS is wr
     `{"TOKEN":`,
   )
   ending = each("", "/==", " 0", "0".repeat(64), "0".repeat(4_090))
-  expect startup_with(layout.replace("TOKEN", "0123456789abcde0{ending}"))
-    == startup_with(layout.replace("TOKEN", "fedcba9876543210{ending}"))
+  expect startup_with(["NEIGHBORS={layout.replace("TOKEN", "0123456789abcde0{ending}")}"])
+    == startup_with(["NEIGHBORS={layout.replace("TOKEN", "fedcba9876543210{ending}")}"])
 }
 
 test "a bad line closes the connection, and the lines after it aren't run" {
-  with_cell(() => {
+  with_cell(three_places, three_neighbors, () => {
     reply = write_bytes("bole", "dial abebe\ncall abebe\n", 1s)
     expect reply.bytes() == "error bad_request\n" and reply.is_closed()
     expect send("piassa", "call {"x".repeat(4_096)}") == "error too_long"
@@ -1014,7 +998,7 @@ test "a bad line closes the connection, and the lines after it aren't run" {
 }
 
 test "a shutdown doesn't wait for an idle neighbor" {
-  with_cell(() => {
+  with_cell(three_places, () => {
     expect send("bole", "call abebe") == "serving abebe"
     since = checkpoint()
     send_sigterm()
