@@ -2,6 +2,7 @@
 import tasks
 import server/scenarios { wait }
 import ../main { manual_clock, send, with_cell }
+import ../station { TestStation }
 
 with scenarios
 
@@ -43,4 +44,12 @@ test "when neighbors advance at once, the latest time wins" {
     expect early is "clock 5000" | "refused stale_time" and late == "clock 6000"
     expect send("bole", "clock\nsession a") == "clock 6000\nunknown a"
   })
+}
+
+test "the real clock counts whole milliseconds from the cell's start" {
+  _ = tasks.sleep(1h)
+  var station = TestStation()
+  expect station.ask("bole", "clock") == "clock 0"
+  _ = tasks.sleep(1_500ms)
+  expect station.ask("piassa", "clock") == "clock 1500"
 }

@@ -1,6 +1,10 @@
 // Reports that come twice or out of order, and how long the cell keeps a phone's time.
+import random
 import server/scenarios { wait }
-import ../main { lead, manual_clock, send, with_cell }
+import ../main { lead, manual_clock, send, three_neighbors, with_cell }
+import ../policy { Policy }
+import ../station { TestStation }
+import ./model { pick }
 
 with scenarios
 
@@ -76,4 +80,32 @@ test "a phone that comes back after its move was judged or has settled may repor
     _ = send("bole", "advance 5000")
     expect send("bole", "call a\nreport a 0 -80") == "serving a\nstay a"
   })
+}
+
+// Both cells get the same drive, but one hears its old reports again too.
+test "late copies change no reply or event, during a session or after a quick return" (seed: u64) {
+  var rng = random.new(seed), accepted = List<Text>()
+  policy = Policy { clock: :manual, max_threshold: 3, silence_timeout: 6s }
+  var plain = TestStation(policy), echoed = TestStation(policy), now_ms = 0
+  for step in 0..200 {
+    caller = pick(edit rng, three_neighbors)
+    if rng.below(8) == 0 { now_ms += 500 * rng.below(12) }
+    levels = three_neighbors.map(name => "{name}={-98 + rng.below(10)}")
+    verb = pick(edit rng, ["call", "offer", "arrive", "confirm", "confirm", "confirm", "decline"])
+    for line in [
+      "advance {now_ms}",
+      "report abebe {250 * step} -100 {levels.join(" ")}",
+      if rng.below(30) == 0 { "drop abebe here" } else { "{verb} abebe" },
+    ] {
+      reply = plain.ask(caller, line)
+      expect echoed.ask(caller, line) == reply
+      if reply == "serving abebe" and verb != "decline" { accepted.clear() }
+      if line.starts_with("report") and not reply.starts_with("refused") { accepted.push(line) }
+      for late in accepted.last_items(rng.below(8)) {
+        expect echoed.ask(caller, late).starts_with("refused")
+      }
+    }
+  }
+
+  expect echoed.ask("bole", "events 0") == plain.ask("bole", "events 0")
 }

@@ -1,6 +1,8 @@
 // Neighbors that decline a move or let it run out: who is asked next, and how a drop is judged.
+import tasks
 import server/scenarios { wait }
-import ../main { lead, manual_clock, send, three_places, with_cell }
+import ../main { lead, lead_reports, manual_clock, send, three_places, with_cell }
+import ../station { TestStation }
 
 with scenarios
 
@@ -146,4 +148,16 @@ test "a move that ran out during a jump counts from its deadline" {
       event 8 10000 b lost too_late bole
       """
   })
+}
+
+test "a move counts as not taken from its deadline, whenever the last request was" {
+  (delay, verdict) =
+    each((4_999ms, "too_late"), (5s, "not_taken"), (9_999ms, "not_taken"), (10s, "too_late"))
+  since_request = each(0ms, 5ms, 4s)
+  var station = TestStation()
+  station.run("bole", "call abebe\n{lead_reports("abebe", "bole=-80")}")
+  _ = tasks.sleep(delay - since_request)
+  _ = station.ask("bole", "status")
+  _ = tasks.sleep(since_request)
+  expect station.ask("bole", "drop abebe at bole") == "lost abebe {verdict} bole"
 }

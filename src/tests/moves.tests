@@ -1,6 +1,9 @@
 // When reports start a move, and how that is listed and confirmed.
+import tasks
 import server/scenarios { wait }
-import ../main { lead, send, three_neighbors, three_places, with_cell }
+import ../main { lead, lead_reports, send, three_neighbors, three_places, with_cell }
+import ../policy { Policy }
+import ../station { TestStation }
 
 with scenarios
 
@@ -67,4 +70,17 @@ test "a move outlasts whatever happens to another phone's" {
     expect send("bole", "moves") == "moves 1\nmove abebe bole"
     expect send("bole", "confirm abebe") == "released abebe"
   })
+}
+
+test "a neighbor is told of its thousand most urgent moves" {
+  var station = TestStation(Policy { capacity: 2_000 }, neighbors: ["bole"])
+  for id in 0..=1_000 { _ = station.ask("bole", "call {id}") }
+  for id in reverse 0..1_001 {
+    station.run("bole", lead_reports("{id}", "bole=-80"))
+    _ = tasks.sleep(1ms)
+  }
+
+  lines = station.ask("bole", "moves").lines().map(line => Text(line))
+  expect lines[0] == "moves 1000"
+  expect lines[1..] == List.filled_by(1_000, i => "move {1_000 - i} bole")
 }

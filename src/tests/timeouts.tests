@@ -1,6 +1,13 @@
 // When reservations, moves, silent sessions and remembered moves run out, and in what order.
+import random
+import tasks
 import server/scenarios { close, wait }
-import ../main { lead, manual_clock, send, three_places, with_cell }
+import ../clock { ClockKind, Time }
+import ../main { lead, lead_reports, manual_clock, send, three_neighbors, three_places, with_cell }
+import ../names { SessionId }
+import ../policy { Policy }
+import ../station { TestStation }
+import ./model { Model, pick, random_policy }
 
 with scenarios
 
@@ -96,4 +103,102 @@ test "a move runs out before a silence that ends with it, and not after one that
     _ = send("bole", "advance 20000")
     expect send("bole", "events 2") == events
   })
+}
+
+test "a timeout never ends early, or late" {
+  reports = lead_reports("abebe", "bole=-80")
+  (lines, timeout, before, after) = each(
+    ("offer abebe", 5s, "expected abebe bole", "unknown abebe"),
+    ("call abebe", 60s, "serving abebe", "unknown abebe"),
+    ("call abebe\n{reports}", 5s, "moving abebe bole", "serving abebe"),
+    ("call abebe\n{reports}\nconfirm abebe", 5s, "departed abebe bole", "unknown abebe"),
+  )
+  var station = TestStation(Policy { clock: each(ClockKind.all) })
+  station.run("bole", lines)
+  _ = tasks.sleep(timeout - 1ms)
+  _ = station.ask("bole", "advance {timeout.ms() - 1}")
+  expect station.ask("bole", "session abebe") == before
+  _ = tasks.sleep(1ms)
+  _ = station.ask("bole", "advance {timeout.ms()}")
+  expect station.ask("bole", "session abebe") == after
+}
+
+test "a timeout that was put off ends at its new deadline, and not at the old one" {
+  reports = lead_reports("abebe", "bole=-80")
+  later_reports = lead_reports("abebe", "bole=-80", from_ms: 750)
+  (lines, wait, renewal, timeout, before) = each(
+    ("offer abebe", 4s, "offer abebe", 5s, "expected abebe bole"),
+    ("offer abebe", 4s, "cancel abebe\noffer abebe", 5s, "expected abebe bole"),
+    ("offer abebe", 4s, "arrive abebe", 60s, "serving abebe"),
+    ("call abebe", 59s, "report abebe 0 -100", 60s, "serving abebe"),
+    ("call abebe", 59s, "drop abebe\ncall abebe", 60s, "serving abebe"),
+    ("call abebe\n{reports}", 4s, "drop abebe here", 60s, "serving abebe"),
+    (
+      "call abebe\n{reports}\nconfirm abebe",
+      4s,
+      "call abebe\n{later_reports}\nconfirm abebe",
+      5s,
+      "departed abebe bole",
+    ),
+  )
+  var station = TestStation()
+  station.run("bole", lines)
+  _ = tasks.sleep(wait)
+  station.run("bole", renewal)
+  _ = tasks.sleep(timeout - 1ms)
+  expect station.ask("bole", "session abebe") == before
+  _ = tasks.sleep(1ms)
+  expect station.ask("bole", "session abebe") == "unknown abebe"
+}
+
+test "a timeout that isn't whole milliseconds doesn't end early, and its event is rounded down" {
+  var station = TestStation(Policy { clock: :manual, reservation_timeout: 1_500us })
+  station.run("bole", "offer abebe\nadvance 1")
+  expect station.ask("bole", "events 1") == "events 0"
+  _ = station.ask("bole", "advance 2")
+  expect station.ask("bole", "events 1") == "events 1\nevent 2 1 abebe no_show bole"
+}
+
+test "the longest timeout outlasts the manual clock" {
+  longest = Duration.from_ms(Int.max_value())
+  var station = TestStation(Policy { clock: :manual, silence_timeout: longest })
+  station.run("bole", "advance 1\ncall abebe\nadvance 100000000000000")
+  expect station.ask("bole", "session abebe") == "serving abebe"
+}
+
+fn times_of_sessions(station: TestStation) -> List<(SessionId, Time, Time, Time?)> {
+  station.cell().sessions.map((id, session) => {
+    (id, session.last_heard, session.next_check, session.move?.expires)
+  })
+}
+
+test "one jump leaves the same cell and history as any smaller steps" (seed: u64) {
+  var rng = random.new(seed)
+  policy = Policy { ..random_policy(edit rng), clock: :manual }
+  var jumper = TestStation(policy), stepper = TestStation(policy), model = Model { policy }
+  for _ in 0..10 {
+    for _ in 0..rng.below(80) {
+      caller = pick(edit rng, three_neighbors)
+      (line, expected) = model.random_request(edit rng, caller)
+      expect jumper.ask(caller, line) == expected and stepper.ask(caller, line) == expected
+    }
+
+    var stop_ms = model.now_ms
+    model.wait(500 * rng.below(20))
+    _ = jumper.ask("bole", "advance {model.now_ms}")
+    while stop_ms < model.now_ms {
+      stop_ms = min(stop_ms + pick(edit rng, [0, 1, 499, 500, 1_300]), model.now_ms)
+      _ = stepper.ask("piassa", "advance {stop_ms}")
+      _ = tasks.sleep(1m)
+    }
+
+    for line in ["events 0", "status", "neighbors", "moves", "clock", "capacity"] {
+      expect jumper.ask("bole", line) == stepper.ask("bole", line)
+    }
+
+    expect times_of_sessions(jumper) == times_of_sessions(stepper)
+    expect jumper.cell().reservations == stepper.cell().reservations
+    expect jumper.cell().departures == stepper.cell().departures
+    expect jumper.ask("bole", "events 0") == model.events_after(0)
+  }
 }
