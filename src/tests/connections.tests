@@ -59,6 +59,15 @@ test "a bad line closes the connection, and the lines after it aren't run" {
   })
 }
 
+test "a line may have 4,096 bytes, and a longer one closes the connection" {
+  with_cell(manual_clock, () => {
+    expect send("bole", "call a".pad_end(4_096)) == "serving a"
+    reply = write_bytes("bole", "{"call b".pad_end(4_097)}\n", 1s)
+    expect reply.bytes() == "error too_long\n" and reply.is_closed()
+    expect send("piassa", "session a\nsession b") == "serving a\nunknown b"
+  })
+}
+
 test "an idle connection is closed in real time, whatever the manual clock says" {
   with_cell(manual_clock, () => {
     _ = send("bole", "advance 1800000000000")

@@ -1,7 +1,9 @@
 // Drops and quick returns: their verdicts, and the thresholds that those move.
 import tasks
 import server/scenarios { wait }
-import ../main { call_and_hand_over, lead, send, three_neighbors, three_places, with_cell }
+import ../main {
+  call_and_hand_over, lead, manual_clock, send, three_neighbors, three_places, with_cell,
+}
 
 with scenarios
 
@@ -13,6 +15,16 @@ test "a drop frees the session's place, unless the phone found this cell again" 
     expect send("bole", "drop abebe") == "lost abebe coverage"
     expect send("bole", "drop abebe") == "refused unknown_session"
     expect send("bole", "status") == "status active=0 reserved=0 free=3 admitted=1 moved=0 lost=1"
+  })
+}
+
+test "a drop's own words can be ids" {
+  with_cell(manual_clock, () => {
+    _ = send("bole", "call here\ncall at")
+    expect send("bole", "drop here here") == "serving here coverage"
+    expect send("bole", "drop here") == "lost here coverage"
+    expect send("bole", "drop at at here") == "refused unknown_neighbor"
+    expect send("bole", "drop at at bole") == "lost at too_late bole"
   })
 }
 
@@ -39,6 +51,19 @@ test "a drop soon after a move is blamed on that move, once" {
   })
 }
 
+test "a drop judges a move, and leaves the phone's reservation alone" {
+  with_cell(manual_clock, () => {
+    _ = send("bole", "call a")
+    lead("a", to: "bole", levels: "bole=-90")
+    _ = send("bole", "confirm a")
+    _ = send("piassa", "offer a")
+    expect send("bole", "session a") == "expected a piassa"
+    expect send("bole", "drop a here") == "lost a too_early bole"
+    expect send("piassa", "arrive a") == "serving a"
+    expect send("bole", "status") == "status active=1 reserved=0 free=99 admitted=2 moved=1 lost=0"
+  })
+}
+
 test "a drop is its last cell's fault until an arrival has settled" {
   with_cell(three_places, () => {
     (stay, verdict) = each((4s, "bad_arrival"), (5s, "too_late bole"))
@@ -55,6 +80,20 @@ test "a phone that's handed back is a quick return only within the settling time
     wait(away)
     expect send("bole", "offer abebe") == "reserved abebe 5000"
     expect send("bole", "arrive abebe") == reply
+  })
+}
+
+test "a refused call or a canceled offer isn't a return" {
+  with_cell(manual_clock + ["--capacity=2", "--handover-room=1"], () => {
+    _ = send("bole", "call a")
+    lead("a", to: "bole", levels: "bole=-90")
+    _ = send("bole", "confirm a\ncall b")
+    expect send("bole", "call a") == "refused full"
+    _ = send("bole", "offer a\ncancel a")
+    expect send("bole", "session a") == "departed a bole"
+    _ = send("piassa", "offer a")
+    expect send("piassa", "arrive a") == "serving a quick_return bole"
+    expect send("bole", "report a 500 -80") == "refused stale_report"
   })
 }
 

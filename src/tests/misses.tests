@@ -53,6 +53,17 @@ test "neighbors that decline at once are each asked, and then the strongest is a
   })
 }
 
+test "the cell doesn't wait for a lead that hasn't lasted" {
+  with_cell(manual_clock, () => {
+    _ = send("bole", "call a")
+    lead("a", to: "bole", levels: "bole=-90")
+    _ = send("bole", "decline a")
+    expect send("bole", "report a 750 -100 bole=-90") == "stay a"
+    expect send("bole", lead_reports("a", "bole=-90 piassa=-60", from_ms: 1_000))
+      == "stay a\nmove a bole\nmove a bole"
+  })
+}
+
 test "a decline puts a neighbor last for that session, but a withdrawn move doesn't" {
   both = "bole=-80 piassa=-90"  // Both neighbors lead, and Bole is the stronger.
   with_cell(manual_clock, () => {

@@ -1,7 +1,7 @@
 // When reports start a move, and how that is listed and confirmed.
 import tasks
 import server/scenarios { wait }
-import ../main { lead, lead_reports, send, three_neighbors, three_places, with_cell }
+import ../main { lead, lead_reports, manual_clock, send, three_neighbors, three_places, with_cell }
 import ../policy { Policy }
 import ../station { TestStation }
 
@@ -37,6 +37,20 @@ test "sparse reports only move a phone if the report gap allows for them" {
     for ms in [0, 5_121, 10_241] {
       expect send("bole", "report b {ms} -100 bole=-90") == "stay b"
     }
+  })
+}
+
+test "each report is judged by the threshold of its own moment" {
+  (last_level, reply) = each((-95, "move a bole"), (-96, "stay a"))
+  with_cell(manual_clock, () => {
+    _ = send("bole", "call a\ncall b")
+    for ms in [0, 250] {
+      expect send("bole", "report a {ms} -100 bole=-96") == "stay a"
+    }
+
+    lead("b", to: "bole", levels: "bole=-90")
+    expect send("bole", "drop b here") == "serving b too_early bole"
+    expect send("bole", "report a 500 -100 bole={last_level}") == reply
   })
 }
 
