@@ -1,0 +1,69 @@
+// One phone that the cell serves, and its pending move.
+part of cell
+
+// A request that a neighbor take a session.
+pub data Move { target: Neighbor, expires: Time }
+
+pub data Session {
+  last_heard: Time,
+  arrived: Time?,    // This is none for a call that began here.
+  next_check: Time,  // When its timer goes off. That may be early, so a report needn't reset it.
+  tracker: Tracker,
+  move: Move? = none,
+  misses: Misses = Misses(),
+}
+
+// The target loses its lead, so that the next best neighbor gets a turn.
+fn Session.abandon_move(edit self) {
+  if @move.take() is some(move) { @tracker.forget_lead(move.target) }
+}
+
+// The session has no move, and only a neighbor that it was moving to has lost its lead.
+spec fn Session.is_withdrawn_from(self, before: Session) -> Bool {
+  @move is none and @arrived == before.arrived and match before.move {
+    some(move) => @tracker.has_forgotten(before.tracker, move.target)
+    none => identical(@tracker, before.tracker)
+  }
+}
+
+// A move is missed at its deadline, even if `expire` hasn't withdrawn it yet.
+fn Session.missed_at(self, neighbor: Neighbor, now: Time, tuner: Tuner) -> Time? {
+  if @move is some(move) and move.target == neighbor and now >= move.expires { return move.expires }
+
+  @misses.latest(neighbor, tuner)
+}
+
+// Sets the session's timer for the first of its deadlines.
+fn Session.reset_timer(edit self, id: SessionId, policy: Policy, edit timers: Timers) {
+  timers.stop(@next_check, id, :session)
+  @next_check = @last_heard + policy.silence_timeout
+  if @move is some(move) { @next_check = min(@next_check, move.expires) }
+  timers.start(@next_check, id, :session)
+}
+
+// Returns the neighbor that let the move run out, if it has.
+fn Session.expire_move(edit self, now: Time, tuner: Tuner) -> Neighbor? {
+  claim @is_swept_from(old self, now, tuner)
+
+  Move { target, expires } = copy (try @move)
+  if now < expires { return none }
+  @misses.record(target, expires, tuner)
+  @abandon_move()
+  target
+}
+
+// A move is withdrawn when its own time is up, and no sooner. That's when its target missed it.
+spec fn Session.is_swept_from(self, before: Session, now: Time, tuner: Tuner) -> Bool {
+  opaque
+
+  if before.move is some(move) and now >= move.expires {
+    @is_withdrawn_from(before)
+      and @misses.has_recorded(before.misses, move.target, move.expires, tuner)
+  } else {
+    @is_same_but_for_timer(before)
+  }
+}
+
+spec fn Session.is_same_but_for_timer(self, before: Session) -> Bool {
+  identical(self, Session { ..before, next_check: @next_check })
+}
