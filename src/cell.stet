@@ -1,6 +1,7 @@
 // The cell: whom it serves, and every way in which that can change. Nothing here waits or reads the
 // clock. A request that's refused changes nothing, so each method makes its checks first.
-part cell/admission, cell/moves, cell/drops, cell/timeouts, cell/shrinking, cell/session, cell/terms
+part cell/admission, cell/moves, cell/drops, cell/timeouts, cell/endings, cell/shrinking
+part cell/session, cell/terms
 
 import ./clock { Time }
 import ./history { Event, History, What }
@@ -66,14 +67,14 @@ pub type Cell {
   ] { identical(@reservations, old @reservations) }
 
   // **Release.** No other method ends a session, and these say when they do.
-  claim every method except [confirm_move, drop, expire, act_on] {
+  claim every method except [confirm_move, drop, expire, act_on, end_session] {
     every id, _ in old @sessions { @sessions.has(id) }
   }
 
   // Every session is accounted for.
   claim @admitted == @sessions.size + @moved + @lost and @moved >= 0 and @lost >= 0
-  claim every method except [confirm_move] { @moved == old @moved }
-  claim every method except [drop, expire, act_on] { @lost == old @lost }
+  claim every method except [confirm_move, end_session] { @moved == old @moved }
+  claim every method except [drop, expire, act_on, end_session] { @lost == old @lost }
   claim every method except [admit_call, admit_arrival, admit] { @admitted == old @admitted }
 
   // Only a signal report starts a move.
@@ -89,7 +90,15 @@ pub type Cell {
   }
 
   // No other method withdraws a move or changes a session at all, and these say when they do.
-  claim every method except [hear_report, confirm_move, decline_move, drop, expire, act_on] {
+  claim every method except [
+    hear_report,
+    confirm_move,
+    decline_move,
+    drop,
+    expire,
+    act_on,
+    end_session,
+  ] {
     every id, was in old @sessions { identical(@sessions.get(id), was) }
   }
 
@@ -138,6 +147,7 @@ pub type Cell {
     drop,
     expire,
     act_on,
+    forget_departure,
     shrink,
   ] { identical(@departures, old @departures) }
 

@@ -67,7 +67,8 @@ pub fn Cell.admit_arrival(edit self, source: Neighbor, id: SessionId, now: Time)
   claim if succeeds { judges_return(old self, self, id, result) }
   claim if succeeds { records(old self, self, now, id, :arrived(source, result)) }
 
-  @end_reservation(source, id)
+  @check_reserved_by(source, id)
+  @end_reservation(id)
   @admit(id, now, source)
 }
 
@@ -77,14 +78,9 @@ pub fn Cell.cancel_reservation(edit self, source: Neighbor, id: SessionId, now: 
   claim keeps_other_reservations(old self, self, id)
   claim if succeeds { records(old self, self, now, id, :canceled(source)) }
 
-  @end_reservation(source, id)
+  @check_reserved_by(source, id)
+  @end_reservation(id)
   @history.record(now, id, :canceled(source))
-}
-
-fn Cell.end_reservation(edit self, source: Neighbor, id: SessionId) {
-  if not @is_reserved_by(source, id) { fail Refusal.no_reservation }
-  @timers.stop(@reservations[id].expires, id, :reservation)
-  @reservations.swap_remove(id)
 }
 
 // Starts serving a session, which `source` handed over unless it's a new call. Returns a verdict if
@@ -92,19 +88,15 @@ fn Cell.end_reservation(edit self, source: Neighbor, id: SessionId) {
 fn Cell.admit(edit self, id: SessionId, now: Time, source: Neighbor?) -> Verdict? {
   proved require @free_places() > 0 and not @holds(id)
 
+  departure = @forget_departure(id)
   next_check = now + @policy.silence_timeout
-  tracker = Tracker(@departures.get(id)?.latest_report)
+  tracker = Tracker(departure?.latest_report)
   @sessions[id] = Session { last_heard: now, arrived: source.map(_ => now), next_check, tracker }
   @timers.start(next_check, id, :session)
   @admitted += 1
 
-  var verdict: Verdict? = none
-  if @departures.swap_remove(id) is some(departure) {
-    @timers.stop(departure.expires, id, :departure)
-    quick_return = Verdict.blame(:quick_return, departure.target)
-    @tuner.learn(quick_return, @policy)
-    verdict = quick_return
-  }
+  verdict = departure.map(left => Verdict.blame(:quick_return, left.target))
+  if verdict is some(quick_return) { @tuner.learn(quick_return, @policy) }
 
   what: What = if source is some(name) { :arrived(name, verdict) } else { :called(verdict) }
   @history.record(now, id, what)
@@ -143,6 +135,10 @@ fn Cell.holds(self, id: SessionId) -> Bool { @sessions.has(id) or @reservations.
 // The claims use this in place of `holds`, so that a slip there can't change them too.
 pub spec fn is_unused(cell: Cell, id: SessionId) -> Bool {
   cell.sessions.get(id) is none and cell.reservations.get(id) is none
+}
+
+fn Cell.check_reserved_by(self, source: Neighbor, id: SessionId) {
+  if not @is_reserved_by(source, id) { fail Refusal.no_reservation }
 }
 
 fn Cell.is_reserved_by(self, source: Neighbor, id: SessionId) -> Bool {

@@ -61,18 +61,14 @@ pub fn Cell.drop(edit self, id: SessionId, reconnection: Reconnection, now: Time
   @tuner.learn(verdict, @policy)
 
   if not @sessions.has(id) {
-    @timers.stop(@departures[id].expires, id, :departure)
-    @departures.swap_remove(id)  // A move is only judged once.
+    @forget_departure(id)
     @history.record(now, id, :judged(verdict))
   } else if reconnection is :here {
     @sessions[id].abandon_move()
     @sessions[id].last_heard = now
     @history.record(now, id, :recovered(verdict))
   } else {
-    @timers.stop(@sessions[id].next_check, id, :session)
-    @sessions.swap_remove(id)
-    @lost += 1
-    @history.record(now, id, :lost(verdict))
+    @end_session(id, now, :lost(verdict))
   }
 
   verdict

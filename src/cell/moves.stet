@@ -103,10 +103,7 @@ pub fn Cell.confirm_move(edit self, caller: Neighbor, id: SessionId, now: Time) 
 
   @check_moving_to(caller, id)
   latest_report = @sessions[id].tracker.latest
-  @timers.stop(@sessions[id].next_check, id, :session)
-  @sessions.swap_remove(id)
-  @moved += 1
-  @history.record(now, id, :released(caller))
+  @end_session(id, now, :released(caller))
 
   expires = now + @policy.settling_time
   @departures[id] = Departure { target: caller, expires, latest_report }

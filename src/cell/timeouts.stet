@@ -96,13 +96,12 @@ fn Cell.act_on(edit self, timer: Timer) {
   claim @history.events == old @history.events + timeouts_of(old self, timer)
 
   Timer { at, id, record } = timer
-  @timers.stop(at, id, record)
   match record {
     :reservation => {
       @history.record(at, id, :no_show(@reservations[id].source))
-      @reservations.swap_remove(id)
+      @end_reservation(id)
     }
-    :departure => _ = @departures.swap_remove(id)
+    :departure => @forget_departure(id)
     :session => {
       edit session = @sessions[id]
       if session.expire_move(at, @tuner) is some(target) {
@@ -112,9 +111,7 @@ fn Cell.act_on(edit self, timer: Timer) {
       if at < session.last_heard + @policy.silence_timeout {
         session.reset_timer(id, @policy, edit @timers)
       } else {
-        @sessions.swap_remove(id)
-        @lost += 1
-        @history.record(at, id, :silent)
+        @end_session(id, at, :silent)
       }
     }
   }
