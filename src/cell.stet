@@ -62,19 +62,19 @@ pub type Cell {
     cancel_reservation,
     end_reservation,
     expire,
-    act_on,
+    run_timeout,
     shrink,
   ] { identical(@reservations, old @reservations) }
 
   // **Release.** No other method ends a session, and these say when they do.
-  claim every method except [confirm_move, drop, expire, act_on, end_session] {
+  claim every method except [confirm_move, drop, expire, run_timeout, end_session] {
     every id, _ in old @sessions { @sessions.has(id) }
   }
 
   // Every session is accounted for.
   claim @admitted == @sessions.size + @moved + @lost and @moved >= 0 and @lost >= 0
   claim every method except [confirm_move, end_session] { @moved == old @moved }
-  claim every method except [drop, expire, act_on, end_session] { @lost == old @lost }
+  claim every method except [drop, expire, run_timeout, end_session] { @lost == old @lost }
   claim every method except [admit_call, admit_arrival, admit] { @admitted == old @admitted }
 
   // Only a signal report starts a move.
@@ -96,7 +96,7 @@ pub type Cell {
     decline_move,
     drop,
     expire,
-    act_on,
+    run_timeout,
     end_session,
   ] {
     every id, was in old @sessions { identical(@sessions.get(id), was) }
@@ -120,7 +120,7 @@ pub type Cell {
   }
 
   // A session starts with no misses, and only a decline or a move's timeout changes them.
-  claim every method except [decline_move, expire, act_on] {
+  claim every method except [decline_move, expire, run_timeout] {
     every id, _ in @sessions {
       every neighbor: Neighbor {
         last_miss(self, id, neighbor) == last_miss(old self, id, neighbor)
@@ -146,7 +146,7 @@ pub type Cell {
     confirm_move,
     drop,
     expire,
-    act_on,
+    run_timeout,
     forget_departure,
     shrink,
   ] { identical(@departures, old @departures) }

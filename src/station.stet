@@ -67,7 +67,7 @@ fn Station.respond(edit self, caller: Neighbor, request: Request) -> Text {
   }
 
   // No request finds anything that's past its deadline.
-  claim before answer(found, _, _, at, _) { has_nothing_overdue(found, at) }
+  claim before answer(found, _, _, at, _) { found.has_nothing_overdue(at) }
 
   // **Handover room.** A call that gets in leaves memory for a roomful of offers. Only an offer
   // takes from that, and while any is left, no offer is turned away for lack of memory.
@@ -99,18 +99,9 @@ fn Station.respond(edit self, caller: Neighbor, request: Request) -> Text {
   answer(edit @cell, caller, request, now, is_short)
 }
 
-spec fn has_nothing_overdue(cell: Cell, now: Time) -> Bool {
-  (every _, held in cell.reservations { now < held.expires })
-    and (every _, left in cell.departures { now < left.expires })
-    and every _, session in cell.sessions {
-      now < session.last_heard + cell.policy.silence_timeout
-        and if session.move is some(move) { now < move.expires }
-    }
-}
-
 fn answer(edit cell: Cell, caller: Neighbor, request: Request, now: Time, is_short: Bool) -> Text
     uses nothing {
-  proved require cell.is_no_later_than(now)
+  proved require cell.is_no_later_than(now) and cell.has_nothing_overdue(now)
 
   // These are the rules as callers see them, so they cover a request that's added later, and a cell
   // that's short of memory.
@@ -343,7 +334,7 @@ fn asks_for_place(cell: Cell, request: Request) -> Bool {
 }
 
 fn carry_out(edit cell: Cell, caller: Neighbor, request: Request, now: Time) -> Text {
-  proved require cell.is_no_later_than(now)
+  proved require cell.is_no_later_than(now) and cell.has_nothing_overdue(now)
 
   match request {
     :call(id) => with_verdict("serving {id}", cell.admit_call(id, now))

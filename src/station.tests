@@ -25,6 +25,7 @@ pub fn TestStation.run(edit self, caller: Str, lines: Str) {
 
 pub fn TestStation.ask_when_short(edit self, caller: Str, line: Str) -> Text {
   now = @station.clock.tick(none)
+  @station.cell.expire(now)
   answer(edit @station.cell, Neighbor(caller), request_in(line), now, is_short: true)
 }
 

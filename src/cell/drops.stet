@@ -4,7 +4,8 @@ part of cell
 // A caller says that a phone's link has dropped. The session is lost, unless the phone found this
 // cell again.
 pub fn Cell.drop(edit self, id: SessionId, reconnection: Reconnection, now: Time) -> Verdict {
-  proved require @is_no_later_than(now)
+  // A move that has run out only counts as a miss once `expire` has withdrawn it.
+  proved require @is_no_later_than(now) and @has_nothing_overdue(now)
 
   claim every other, _ in old @sessions {
     @sessions.has(other) == (fails or other != id or reconnection is :here)
@@ -91,12 +92,7 @@ spec fn progress_of(cell: Cell, id: SessionId, now: Time) -> Progress? {
 
 // Within the settling time, the neighbor declined a move of this session or let one run out.
 pub spec fn has_just_missed(cell: Cell, id: SessionId, neighbor: Neighbor, now: Time) -> Bool {
-  latest = match cell.sessions.get(id)?.move {
-    some(move) if move.target == neighbor and move.expires <= now => some(move.expires)
-    else => last_miss(cell, id, neighbor)
-  }
-
-  latest is some(time) and now - time < cell.policy.settling_time
+  last_miss(cell, id, neighbor) is some(time) and now - time < cell.policy.settling_time
 }
 
 // Returns none unless the cell has this session, or has only just released it.
@@ -109,7 +105,7 @@ fn Cell.judge_drop(self, id: SessionId, reconnection: Reconnection, now: Time) -
   if @sessions.get(id) is some(session) {
     has_just_arrived = session.arrived is some(arrived) and now - arrived < @policy.settling_time
     was_just_missed = reconnection is :at(found)
-      and session.missed_at(found, now, @tuner) is some(missed)
+      and session.misses.latest(found, @tuner) is some(missed)
       and now - missed < @policy.settling_time
     return verdicts.judge_drop(
       session.move?.target,

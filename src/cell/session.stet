@@ -26,13 +26,6 @@ spec fn Session.is_withdrawn_from(self, before: Session) -> Bool {
   }
 }
 
-// A move is missed at its deadline, even if `expire` hasn't withdrawn it yet.
-fn Session.missed_at(self, neighbor: Neighbor, now: Time, tuner: Tuner) -> Time? {
-  if @move is some(move) and move.target == neighbor and now >= move.expires { return move.expires }
-
-  @misses.latest(neighbor, tuner)
-}
-
 // Sets the session's timer for the first of its deadlines.
 fn Session.reset_timer(edit self, id: SessionId, policy: Policy, edit timers: Timers) {
   timers.stop(@next_check, id, :session)
@@ -43,7 +36,7 @@ fn Session.reset_timer(edit self, id: SessionId, policy: Policy, edit timers: Ti
 
 // Returns the neighbor that let the move run out, if it has.
 fn Session.expire_move(edit self, now: Time, tuner: Tuner) -> Neighbor? {
-  claim @is_swept_from(old self, now, tuner)
+  claim @has_applied_move_timeout(old self, now, tuner)
 
   Move { target, expires } = copy (try @move)
   if now < expires { return none }
@@ -53,7 +46,7 @@ fn Session.expire_move(edit self, now: Time, tuner: Tuner) -> Neighbor? {
 }
 
 // A move is withdrawn when its own time is up, and no sooner. That's when its target missed it.
-spec fn Session.is_swept_from(self, before: Session, now: Time, tuner: Tuner) -> Bool {
+spec fn Session.has_applied_move_timeout(self, before: Session, now: Time, tuner: Tuner) -> Bool {
   opaque
 
   if before.move is some(move) and now >= move.expires {

@@ -46,6 +46,16 @@ pub spec fn Cell.is_no_later_than(self, now: Time) -> Bool {
   every _, session in @sessions { session.last_heard <= now }
 }
 
+// Every timeout that's due by `now` has taken effect.
+pub spec fn Cell.has_nothing_overdue(self, now: Time) -> Bool {
+  (every _, held in @reservations { now < held.expires })
+    and (every _, left in @departures { now < left.expires })
+    and every _, session in @sessions {
+      now < session.last_heard + @policy.silence_timeout
+        and if session.move is some(move) { now < move.expires }
+    }
+}
+
 spec fn timer_of(cell: Cell, id: SessionId, record: Record) -> Time? {
   match record {
     :reservation => cell.reservations.get(id)?.expires

@@ -20,7 +20,7 @@ pub fn Cell.expire(edit self, now: Time) {
   }
 
   claim every id, session in @sessions {
-    (old @sessions).get(id) is some(was) and session.is_swept_from(was, now, @tuner)
+    (old @sessions).get(id) is some(was) and session.has_applied_move_timeout(was, now, @tuner)
   }
 
   claim @lost >= old @lost
@@ -50,10 +50,11 @@ pub fn Cell.expire(edit self, now: Time) {
         and session.last_heard == was.last_heard
         and identical(session.tracker.history, was.tracker.history)
         and session.tracker.latest == was.tracker.latest
-        and (session.is_same_but_for_timer(was) or session.is_swept_from(was, now, @tuner))
+        and (session.is_same_but_for_timer(was)
+          or session.has_applied_move_timeout(was, now, @tuner))
     }
 
-    @act_on(timer)
+    @run_timeout(timer)
   }
 
   prove every id, held in @reservations {
@@ -69,7 +70,9 @@ pub fn Cell.expire(edit self, now: Time) {
   }
 }
 
-fn Cell.act_on(edit self, timer: Timer) {
+// Ends whatever of the timer's record has run out, as of the timer's own time. A session that has
+// been heard from since its timer was set just has that set again.
+fn Cell.run_timeout(edit self, timer: Timer) {
   proved require @timers.has(timer)
 
   // Only the timer's own record is touched, and as of the time that it was set for.
@@ -87,7 +90,7 @@ fn Cell.act_on(edit self, timer: Timer) {
   claim if timer.record is :session and (old @sessions).get(timer.id) is some(was) {
     @sessions.has(timer.id) == (timer.at < was.last_heard + @policy.silence_timeout)
       and if @sessions.get(timer.id) is some(session) {
-        session.is_swept_from(was, timer.at, @tuner)
+        session.has_applied_move_timeout(was, timer.at, @tuner)
       }
   } else {
     identical(@sessions, old @sessions)
