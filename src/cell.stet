@@ -106,8 +106,8 @@ pub type Cell {
   claim every method except [hear_report] {
     every id, session in @sessions {
       match (old @sessions).get(id) {
-        some(was) => identical(session.tracker.history, was.tracker.history)
-        none => session.tracker.history.size == 0
+        some(was) => identical(session.tracker.reports, was.tracker.reports)
+        none => session.tracker.reports.size == 0
       }
     }
   }

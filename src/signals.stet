@@ -14,7 +14,7 @@ pub type Thresholds = Map<Neighbor, Decibels>
 pub data Report { at: Duration, serving: Dbm, levels: Map<Neighbor, Dbm> }
 
 // The latest reports, in each of which one neighbor beat this cell by more than its threshold.
-data Lead { since: Duration, reports: Int, level: Dbm }
+data Lead { since: Duration, report_count: Int, level: Dbm }
 
 // A report that was accepted, and the settings that it was judged by.
 pub data Heard { report: Report, thresholds: Thresholds, max_gap: Duration }
@@ -25,34 +25,34 @@ pub spec data Restart { after: Int }
 pub type Tracker {
   pub readonly latest: Duration? = none,  // Before any report, this is what it was started with.
   leads: Map<Neighbor, Lead> = Map(),
-  pub readonly history: ProofOnly<List<Heard>> = proof_only([]),
+  pub readonly reports: ProofOnly<List<Heard>> = proof_only([]),  // All that it has accepted.
   pub readonly restarts: ProofOnly<SpecMap<Neighbor, Restart>> = proof_only(SpecMap()),
 }
-  claim if @history.last() is some(heard) { @latest == heard.report.at }
+  claim if @reports.last() is some(heard) { @latest == heard.report.at }
 
   // Time only goes forward.
-  claim every heard in @history { @latest is some(latest) and heard.report.at <= latest }
+  claim every heard in @reports { @latest is some(latest) and heard.report.at <= latest }
 
   claim every neighbor, lead in @leads {
-    1 <= lead.reports <= @history.size
-      and @history[@history.size - lead.reports].report.at == lead.since
-      and has_led_from(@history, @history.size - lead.reports, neighbor)
+    1 <= lead.report_count <= @reports.size
+      and @reports[@reports.size - lead.report_count].report.at == lead.since
+      and has_led_from(@reports, @reports.size - lead.report_count, neighbor)
   }
 
   // A lead has its neighbor's latest level, and counts only the reports since its restart.
-  claim every _, restart in @restarts { 0 <= restart.after <= @history.size }
+  claim every _, restart in @restarts { 0 <= restart.after <= @reports.size }
   claim every neighbor, lead in @leads {
-    @history.last()?.report.levels.get(neighbor) == lead.level
-      and @history.size - lead.reports >= @first_counted(neighbor)
+    @reports.last()?.report.levels.get(neighbor) == lead.level
+      and @reports.size - lead.report_count >= @first_counted(neighbor)
   }
 
   // No lead is missed or cut short.
   claim every neighbor: Neighbor {
-    every first in 0..@history.size {
-      if first >= @first_counted(neighbor) and has_led_from(@history, first, neighbor) {
+    every first in 0..@reports.size {
+      if first >= @first_counted(neighbor) and has_led_from(@reports, first, neighbor) {
         @leads.get(neighbor) is some(lead)
-          and lead.reports >= @history.size - first
-          and lead.since <= @history[first].report.at
+          and lead.report_count >= @reports.size - first
+          and lead.since <= @reports[first].report.at
       }
     }
   }
@@ -69,10 +69,10 @@ spec fn is_soon_after(earlier: Heard, later: Heard) -> Bool {
   earlier.report.at < later.report.at and later.report.at - earlier.report.at <= later.max_gap
 }
 
-spec fn has_led_from(history: [Heard], first: Int, neighbor: Neighbor) -> Bool {
-  every i in 0..history.size {
-    (i < first or leads_in(history[i], neighbor))
-      and (i <= first or i == 0 or is_soon_after(history[i - 1], history[i]))
+spec fn has_led_from(reports: [Heard], first: Int, neighbor: Neighbor) -> Bool {
+  every i in 0..reports.size {
+    (i < first or leads_in(reports[i], neighbor))
+      and (i <= first or i == 0 or is_soon_after(reports[i - 1], reports[i]))
   }
 }
 
@@ -83,11 +83,11 @@ pub spec fn Tracker.first_counted(self, neighbor: Neighbor) -> Int {
 // The neighbor beat its threshold in each of the last three reports or more, and those cover at
 // least `time` without a break. None is from before its lead was last forgotten.
 pub spec fn Tracker.has_lasting_lead(self, neighbor: Neighbor, time: Duration) -> Bool {
-  any first in 0..@history.size {
+  any first in 0..@reports.size {
     first >= @first_counted(neighbor)
-      and @history.size - first >= 3
-      and @history[@history.size - 1].report.at - @history[first].report.at >= time
-      and has_led_from(@history, first, neighbor)
+      and @reports.size - first >= 3
+      and @reports[@reports.size - 1].report.at - @reports[first].report.at >= time
+      and has_led_from(@reports, first, neighbor)
   }
 }
 
@@ -102,7 +102,7 @@ pub spec fn Tracker.is_best_choice(
   every other: Neighbor {
     if @has_lasting_lead(other, time) {
       choice is some(chosen)
-        and @history.last() is some(heard)
+        and @reports.last() is some(heard)
         and heard.report.levels.get(chosen) is some(level)
         and heard.report.levels.get(other) is some(other_level)
         and match (misses.latest(chosen, tuner), misses.latest(other, tuner)) {
@@ -119,7 +119,7 @@ pub spec fn Tracker.is_best_choice(
 pub spec fn Tracker.has_forgotten(self, before: Tracker, neighbor: Neighbor) -> Bool {
   every other: Neighbor {
     @first_counted(other)
-      == if other == neighbor { before.history.size } else { before.first_counted(other) }
+      == if other == neighbor { before.reports.size } else { before.first_counted(other) }
   }
 }
 
@@ -128,9 +128,9 @@ spec fn is_stronger(report: Report, neighbor: Neighbor) -> Bool {
 }
 
 // Whenever the neighbor was stronger than this cell, it was within one stretch shorter than `time`.
-pub spec fn is_one_spike(history: [Heard], neighbor: Neighbor, time: Duration) -> Bool {
-  every a in history {
-    every b in history {
+pub spec fn is_one_spike(reports: [Heard], neighbor: Neighbor, time: Duration) -> Bool {
+  every a in reports {
+    every b in reports {
       if is_stronger(a.report, neighbor) and is_stronger(b.report, neighbor) {
         b.report.at - a.report.at < time
       }
@@ -153,7 +153,7 @@ fn Report.is_led_by(self, neighbor: Neighbor, level: Dbm, thresholds: Thresholds
 // Reports that are more than `max_gap` apart say nothing about the time between them.
 pub fn Tracker.record(edit self, report: Report, thresholds: Thresholds, max_gap: Duration) {
   proved require not @is_stale(report)
-  claim identical(@history, old @history + [Heard { report, thresholds, max_gap }])
+  claim identical(@reports, old @reports + [Heard { report, thresholds, max_gap }])
   claim identical(@restarts, old @restarts)
 
   follows_on = @latest is some(latest) and report.at - latest <= max_gap
@@ -161,37 +161,37 @@ pub fn Tracker.record(edit self, report: Report, thresholds: Thresholds, max_gap
   for neighbor, level in report.levels {
     if report.is_led_by(neighbor, level, thresholds) {
       leads[neighbor] = if follows_on and @leads.get(neighbor) is some(lead) {
-        Lead { since: lead.since, reports: lead.reports + 1, level }
+        Lead { since: lead.since, report_count: lead.report_count + 1, level }
       } else {
-        Lead { since: report.at, reports: 1, level }
+        Lead { since: report.at, report_count: 1, level }
       }
     }
   }
 
-  spec history = @history + [Heard { report, thresholds, max_gap }]
+  spec reports = @reports + [Heard { report, thresholds, max_gap }]
   prove every neighbor: Neighbor {
     if leads_in(Heard { report, thresholds, max_gap }, neighbor) {
       leads.get(neighbor) is some(lead)
         and if follows_on and @leads.get(neighbor) is some(was) {
-          lead.reports == was.reports + 1 and lead.since == was.since
+          lead.report_count == was.report_count + 1 and lead.since == was.since
         } else {
-          lead.reports == 1 and lead.since == report.at
+          lead.report_count == 1 and lead.since == report.at
         }
     }
   }
 
   prove every neighbor: Neighbor {
-    every first in 0..history.size {
-      if has_led_from(history, first, neighbor) {
+    every first in 0..reports.size {
+      if has_led_from(reports, first, neighbor) {
         leads_in(Heard { report, thresholds, max_gap }, neighbor)
-          and (first == @history.size or (follows_on and has_led_from(@history, first, neighbor)))
+          and (first == @reports.size or (follows_on and has_led_from(@reports, first, neighbor)))
       }
     }
   }
 
   @leads = leads
   @latest = report.at
-  @history = proof_only(@history + [Heard { report, thresholds, max_gap }])
+  @reports = proof_only(@reports + [Heard { report, thresholds, max_gap }])
 }
 
 // Returns a neighbor whose lead has lasted. Those that have never missed the phone come first, and
@@ -207,7 +207,7 @@ pub fn Tracker.best_target(
 
   latest = try @latest
   lasting = @leads.entry_list().filter(entry => {
-    entry.value.reports >= min_reports and latest - entry.value.since >= time_to_trigger
+    entry.value.report_count >= min_reports and latest - entry.value.since >= time_to_trigger
   })
 
   lasting.min_by(entry => {
@@ -218,9 +218,9 @@ pub fn Tracker.best_target(
 
 // Makes a neighbor earn its lead again.
 pub fn Tracker.forget_lead(edit self, neighbor: Neighbor) {
-  claim identical(@history, old @history) and @has_forgotten(old self, neighbor)
+  claim identical(@reports, old @reports) and @has_forgotten(old self, neighbor)
   claim @latest == old @latest
 
   @leads.swap_remove(neighbor)
-  @restarts = proof_only(@restarts.with_entry(neighbor, Restart { after: @history.size }))
+  @restarts = proof_only(@restarts.with_entry(neighbor, Restart { after: @reports.size }))
 }

@@ -178,7 +178,7 @@ fn answer(edit cell: Cell, caller: Neighbor, request: Request, now: Time, is_sho
 
     cell.sessions.get(id) is some(session)
       and session.last_heard == now
-      and identical(session.tracker.history, was.tracker.history + [heard])
+      and identical(session.tracker.reports, was.tracker.reports + [heard])
       and if was.move is none {
         session.tracker.is_best_choice(
           session.move?.target,
@@ -191,7 +191,7 @@ fn answer(edit cell: Cell, caller: Neighbor, request: Request, now: Time, is_sho
 
   // A late copy changes nothing, so it can't start, delay or prevent a move.
   claim if request is :report(id, report) and (old cell.sessions).get(id) is some(was) {
-    every heard in was.tracker.history {
+    every heard in was.tracker.reports {
       if report.at <= heard.report.at { identical(cell, old cell) }
     }
   }

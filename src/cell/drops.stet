@@ -65,7 +65,7 @@ pub fn Cell.drop(edit self, id: SessionId, reconnection: Reconnection, now: Time
     @forget_departure(id)
     @history.record(now, id, :judged(verdict))
   } else if reconnection is :here {
-    @sessions[id].abandon_move()
+    @sessions[id].withdraw_move()
     @sessions[id].last_heard = now
     @history.record(now, id, :recovered(verdict))
   } else {

@@ -13,7 +13,7 @@ pub fn Cell.hear_report(edit self, id: SessionId, report: Report, now: Time) -> 
 
   // So one brief spike never moves it, however high that is and however often it's reported.
   claim if succeeds and (old @sessions).get(id)?.move is none and result is some(target) {
-    not signals.is_one_spike(@sessions[id].tracker.history, target, @policy.time_to_trigger)
+    not signals.is_one_spike(@sessions[id].tracker.reports, target, @policy.time_to_trigger)
   }
 
   // A lead that has lasted does start a move, and the neighbor whose turn it is gets the phone.
@@ -40,7 +40,7 @@ pub fn Cell.hear_report(edit self, id: SessionId, report: Report, now: Time) -> 
 
   claim if succeeds {
     heard = Heard { report, thresholds: @tuner.thresholds, max_gap: @policy.report_gap }
-    identical(@sessions[id].tracker.history, (old @sessions)[id].tracker.history + [heard])
+    identical(@sessions[id].tracker.reports, (old @sessions)[id].tracker.reports + [heard])
       and identical(@sessions[id].tracker.restarts, (old @sessions)[id].tracker.restarts)
   }
 
@@ -124,7 +124,7 @@ pub fn Cell.decline_move(edit self, caller: Neighbor, id: SessionId, now: Time) 
 
   @check_moving_to(caller, id)
   @sessions[id].misses.record(caller, now, @tuner)
-  @sessions[id].abandon_move()
+  @sessions[id].withdraw_move()
   @history.record(now, id, :declined(caller))
 }
 

@@ -13,8 +13,8 @@ pub data Session {
   misses: Misses = Misses(),
 }
 
-// The target loses its lead, so that the next best neighbor gets a turn.
-fn Session.abandon_move(edit self) {
+// The target has to earn its lead again. This alone isn't a miss, so it keeps its turn.
+fn Session.withdraw_move(edit self) {
   if @move.take() is some(move) { @tracker.forget_lead(move.target) }
 }
 
@@ -41,7 +41,7 @@ fn Session.expire_move(edit self, now: Time, tuner: Tuner) -> Neighbor? {
   Move { target, expires } = copy (try @move)
   if now < expires { return none }
   @misses.record(target, expires, tuner)
-  @abandon_move()
+  @withdraw_move()
   target
 }
 

@@ -48,7 +48,7 @@ pub fn Cell.expire(edit self, now: Time) {
     invariant every id, session in @sessions {
       (old @sessions).get(id) is some(was)
         and session.last_heard == was.last_heard
-        and identical(session.tracker.history, was.tracker.history)
+        and identical(session.tracker.reports, was.tracker.reports)
         and session.tracker.latest == was.tracker.latest
         and (session.is_same_but_for_timer(was)
           or session.has_applied_move_timeout(was, now, @tuner))
