@@ -8,7 +8,7 @@ import ./history { Event, History, What }
 import ./misses { Misses }
 import ./names { Neighbor, SessionId }
 import ./policy { Capacity, Policy }
-import ./signals { Heard, Report, Tracker }
+import ./signals { Heard, PhoneTime, Report, Tracker }
 import ./timers { Record, Timer, Timers }
 import ./tuning { Tuner }
 import ./verdicts { Progress, Reconnection, Verdict }
@@ -31,7 +31,7 @@ pub data Reservation { source: Neighbor, expires: Time }
 pub data Departure {
   target: Neighbor,
   expires: Time,
-  latest_report: Duration?,  // This is by the phone's clock, and a quick return carries on from it.
+  latest_report: PhoneTime?,  // A quick return carries on from this.
 }
 
 pub type Cell {

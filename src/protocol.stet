@@ -2,14 +2,14 @@
 import ./clock { Time }
 import ./names { Neighbor, SessionId }
 import ./policy { Capacity }
-import ./signals { Dbm, Report }
+import ./signals { Dbm, PhoneTime, Report }
 import ./verdicts { Reconnection }
 
-// A phone's clock, in milliseconds. This is about as much as a Duration holds.
-type PhoneTime = Int where 0 <= it <= 1_000_000_000_000_000
+// What a phone's clock may read. This is about as much as a Duration holds.
+type PhoneMilliseconds = Int where 0 <= it <= 1_000_000_000_000_000
 
-// The cell's manual clock, in milliseconds.
-type ManualTime = Int where 0 <= it <= 100_000_000_000_000
+// What the cell's manual clock may be advanced to.
+type ManualMilliseconds = Int where 0 <= it <= 100_000_000_000_000
 
 type EventNumber = Int where 0 <= it <= 1_000_000_000_000_000
 
@@ -58,7 +58,8 @@ pub fn parse_request(line: [u8]) -> Request? {
     ["status"] => :status
     ["neighbors"] => :neighbors
     ["clock"] => :clock
-    ["advance", to] => :advance(Duration.from_ms(try ManualTime.of(try to.parse_digits(10))))
+    ["advance", to] =>
+      :advance(Duration.from_ms(try ManualMilliseconds.of(try to.parse_digits(10))))
     ["events", after] => :events(try EventNumber.of(try after.parse_digits(10)))
     ["capacity"] => :capacity
     ["capacity", places] => :set_capacity(try Capacity.of(try places.parse_digits(10)))
@@ -76,8 +77,8 @@ fn parse_report(at: Str, serving: Str, measurements: [Str]) -> Report? {
     levels[neighbor] = try parse_level(try level)
   }
 
-  ms = try PhoneTime.of(try at.parse_digits(10))
-  Report { at: Duration.from_ms(ms), serving: try parse_level(serving), levels }
+  ms = try PhoneMilliseconds.of(try at.parse_digits(10))
+  Report { at: PhoneTime(Duration.from_ms(ms)), serving: try parse_level(serving), levels }
 }
 
 fn parse_level(word: Str) -> Dbm? { Dbm.of(try word.to_int()) }

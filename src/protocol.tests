@@ -1,7 +1,7 @@
 test "a report is read with its time and levels" {
   levels = Map<Neighbor, Dbm>.of_pairs([(Neighbor("bole"), 0), (Neighbor("piassa"), -85)])
   expect parse_request("report abebe 1500 -200 bole=0 piassa=-85")
-    == :report(SessionId("abebe"), Report { at: 1.5s, serving: -200, levels })
+    == :report(SessionId("abebe"), Report { at: PhoneTime(1.5s), serving: -200, levels })
 }
 
 test "a line with a missing, extra or out-of-range word isn't a request" {

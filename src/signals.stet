@@ -9,12 +9,18 @@ const min_reports = 3
 pub type Dbm = Int where -200 <= it <= 0
 pub type Thresholds = Map<Neighbor, Decibels>
 
+// A time by one phone's own clock, from any starting point. It can't be mixed up with the cell's
+// time, or with a length of time.
+pub type PhoneTime = distinct Duration
+
+fn PhoneTime.since(self, earlier: PhoneTime) -> Duration { @value - earlier.value }
+
 // What a phone measured at one moment. The time is by the phone's own clock, so that one spike
 // doesn't look like several when it's delayed, or when more than one neighbor passes it along.
-pub data Report { at: Duration, serving: Dbm, levels: Map<Neighbor, Dbm> }
+pub data Report { at: PhoneTime, serving: Dbm, levels: Map<Neighbor, Dbm> }
 
 // The latest reports, in each of which one neighbor beat this cell by more than its threshold.
-data Lead { since: Duration, report_count: Int, level: Dbm }
+data Lead { start: PhoneTime, report_count: Int, level: Dbm }
 
 // A report that was accepted, and the settings that it was judged by.
 pub data Heard { report: Report, thresholds: Thresholds, max_gap: Duration }
@@ -23,7 +29,7 @@ pub data Heard { report: Report, thresholds: Thresholds, max_gap: Duration }
 pub spec data Restart { after: Int }
 
 pub type Tracker {
-  pub readonly latest: Duration? = none,  // Before any report, this is what it was started with.
+  pub readonly latest: PhoneTime? = none,  // Before any report, this is what it was started with.
   leads: Map<Neighbor, Lead> = Map(),
   pub readonly reports: ProofOnly<List<Heard>> = proof_only([]),  // All that it has accepted.
   pub readonly restarts: ProofOnly<SpecMap<Neighbor, Restart>> = proof_only(SpecMap()),
@@ -35,7 +41,7 @@ pub type Tracker {
 
   claim every neighbor, lead in @leads {
     1 <= lead.report_count <= @reports.size
-      and @reports[@reports.size - lead.report_count].report.at == lead.since
+      and @reports[@reports.size - lead.report_count].report.at == lead.start
       and has_led_from(@reports, @reports.size - lead.report_count, neighbor)
   }
 
@@ -52,7 +58,7 @@ pub type Tracker {
       if first >= @first_counted(neighbor) and has_led_from(@reports, first, neighbor) {
         @leads.get(neighbor) is some(lead)
           and lead.report_count >= @reports.size - first
-          and lead.since <= @reports[first].report.at
+          and lead.start <= @reports[first].report.at
       }
     }
   }
@@ -64,9 +70,13 @@ spec fn leads_in(heard: Heard, neighbor: Neighbor) -> Bool {
     and level > heard.report.serving + threshold
 }
 
+spec fn time_between(earlier: Heard, later: Heard) -> Duration {
+  later.report.at.value - earlier.report.at.value
+}
+
 // The two are in order, and the gap between them isn't too long.
 spec fn is_soon_after(earlier: Heard, later: Heard) -> Bool {
-  earlier.report.at < later.report.at and later.report.at - earlier.report.at <= later.max_gap
+  earlier.report.at < later.report.at and time_between(earlier, later) <= later.max_gap
 }
 
 spec fn has_led_from(reports: [Heard], first: Int, neighbor: Neighbor) -> Bool {
@@ -86,7 +96,7 @@ pub spec fn Tracker.has_lasting_lead(self, neighbor: Neighbor, time: Duration) -
   any first in 0..@reports.size {
     first >= @first_counted(neighbor)
       and @reports.size - first >= 3
-      and @reports[@reports.size - 1].report.at - @reports[first].report.at >= time
+      and time_between(@reports[first], @reports[@reports.size - 1]) >= time
       and has_led_from(@reports, first, neighbor)
   }
 }
@@ -132,14 +142,14 @@ pub spec fn is_one_spike(reports: [Heard], neighbor: Neighbor, time: Duration) -
   every a in reports {
     every b in reports {
       if is_stronger(a.report, neighbor) and is_stronger(b.report, neighbor) {
-        b.report.at - a.report.at < time
+        time_between(a, b) < time
       }
     }
   }
 }
 
 // `latest` is the time of the phone's last report, if that carries on from an earlier session.
-pub fn Tracker.new(latest: Duration? = none) -> Tracker { Tracker { latest } }
+pub fn Tracker.new(latest: PhoneTime? = none) -> Tracker { Tracker { latest } }
 
 // A stale report is a repeat, or was overtaken on its way. A clock that was reset looks the same.
 pub fn Tracker.is_stale(self, report: Report) -> Bool {
@@ -156,14 +166,14 @@ pub fn Tracker.record(edit self, report: Report, thresholds: Thresholds, max_gap
   claim identical(@reports, old @reports + [Heard { report, thresholds, max_gap }])
   claim identical(@restarts, old @restarts)
 
-  follows_on = @latest is some(latest) and report.at - latest <= max_gap
+  follows_on = @latest is some(latest) and report.at.since(latest) <= max_gap
   var leads = Map<Neighbor, Lead>()
   for neighbor, level in report.levels {
     if report.is_led_by(neighbor, level, thresholds) {
       leads[neighbor] = if follows_on and @leads.get(neighbor) is some(lead) {
-        Lead { since: lead.since, report_count: lead.report_count + 1, level }
+        Lead { start: lead.start, report_count: lead.report_count + 1, level }
       } else {
-        Lead { since: report.at, report_count: 1, level }
+        Lead { start: report.at, report_count: 1, level }
       }
     }
   }
@@ -173,9 +183,9 @@ pub fn Tracker.record(edit self, report: Report, thresholds: Thresholds, max_gap
     if leads_in(Heard { report, thresholds, max_gap }, neighbor) {
       leads.get(neighbor) is some(lead)
         and if follows_on and @leads.get(neighbor) is some(was) {
-          lead.report_count == was.report_count + 1 and lead.since == was.since
+          lead.report_count == was.report_count + 1 and lead.start == was.start
         } else {
-          lead.report_count == 1 and lead.since == report.at
+          lead.report_count == 1 and lead.start == report.at
         }
     }
   }
@@ -207,7 +217,7 @@ pub fn Tracker.best_target(
 
   latest = try @latest
   lasting = @leads.entry_list().filter(entry => {
-    entry.value.report_count >= min_reports and latest - entry.value.since >= time_to_trigger
+    entry.value.report_count >= min_reports and latest.since(entry.value.start) >= time_to_trigger
   })
 
   lasting.min_by(entry => {

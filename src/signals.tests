@@ -11,7 +11,7 @@ fn Tracker.hear(edit self, ms: Int, margins: [(Neighbor, Int)]) -> Neighbor? {
     thresholds[neighbor] = 3
   }
 
-  report = Report { at: ms * 1ms, serving: -100, levels }
+  report = Report { at: PhoneTime(ms * 1ms), serving: -100, levels }
   if not @is_stale(report) { @record(report, thresholds, max_gap: 2s) }
   @best_target(500ms, Misses(), Tuner(Policy {}, [bole, piassa]))
 }

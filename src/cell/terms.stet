@@ -30,7 +30,7 @@ pub spec fn knows_phone(cell: Cell, id: SessionId) -> Bool {
 }
 
 // The time of the last report that was accepted since the cell came to know the phone.
-pub spec fn phone_time(cell: Cell, id: SessionId) -> Duration? {
+pub spec fn phone_time(cell: Cell, id: SessionId) -> PhoneTime? {
   match cell.sessions.get(id) {
     some(session) => session.tracker.latest
     none => cell.departures.get(id)?.latest_report
