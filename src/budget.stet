@@ -8,7 +8,7 @@
 // budget remembers that the latest call left enough for it.
 import server/config
 import ./cell { Cell }
-import ./tuning { Tuner }
+import ./names { Roster }
 
 // These are more than each record takes, not counting the neighbor's name in a lead.
 const bytes_per_reservation = 512
@@ -25,9 +25,9 @@ pub type Budget {
   moved_before: Count = 0,  // How many phones had moved on when that was found.
 }
 
-pub fn Budget.new(tuner: Tuner) -> Budget {
+pub fn Budget.new(roster: Roster) -> Budget {
   var spare_bytes_per_place: Count = bytes_per_session
-  for name, _ in tuner.thresholds {
+  for name in roster {
     for_neighbor = bytes_per_lead + Text(name).size + bytes_per_miss
     spare_bytes_per_place = spare_bytes_per_place.checked_add(for_neighbor)
       else panic("no cell has billions of neighbors")

@@ -6,7 +6,7 @@ part cell/session, cell/terms
 import ./clock { Time }
 import ./history { Event, History, What }
 import ./misses { Misses }
-import ./names { Neighbor, SessionId }
+import ./names { Neighbor, Roster, SessionId }
 import ./policy { Capacity, Policy }
 import ./signals { Heard, PhoneTime, Report, Tracker }
 import ./timers { Record, Timer, Timers }
@@ -37,6 +37,7 @@ pub data Departure {
 pub type Cell {
   pub readonly policy: Policy,
   pub readonly capacity: Capacity,  // This is the one in force. The policy only has the first.
+  pub readonly roster: Roster,
   pub readonly tuner: Tuner,
   pub readonly history: History,
   pub readonly sessions: Map<SessionId, Session> = Map(),
@@ -151,6 +152,10 @@ pub type Cell {
     shrink,
   ] { identical(@departures, old @departures) }
 
+  // The neighbors never change, and each has a threshold.
+  claim every method { identical(@roster, old @roster) }
+  claim every name: Neighbor { @roster.has(name) == @tuner.knows(name) }
+
   // Phones are only sent to neighbors.
   claim every _, session in @sessions {
     if session.move is some(move) { @tuner.knows(move.target) }
@@ -191,6 +196,7 @@ pub fn Cell.new(policy: Policy, neighbors: [Neighbor]) -> Cell {
   Cell {
     policy,
     capacity: policy.capacity,
+    roster: Set.of(neighbors),
     tuner: Tuner(policy, neighbors),
     history: History(policy.history, neighbors),
   }

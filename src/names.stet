@@ -11,6 +11,9 @@ fn is_name(text: Str) -> Bool {
 pub type SessionId = distinct Text where is_name(Text(it))
 pub type Neighbor = distinct Text where is_name(Text(it))
 
+// All of a cell's neighbors, in an order that never changes.
+pub type Roster = Set<Neighbor>
+
 expect is_name("+251911223344") and is_name("bole-2") and is_name("x".repeat(64))
 expect not is_name(each("", "a b", "a=b", "a\n", "ቦሌ"))
 expect not is_name("x".repeat(65))

@@ -1,8 +1,7 @@
 // Follows one phone's signal reports, to tell a neighbor that's really better from a brief spike.
 import ./misses { Misses }
-import ./names { Neighbor }
+import ./names { Neighbor, Roster }
 import ./policy { Decibels }
-import ./tuning { Tuner }
 
 const min_reports = 3
 
@@ -107,7 +106,7 @@ pub spec fn Tracker.is_best_choice(
   choice: Neighbor?,
   time: Duration,
   misses: Misses,
-  tuner: Tuner,
+  roster: Roster,
 ) -> Bool {
   every other: Neighbor {
     if @has_lasting_lead(other, time) {
@@ -115,7 +114,7 @@ pub spec fn Tracker.is_best_choice(
         and @reports.last() is some(heard)
         and heard.report.levels.get(chosen) is some(level)
         and heard.report.levels.get(other) is some(other_level)
-        and match (misses.latest(chosen, tuner), misses.latest(other, tuner)) {
+        and match (misses.latest(chosen, roster), misses.latest(other, roster)) {
           (none, none) => level >= other_level
           (none, some(_)) => true
           (some(_), none) => false
@@ -210,10 +209,10 @@ pub fn Tracker.best_target(
   self,
   time_to_trigger: Duration,
   misses: Misses,
-  tuner: Tuner,
+  roster: Roster,
 ) -> Neighbor? {
   claim if result is some(target) { @has_lasting_lead(target, time_to_trigger) }
-  claim @is_best_choice(result, time_to_trigger, misses, tuner)
+  claim @is_best_choice(result, time_to_trigger, misses, roster)
 
   latest = try @latest
   lasting = @leads.entry_list().filter(entry => {
@@ -221,7 +220,7 @@ pub fn Tracker.best_target(
   })
 
   lasting.min_by(entry => {
-    missed = misses.latest(entry.key, tuner)
+    missed = misses.latest(entry.key, roster)
     (missed is not none, missed else 0s, -entry.value.level)
   })?.key
 }

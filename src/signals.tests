@@ -1,5 +1,3 @@
-import ./policy { Policy }
-
 const bole = Neighbor("bole")
 const piassa = Neighbor("piassa")
 
@@ -13,7 +11,7 @@ fn Tracker.hear(edit self, ms: Int, margins: [(Neighbor, Int)]) -> Neighbor? {
 
   report = Report { at: PhoneTime(ms * 1ms), serving: -100, levels }
   if not @is_stale(report) { @record(report, thresholds, max_gap: 2s) }
-  @best_target(500ms, Misses(), Tuner(Policy {}, [bole, piassa]))
+  @best_target(500ms, Misses(), Set.of([bole, piassa]))
 }
 
 // Takes pairs of a time and Bole's margin, and returns the time of the first that triggers a move.

@@ -23,7 +23,7 @@ pub fn Station.new(take cell: Cell) -> Station {
   proved require cell.sessions.is_empty()
   claim result.clock.now == 0s
 
-  budget = Budget(cell.tuner)
+  budget = Budget(cell.roster)
   clock = CellClock(cell.policy.clock)
   Station { cell, clock, budget }
 }
@@ -184,7 +184,7 @@ fn answer(edit cell: Cell, caller: Neighbor, request: Request, now: Time, is_sho
           session.move?.target,
           cell.policy.time_to_trigger,
           session.misses,
-          cell.tuner,
+          cell.roster,
         )
       }
   }

@@ -105,7 +105,7 @@ fn Cell.judge_drop(self, id: SessionId, reconnection: Reconnection, now: Time) -
   if @sessions.get(id) is some(session) {
     has_just_arrived = session.arrived is some(arrived) and now - arrived < @policy.settling_time
     was_just_missed = reconnection is :at(found)
-      and session.misses.latest(found, @tuner) is some(missed)
+      and session.misses.latest(found, @roster) is some(missed)
       and now - missed < @policy.settling_time
     return verdicts.judge_drop(
       session.move?.target,

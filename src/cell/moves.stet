@@ -22,7 +22,7 @@ pub fn Cell.hear_report(edit self, id: SessionId, report: Report, now: Time) -> 
       result,
       @policy.time_to_trigger,
       @sessions[id].misses,
-      @tuner,
+      @roster,
     )
   }
 
@@ -65,7 +65,7 @@ pub fn Cell.hear_report(edit self, id: SessionId, report: Report, now: Time) -> 
   session.last_heard = now
   session.tracker.record(report, @tuner.thresholds, @policy.report_gap)
   if session.move is none
-      and session.tracker.best_target(@policy.time_to_trigger, session.misses, @tuner)
+      and session.tracker.best_target(@policy.time_to_trigger, session.misses, @roster)
         is some(best) {
     session.move = Move { target: best, expires: now + @policy.move_timeout }
     session.reset_timer(id, @policy, edit @timers)
@@ -114,7 +114,7 @@ pub fn Cell.decline_move(edit self, caller: Neighbor, id: SessionId, now: Time) 
   claim succeeds == ((old @sessions).get(id)?.move?.target == caller)
   claim if succeeds {
     @sessions[id].is_withdrawn_from((old @sessions)[id])
-      and @sessions[id].misses.has_recorded((old @sessions)[id].misses, caller, now, @tuner)
+      and @sessions[id].misses.has_recorded((old @sessions)[id].misses, caller, now, @roster)
   } else {
     identical(self, old self)
   }
@@ -123,7 +123,7 @@ pub fn Cell.decline_move(edit self, caller: Neighbor, id: SessionId, now: Time) 
   claim if succeeds { records(old self, self, now, id, :declined(caller)) }
 
   @check_moving_to(caller, id)
-  @sessions[id].misses.record(caller, now, @tuner)
+  @sessions[id].misses.record(caller, now, @roster)
   @sessions[id].withdraw_move()
   @history.record(now, id, :declined(caller))
 }

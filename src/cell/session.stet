@@ -35,23 +35,23 @@ fn Session.reset_timer(edit self, id: SessionId, policy: Policy, edit timers: Ti
 }
 
 // Returns the neighbor that let the move run out, if it has.
-fn Session.expire_move(edit self, now: Time, tuner: Tuner) -> Neighbor? {
-  claim @has_applied_move_timeout(old self, now, tuner)
+fn Session.expire_move(edit self, now: Time, roster: Roster) -> Neighbor? {
+  claim @has_applied_move_timeout(old self, now, roster)
 
   Move { target, expires } = copy (try @move)
   if now < expires { return none }
-  @misses.record(target, expires, tuner)
+  @misses.record(target, expires, roster)
   @withdraw_move()
   target
 }
 
 // A move is withdrawn when its own time is up, and no sooner. That's when its target missed it.
-spec fn Session.has_applied_move_timeout(self, before: Session, now: Time, tuner: Tuner) -> Bool {
+spec fn Session.has_applied_move_timeout(self, before: Session, now: Time, roster: Roster) -> Bool {
   opaque
 
   if before.move is some(move) and now >= move.expires {
     @is_withdrawn_from(before)
-      and @misses.has_recorded(before.misses, move.target, move.expires, tuner)
+      and @misses.has_recorded(before.misses, move.target, move.expires, roster)
   } else {
     @is_same_but_for_timer(before)
   }

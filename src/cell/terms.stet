@@ -38,7 +38,7 @@ pub spec fn phone_time(cell: Cell, id: SessionId) -> PhoneTime? {
 }
 
 pub spec fn last_miss(cell: Cell, id: SessionId, neighbor: Neighbor) -> Time? {
-  (try cell.sessions.get(id)).misses.latest(neighbor, cell.tuner)
+  (try cell.sessions.get(id)).misses.latest(neighbor, cell.roster)
 }
 
 // Hearing from a phone at `now` can only put its silence off, so its timer needn't change.

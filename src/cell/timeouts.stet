@@ -20,7 +20,7 @@ pub fn Cell.expire(edit self, now: Time) {
   }
 
   claim every id, session in @sessions {
-    (old @sessions).get(id) is some(was) and session.has_applied_move_timeout(was, now, @tuner)
+    (old @sessions).get(id) is some(was) and session.has_applied_move_timeout(was, now, @roster)
   }
 
   claim @lost >= old @lost
@@ -51,7 +51,7 @@ pub fn Cell.expire(edit self, now: Time) {
         and identical(session.tracker.reports, was.tracker.reports)
         and session.tracker.latest == was.tracker.latest
         and (session.is_same_but_for_timer(was)
-          or session.has_applied_move_timeout(was, now, @tuner))
+          or session.has_applied_move_timeout(was, now, @roster))
     }
 
     @run_timeout(timer)
@@ -90,7 +90,7 @@ fn Cell.run_timeout(edit self, timer: Timer) {
   claim if timer.record is :session and (old @sessions).get(timer.id) is some(was) {
     @sessions.has(timer.id) == (timer.at < was.last_heard + @policy.silence_timeout)
       and if @sessions.get(timer.id) is some(session) {
-        session.has_applied_move_timeout(was, timer.at, @tuner)
+        session.has_applied_move_timeout(was, timer.at, @roster)
       }
   } else {
     identical(@sessions, old @sessions)
@@ -107,7 +107,7 @@ fn Cell.run_timeout(edit self, timer: Timer) {
     :departure => @forget_departure(id)
     :session => {
       edit session = @sessions[id]
-      if session.expire_move(at, @tuner) is some(target) {
+      if session.expire_move(at, @roster) is some(target) {
         @history.record(at, id, :unanswered(target))
       }
 
