@@ -11,7 +11,7 @@ import ./policy { Capacity, Policy }
 import ./signals { Heard, PhoneTime, Report, Tracker }
 import ./timers { Record, Timer, Timers }
 import ./tuning { Tuner }
-import ./verdicts { Progress, Reconnection, Verdict }
+import ./verdicts { Progress, Recent, Reconnection, Verdict }
 
 // Why the cell turned a request down. Callers see these names.
 pub type Refusal =

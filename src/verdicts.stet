@@ -41,37 +41,37 @@ pub spec fn is_due(verdict: Verdict, progress: Progress, reconnection: Reconnect
   }
 }
 
-// Judges the drop of a session that this cell still had. `target` is where it had been told to go.
-// `was_just_missed` says whether the neighbor that the phone found had just failed to take it.
-pub fn judge_drop(
-  target: Neighbor?,
-  has_just_arrived: Bool,
-  reconnection: Reconnection,
-  was_just_missed: Bool,
-) -> Verdict {
+// What had happened to a session within the settling time before it dropped.
+pub data Recent {
+  has_arrived: Bool = false,  // It was handed to this cell.
+  was_missed: Bool = false,   // The neighbor that the phone then found failed to take it.
+}
+
+// Judges the drop of a session that this cell still had.
+pub fn judge_drop(reconnection: Reconnection, moving_to: Neighbor?, recent: Recent) -> Verdict {
   // A handover is only late or not taken if the phone went on to choose that neighbor, and only
   // hasty if it didn't.
   claim if result is :blame(fault, neighbor) {
     if fault is :too_late | :not_taken {
       reconnection == :at(neighbor)
     } else {
-      target == neighbor and reconnection != :at(neighbor)
+      moving_to == neighbor and reconnection != :at(neighbor)
     }
   }
 
-  if target is some(chosen) and reconnection != :at(chosen) {
-    return judge_drop_after_move(chosen, reconnection)
+  if moving_to is some(target) and reconnection != :at(target) {
+    return judge_drop_after_move(reconnection, target)
   }
 
   match reconnection {
-    :at(_) if has_just_arrived => :bad_arrival
-    :at(found) => :blame(if was_just_missed { :not_taken } else { :too_late }, found)
+    :at(_) if recent.has_arrived => :bad_arrival
+    :at(found) => :blame(if recent.was_missed { :not_taken } else { :too_late }, found)
     :here | :nowhere => :coverage
   }
 }
 
 // Judges the drop of a session that was just sent to `target`.
-pub fn judge_drop_after_move(target: Neighbor, reconnection: Reconnection) -> Verdict {
+pub fn judge_drop_after_move(reconnection: Reconnection, target: Neighbor) -> Verdict {
   claim if result is :blame(fault, neighbor) {
     fault is not :too_late and neighbor == target and reconnection != :at(target)
   }

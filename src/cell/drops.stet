@@ -103,18 +103,14 @@ fn Cell.judge_drop(self, id: SessionId, reconnection: Reconnection, now: Time) -
   }
 
   if @sessions.get(id) is some(session) {
-    has_just_arrived = session.arrived is some(arrived) and now - arrived < @policy.settling_time
-    was_just_missed = reconnection is :at(found)
+    has_arrived = session.arrived is some(arrived) and now - arrived < @policy.settling_time
+    was_missed = reconnection is :at(found)
       and session.misses.latest(found, @roster) is some(missed)
       and now - missed < @policy.settling_time
-    return verdicts.judge_drop(
-      session.move?.target,
-      has_just_arrived,
-      reconnection,
-      was_just_missed,
-    )
+    recent = Recent { has_arrived, was_missed }
+    return verdicts.judge_drop(reconnection, moving_to: session.move?.target, recent)
   }
 
   departure = try @departures.get(id)
-  verdicts.judge_drop_after_move(departure.target, reconnection)
+  verdicts.judge_drop_after_move(reconnection, departure.target)
 }
