@@ -12,17 +12,7 @@ import ./signals { Heard, PhoneTime, Report, Tracker }
 import ./timers { Record, Timer, Timers }
 import ./tuning { Tuner }
 import ./verdicts { Progress, Recent, Reconnection, Verdict }
-
-// Why the cell turned a request down. Callers see these names.
-pub type Refusal =
-  | full              // There's no room for this kind of session.
-  | duplicate         // The cell already has a session or a reservation with this id.
-  | no_reservation    // The caller has no reservation with this id.
-  | unknown_session   // The cell doesn't serve this session.
-  | unknown_neighbor  // The request names a cell that isn't a neighbor.
-  | stale_report      // The cell has already had this report, or a later one.
-  | no_move           // This session isn't moving to the caller.
-  | in_use            // The cell's sessions and reservations wouldn't fit in that capacity.
+import ./refusals { Refusal }
 
 // A place that's held for a session that a neighbor has offered.
 pub data Reservation { source: Neighbor, expires: Time }
@@ -214,7 +204,7 @@ pub fn Cell.set_capacity(edit self, places: Capacity) {
   claim @capacity == if succeeds { places } else { old @capacity }
   claim is_same_but_for_capacity(self, old self)
 
-  if places < @sessions.size + @reservations.size { fail Refusal.in_use }
+  if places < @sessions.size + @reservations.size { fail refusals.Refusal.in_use }
   @capacity = places
 }
 

@@ -7,6 +7,7 @@ import ./cell {
 import ./clock { CellClock, Time }
 import ./names { Neighbor, SessionId }
 import ./protocol { Request }
+import ./refusals { Refusal }
 import ./signals
 import ./tuning { Tuner }
 import ./verdicts { Fault, with_verdict }
@@ -297,8 +298,12 @@ fn answer(edit cell: Cell, caller: Neighbor, request: Request, now: Time, is_sho
     identical(cell, old cell)
   }
 
-  if is_short and asks_for_place(cell, request) { return "refused out_of_memory" }
-  carry_out(edit cell, caller, request, now) catch refusal { "refused {refusal.name}" }
+  {
+    if is_short and asks_for_place(cell, request) { fail Refusal.out_of_memory }
+    carry_out(edit cell, caller, request, now)
+  } catch refusal {
+    "refused {refusal.name}"
+  }
 }
 
 spec fn may_end_session(request: Request, caller: Neighbor, id: SessionId, was: Session) -> Bool {
@@ -380,8 +385,8 @@ fn carry_out(edit cell: Cell, caller: Neighbor, request: Request, now: Time) -> 
       "capacity {cell.capacity}"
     }
     // If the clock could be advanced, `respond` has already done so.
-    :advance(_) if cell.policy.clock is :real => "refused real_clock"
-    :advance(to) if to < now => "refused stale_time"
+    :advance(_) if cell.policy.clock is :real => fail Refusal.real_clock
+    :advance(to) if to < now => fail Refusal.stale_time
     :advance(_) | :clock => "clock {now.ms()}"
   }
 }

@@ -1,6 +1,8 @@
 // How a phone gets a place: as a new call, or by an offer and then its arrival.
 part of cell
 
+import ../refusals
+
 pub fn Cell.admit_call(edit self, id: SessionId, now: Time) -> Verdict? {
   // **Handover room.** After a new call, all of the room that's kept for handovers is still free.
   claim if succeeds { @free_places() >= @policy.handover_room }

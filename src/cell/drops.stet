@@ -1,6 +1,8 @@
 // What the cell does when a phone's link drops.
 part of cell
 
+import ../refusals
+
 // A caller says that a phone's link has dropped. The session is lost, unless the phone found this
 // cell again.
 pub fn Cell.drop(edit self, id: SessionId, reconnection: Reconnection, now: Time) -> Verdict {

@@ -1,6 +1,8 @@
 // How a phone moves on: its reports start a move, which the target confirms or declines.
 part of cell
 
+import ../refusals
+
 // Returns the neighbor that the phone should move to, if any. Until that move is settled, each
 // report repeats it.
 pub fn Cell.hear_report(edit self, id: SessionId, report: Report, now: Time) -> Neighbor? {
@@ -60,6 +62,7 @@ pub fn Cell.hear_report(edit self, id: SessionId, report: Report, now: Time) -> 
 
   edit session = @sessions.get(id) else fail Refusal.unknown_session
   if report.levels.any((name, _) => not @tuner.knows(name)) { fail Refusal.unknown_neighbor }
+
   if session.tracker.is_stale(report) { fail Refusal.stale_report }
 
   session.last_heard = now
