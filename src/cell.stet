@@ -192,10 +192,12 @@ pub fn Cell.new(policy: Policy, neighbors: [Neighbor]) -> Cell {
   }
 }
 
+pub fn Cell.held_places(self) -> Int { @sessions.size + @reservations.size }
+
 pub fn Cell.free_places(self) -> Int {
   claim result + @sessions.size + @reservations.size == @capacity
 
-  @capacity - @sessions.size - @reservations.size
+  @capacity - @held_places()
 }
 
 // The cell may neither end a session nor break a promise to make room, so all of them have to fit.
@@ -204,7 +206,7 @@ pub fn Cell.set_capacity(edit self, places: Capacity) {
   claim @capacity == if succeeds { places } else { old @capacity }
   claim is_same_but_for_capacity(self, old self)
 
-  if places < @sessions.size + @reservations.size { fail refusals.Refusal.in_use }
+  if places < @held_places() { fail refusals.Refusal.in_use }
   @capacity = places
 }
 

@@ -79,8 +79,8 @@ fn Station.respond(edit self, caller: Neighbor, request: Request) -> Text {
   claim @budget.offers_left(@cell) + (if request is :offer(_) { 1 } else { 0 })
     >= min(old @budget.offers_left(old @cell), @cell.policy.handover_room)
 
-  claim before answer(_, _, asked, _, is_short) {
-    if asked is :offer(_) and is_short {
+  claim before answer(_, _, asked, _, has_memory) {
+    if asked is :offer(_) and not has_memory {
       min(old @budget.offers_left(old @cell), old @cell.policy.handover_room) <= 0
     }
   }
@@ -90,19 +90,15 @@ fn Station.respond(edit self, caller: Neighbor, request: Request) -> Text {
 
   // These come after the timeouts, since those may be the only thing that can free any memory.
   @cell.shrink()
-  @budget.trim(@cell)
-  is_short = match request {
-    :call(_) => not @budget.make_room_for_call(@cell)
-    :offer(_) => not @budget.has_room_for_offer(@cell)
-    else => false
-  }
+  has_memory = @budget.approve(@cell, request)
 
-  answer(edit @cell, caller, request, now, is_short)
+  answer(edit @cell, caller, request, now, has_memory)
 }
 
-fn answer(edit cell: Cell, caller: Neighbor, request: Request, now: Time, is_short: Bool) -> Text
+fn answer(edit cell: Cell, caller: Neighbor, request: Request, now: Time, has_memory: Bool) -> Text
     uses nothing {
   proved require cell.is_no_later_than(now) and cell.has_nothing_overdue(now)
+  proved require has_memory or budget.needs_memory(cell, request)
 
   // These are the rules as callers see them, so they cover a request that's added later, and a cell
   // that's short of memory.
@@ -212,11 +208,11 @@ fn answer(edit cell: Cell, caller: Neighbor, request: Request, now: Time, is_sho
   }
 
   // While there's memory, a new call or offer is taken if there's room for it.
-  claim if not is_short and request is :call(id) and is_unused(old cell, id) {
+  claim if has_memory and request is :call(id) and is_unused(old cell, id) {
     cell.sessions.has(id) == (old cell.free_places() > cell.policy.handover_room)
   }
 
-  claim if not is_short and request is :offer(id) and is_unused(old cell, id) {
+  claim if has_memory and request is :offer(id) and is_unused(old cell, id) {
     (cell.reservations.get(id)?.source == caller) == (old cell.free_places() > 0)
   }
 
@@ -225,12 +221,12 @@ fn answer(edit cell: Cell, caller: Neighbor, request: Request, now: Time, is_sho
     <= old cell.sessions.size
       + old cell.reservations.size
       + old cell.moved
-      + (if not is_short and request is :call(_) | :offer(_) { 1 } else { 0 })
+      + (if has_memory and request is :call(_) | :offer(_) { 1 } else { 0 })
 
   claim cell.moved >= old cell.moved
     and cell.departures.size - old cell.departures.size <= cell.moved - old cell.moved
 
-  claim if is_short and request is :call(_) { identical(cell, old cell) }
+  claim if not has_memory and request is :call(_) { identical(cell, old cell) }
 
   // Each timer that a request starts has its whole length, and no request turns one back.
   claim every id, session in cell.sessions {
@@ -299,7 +295,7 @@ fn answer(edit cell: Cell, caller: Neighbor, request: Request, now: Time, is_sho
   }
 
   {
-    if is_short and asks_for_place(cell, request) { fail Refusal.out_of_memory }
+    if not has_memory { fail Refusal.out_of_memory }
     carry_out(edit cell, caller, request, now)
   } catch refusal {
     "refused {refusal.name}"
@@ -332,10 +328,6 @@ spec fn may_change_reservation(
     :offer(named) | :arrive(named) | :cancel(named) => named == id and held.source == caller
     else => false
   }
-}
-
-fn asks_for_place(cell: Cell, request: Request) -> Bool {
-  request is :call(_) or (request is :offer(id) and not cell.reservations.has(id))
 }
 
 fn carry_out(edit cell: Cell, caller: Neighbor, request: Request, now: Time) -> Text {

@@ -23,10 +23,13 @@ pub fn TestStation.run(edit self, caller: Str, lines: Str) {
   for line in lines.lines() { _ = @ask(caller, line) }
 }
 
+// Answers as if no memory were free or earmarked.
 pub fn TestStation.ask_when_short(edit self, caller: Str, line: Str) -> Text {
+  request = request_in(line)
   now = @station.clock.tick(none)
   @station.cell.expire(now)
-  answer(edit @station.cell, Neighbor(caller), request_in(line), now, is_short: true)
+  has_memory = not budget.needs_memory(@station.cell, request)
+  answer(edit @station.cell, Neighbor(caller), request, now, has_memory)
 }
 
 fn request_in(line: Str) -> Request {
