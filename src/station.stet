@@ -1,14 +1,11 @@
 // The one cell that all connections share. It carries out each request, and words its reply.
 import ./budget { Budget }
-import ./cell {
-  Cell, Reservation, Session, has_just_missed, is_same_but_for_capacity, is_unused, is_valid_report,
-  knows_phone, last_miss, phone_time,
-}
+import ./cell { Cell }
 import ./clock { CellClock, Time }
 import ./names { Neighbor, SessionId }
 import ./protocol { Request }
 import ./refusals { Refusal }
-import ./signals
+import ./rules { may_change_reservation, may_end_session, may_settle_move }
 import ./tuning { Tuner }
 import ./verdicts { Fault, with_verdict }
 
@@ -95,238 +92,58 @@ fn Station.respond(edit self, caller: Neighbor, request: Request) -> Text {
   answer(edit @cell, caller, request, now, has_memory)
 }
 
+// Carries out the request or refuses it. `has_memory` is what the budget said of this request.
 fn answer(edit cell: Cell, caller: Neighbor, request: Request, now: Time, has_memory: Bool) -> Text
     uses nothing {
   proved require cell.is_no_later_than(now) and cell.has_nothing_overdue(now)
   proved require has_memory or budget.needs_memory(cell, request)
 
-  // These are the rules as callers see them, so they cover a request that's added later, and a cell
-  // that's short of memory.
+  // Admission and reservations
+  claim rules.admits_only_with_room(old cell, cell, caller, request)
+  claim if has_memory { rules.takes_what_fits(old cell, cell, caller, request) }
+  claim rules.keeps_reservations(old cell, cell, caller, request)
+  claim rules.honors_reservations(old cell, cell, caller, request, now)
 
-  // A session ends only when its new cell confirms it, or a caller declares it lost.
-  claim every id, was in old cell.sessions {
-    cell.sessions.has(id) or may_end_session(request, caller, id, was)
-  }
+  // Reports
+  claim rules.hears_valid_report(old cell, cell, request, now)
+  claim rules.ignores_late_report(old cell, cell, request)
+  claim rules.keeps_phone_times(old cell, cell, request)
 
-  // A move starts only on that phone's report, and to a neighbor whose lead has lasted.
-  claim every id, session in cell.sessions {
-    if session.move is some(move) and (old cell.sessions).get(id)?.move is none {
-      request is :report(named, _)
-        and named == id
-        and session.tracker.has_lasting_lead(move.target, cell.policy.time_to_trigger)
-        and result == "move {id} {move.target}"
-    }
-  }
+  // Moves and release
+  claim rules.moves_only_on_lasting_lead(old cell, cell, request, result)
+  claim rules.keeps_moves(old cell, cell, caller, request)
+  claim rules.keeps_sessions(old cell, cell, caller, request)
+  claim rules.releases_on_confirmation(old cell, cell, caller, request, result)
 
-  // A neighbor that has missed a session isn't asked while one that hasn't is waiting its turn.
-  claim every id, session in cell.sessions {
-    if session.move is some(move) and (old cell.sessions).get(id)?.move is none {
-      last_miss(cell, id, move.target) is none or every other: Neighbor {
-        if session.tracker.has_lasting_lead(other, cell.policy.time_to_trigger) {
-          last_miss(cell, id, other) is not none
-        }
-      }
-    }
-  }
+  // Misses and thresholds
+  claim rules.counts_decline_as_miss(old cell, cell, caller, request, now)
+  claim rules.asks_neighbors_in_turn(old cell, cell)
+  claim rules.tunes_only_on_drop_or_return(old cell, cell, request)
+  claim rules.never_rewards_miss(old cell, cell, request, now)
 
-  // A move stays as it is until its target answers, or its phone drops.
-  claim every id, was in old cell.sessions {
-    was.move is none
-      or cell.sessions.get(id)?.move == was.move
-      or may_settle_move(request, caller, id, was)
-  }
+  // Timers
+  claim rules.starts_whole_timers(old cell, cell, now)
+  claim rules.restarts_silence_on_recovery(old cell, cell, request, now)
 
-  // Only its own neighbor can renew, complete or cancel a reservation.
-  claim every id, held in old cell.reservations {
-    cell.reservations.get(id) == held or may_change_reservation(request, caller, id, held)
-  }
-
-  // A session starts only on an arrival that was promised, or a call that leaves the handover room.
-  claim every id, _ in cell.sessions {
-    (old cell.sessions).has(id) or match request {
-      :arrive(named) => named == id and (old cell.reservations).get(id)?.source == caller
-      :call(named) => named == id and cell.free_places() >= cell.policy.handover_room
-      else => false
-    }
-  }
-
-  // What the cell has promised is never refused.
-  claim if request is :arrive(id) and (old cell.reservations).get(id)?.source == caller {
-    cell.sessions.has(id)
-  }
-
-  claim if request is :offer(id) and (old cell.reservations).get(id)?.source == caller {
-    cell.reservations.get(id)?.expires == now + cell.policy.reservation_timeout
-  }
-
-  claim if request is :confirm(id) and (old cell.sessions).get(id)?.move?.target == caller {
-    not cell.sessions.has(id) and result == "released {id}"
-  }
-
-  // Every valid report counts, just as it was sent. It keeps its phone from being lost, and moves
-  // it if a lead has lasted.
-  claim if request is :report(id, report) and is_valid_report(old cell, id, report) {
-    was = (old cell.sessions)[id]
-    heard = signals.Heard {
-      report,
-      thresholds: cell.tuner.thresholds,
-      max_gap: cell.policy.report_gap,
-    }
-
-    cell.sessions.get(id) is some(session)
-      and session.last_heard == now
-      and identical(session.tracker.reports, was.tracker.reports + [heard])
-      and if was.move is none {
-        session.tracker.is_best_choice(
-          session.move?.target,
-          cell.policy.time_to_trigger,
-          session.misses,
-          cell.roster,
-        )
-      }
-  }
-
-  // A late copy changes nothing, so it can't start, delay or prevent a move.
-  claim if request is :report(id, report) and (old cell.sessions).get(id) is some(was) {
-    every heard in was.tracker.reports {
-      if report.at <= heard.report.at { identical(cell, old cell) }
-    }
-  }
-
-  // That's so after a quick return too. A phone's time is that of its last valid report, for as
-  // long as the cell knows the phone, and one that it didn't know has none.
-  claim if request is :report(id, report) and phone_time(old cell, id) is some(latest) {
-    if report.at <= latest { identical(cell, old cell) }
-  }
-
-  claim every id: SessionId {
-    if request is :report(named, report) and named == id and is_valid_report(old cell, id, report) {
-      phone_time(cell, id) == report.at
-    } else {
-      not knows_phone(cell, id) or phone_time(cell, id) == phone_time(old cell, id)
-    }
-  }
-
-  // While there's memory, a new call or offer is taken if there's room for it.
-  claim if has_memory and request is :call(id) and is_unused(old cell, id) {
-    cell.sessions.has(id) == (old cell.free_places() > cell.policy.handover_room)
-  }
-
-  claim if has_memory and request is :offer(id) and is_unused(old cell, id) {
-    (cell.reservations.get(id)?.source == caller) == (old cell.free_places() > 0)
-  }
-
-  // Only a call or an offer takes a place, and only a phone that gives one up is remembered.
-  claim cell.sessions.size + cell.reservations.size + cell.moved
-    <= old cell.sessions.size
-      + old cell.reservations.size
-      + old cell.moved
-      + (if has_memory and request is :call(_) | :offer(_) { 1 } else { 0 })
-
-  claim cell.moved >= old cell.moved
-    and cell.departures.size - old cell.departures.size <= cell.moved - old cell.moved
-
-  claim if not has_memory and request is :call(_) { identical(cell, old cell) }
-
-  // Each timer that a request starts has its whole length, and no request turns one back.
-  claim every id, session in cell.sessions {
-    was = (old cell.sessions).get(id)
-    (session.last_heard == now or session.last_heard == was?.last_heard)
-      and if session.move is some(move) and was?.move is none {
-        move.expires == now + cell.policy.move_timeout
-      }
-  }
-
-  claim every id, held in cell.reservations {
-    (old cell.reservations).get(id) == held or held.expires == now + cell.policy.reservation_timeout
-  }
-
-  claim if request is :drop(id, :here) and (old cell.sessions).has(id) {
-    cell.sessions.get(id)?.last_heard == now
-  }
-
-  // The capacity changes just when it's asked to and all that the cell holds would fit.
-  claim match request {
-    :set_capacity(places) if old cell.sessions.size + old cell.reservations.size <= places =>
-      cell.capacity == places and result == "capacity {places}"
-    else => cell.capacity == old cell.capacity
-  }
-
-  // That moves no threshold, restarts no timer, breaks no lead and isn't an event.
-  claim if request is :set_capacity(_) { is_same_but_for_capacity(cell, old cell) }
-
-  // Raising it takes no room away.
-  claim if request is :set_capacity(places) and places >= old cell.capacity {
-    cell.capacity == places and cell.free_places() >= old cell.free_places()
-  }
-
-  // Only a drop or a return moves a threshold, and no request changes any other setting.
-  claim identical(cell.tuner, old cell.tuner) or match request {
-    :drop(_, _) => true
-    :call(id) | :arrive(id) => (old cell.departures).has(id)
-    else => false
-  }
-
+  // Capacity, which is the only setting that a request can change
+  claim rules.resizes_if_all_fits(old cell, cell, request, result)
+  claim rules.resizing_changes_nothing_else(old cell, cell, request)
+  claim rules.raising_takes_no_room_away(old cell, cell, request)
   claim cell.policy == old cell.policy
 
-  // A neighbor's threshold never falls over a phone that it has just failed to take.
-  claim if request is :drop(id, _) {
-    every neighbor, was in old cell.tuner.thresholds {
-      if has_just_missed(old cell, id, neighbor, now) {
-        cell.tuner.thresholds.get(neighbor) is some(threshold) and threshold >= was
-      }
-    }
-  }
+  // Memory
+  claim rules.takes_place_only_with_memory(old cell, cell, request, has_memory)
+  claim rules.remembers_only_moved_phones(old cell, cell)
+  claim if not has_memory { identical(cell, old cell) }
 
-  claim if request is :decline(id) and (old cell.sessions).get(id)?.move?.target == caller {
-    last_miss(cell, id, caller) == now
-  }
-
-  // A question changes nothing, and nor does `advance`, apart from the timeouts that came before.
-  claim if request is :moves
-      | :session(_)
-      | :status
-      | :neighbors
-      | :clock
-      | :events(_)
-      | :capacity
-      | :advance(_) {
-    identical(cell, old cell)
-  }
+  // Questions
+  claim rules.questions_change_nothing(old cell, cell, request)
 
   {
     if not has_memory { fail Refusal.out_of_memory }
     carry_out(edit cell, caller, request, now)
   } catch refusal {
     "refused {refusal.name}"
-  }
-}
-
-spec fn may_end_session(request: Request, caller: Neighbor, id: SessionId, was: Session) -> Bool {
-  match request {
-    :confirm(named) => named == id and was.move?.target == caller
-    :drop(named, reconnection) => named == id and reconnection is not :here
-    else => false
-  }
-}
-
-spec fn may_settle_move(request: Request, caller: Neighbor, id: SessionId, was: Session) -> Bool {
-  match request {
-    :confirm(named) | :decline(named) => named == id and was.move?.target == caller
-    :drop(named, _) => named == id
-    else => false
-  }
-}
-
-spec fn may_change_reservation(
-  request: Request,
-  caller: Neighbor,
-  id: SessionId,
-  held: Reservation,
-) -> Bool {
-  match request {
-    :offer(named) | :arrive(named) | :cancel(named) => named == id and held.source == caller
-    else => false
   }
 }
 
