@@ -1,5 +1,6 @@
-// The cell: whom it serves, and every way in which that can change. Nothing here waits or reads the
-// clock. A request that's refused changes nothing, so each method makes its checks first.
+// The cell: whom it serves, and what holds after each of its methods. Its parts have the ways in
+// which it changes. Nothing in them waits or reads the clock. A request that's refused changes
+// nothing, so each method makes its checks first.
 part cell/admission, cell/moves, cell/drops, cell/timeouts, cell/endings, cell/shrinking
 part cell/session, cell/terms
 
@@ -8,11 +9,11 @@ import ./history { Event, History, What }
 import ./misses { Misses }
 import ./names { Neighbor, Roster, SessionId }
 import ./policy { Capacity, Policy }
+import ./refusals { Refusal }
 import ./signals { Heard, PhoneTime, Report, Tracker }
 import ./timers { Record, Timer, Timers }
 import ./tuning { Tuner }
 import ./verdicts { Progress, Recent, Reconnection, Verdict }
-import ./refusals { Refusal }
 
 // A place that's held for a session that a neighbor has offered.
 pub data Reservation { source: Neighbor, expires: Time }
@@ -46,7 +47,7 @@ pub type Cell {
   // No phone takes two places.
   claim every id, _ in @reservations { not @sessions.has(id) }
 
-  // No other method touches a reservation, and these say when they do.
+  // **Reservations.** No other method touches a reservation, and these say when they do.
   claim every method except [
     reserve,
     admit_arrival,
@@ -57,7 +58,12 @@ pub type Cell {
     shrink,
   ] { identical(@reservations, old @reservations) }
 
-  // **Release.** No other method ends a session, and these say when they do.
+  // **Sessions.** No other method starts a session.
+  claim every method except [admit_call, admit_arrival, admit] {
+    every id, _ in @sessions { (old @sessions).has(id) }
+  }
+
+  // No other method ends a session, and these say when they do.
   claim every method except [confirm_move, drop, expire, run_timeout, end_session] {
     every id, _ in old @sessions { @sessions.has(id) }
   }
@@ -67,18 +73,6 @@ pub type Cell {
   claim every method except [confirm_move, end_session] { @moved == old @moved }
   claim every method except [drop, expire, run_timeout, end_session] { @lost == old @lost }
   claim every method except [admit_call, admit_arrival, admit] { @admitted == old @admitted }
-
-  // Only a signal report starts a move.
-  claim every method except [hear_report] {
-    every id, session in @sessions {
-      session.move is none or session.move == (old @sessions).get(id)?.move
-    }
-  }
-
-  // No other method starts a session.
-  claim every method except [admit_call, admit_arrival, admit] {
-    every id, _ in @sessions { (old @sessions).has(id) }
-  }
 
   // No other method withdraws a move or changes a session at all, and these say when they do.
   claim every method except [
@@ -91,6 +85,20 @@ pub type Cell {
     end_session,
   ] {
     every id, was in old @sessions { identical(@sessions.get(id), was) }
+  }
+
+  // A session's silence counts from its admission, or from the last report or drop.
+  claim every method except [hear_report, drop] {
+    every id, session in @sessions {
+      if (old @sessions).get(id) is some(was) { session.last_heard == was.last_heard }
+    }
+  }
+
+  // **Reports and moves.** Only a signal report starts a move.
+  claim every method except [hear_report] {
+    every id, session in @sessions {
+      session.move is none or session.move == (old @sessions).get(id)?.move
+    }
   }
 
   // Nothing else adds to a phone's reports, or takes from them.
@@ -110,6 +118,12 @@ pub type Cell {
     }
   }
 
+  // Phones are only sent to neighbors.
+  claim every _, session in @sessions {
+    if session.move is some(move) { @tuner.knows(move.target) }
+  }
+  claim every _, departure in @departures { @tuner.knows(departure.target) }
+
   // A session starts with no misses, and only a decline or a move's timeout changes them.
   claim every method except [decline_move, expire, run_timeout] {
     every id, _ in @sessions {
@@ -119,14 +133,7 @@ pub type Cell {
     }
   }
 
-  // A session's silence counts from its admission, or from the last report or drop.
-  claim every method except [hear_report, drop] {
-    every id, session in @sessions {
-      if (old @sessions).get(id) is some(was) { session.last_heard == was.last_heard }
-    }
-  }
-
-  // A phone that's served has no earlier move left to judge.
+  // **Completed moves.** A phone that's served has no earlier move left to judge.
   claim every id, _ in @departures { not @sessions.has(id) }
 
   // No other method remembers or forgets a completed move, and these say when they do.
@@ -142,17 +149,7 @@ pub type Cell {
     shrink,
   ] { identical(@departures, old @departures) }
 
-  // The neighbors never change, and each has a threshold.
-  claim every method { identical(@roster, old @roster) }
-  claim every name: Neighbor { @roster.has(name) == @tuner.knows(name) }
-
-  // Phones are only sent to neighbors.
-  claim every _, session in @sessions {
-    if session.move is some(move) { @tuner.knows(move.target) }
-  }
-  claim every _, departure in @departures { @tuner.knows(departure.target) }
-
-  // **Limits.** No threshold ever leaves the set limits.
+  // **Thresholds.** No threshold ever leaves the set limits.
   claim every _, threshold in @tuner.thresholds {
     @policy.min_threshold <= threshold <= @policy.max_threshold
   }
@@ -162,7 +159,7 @@ pub type Cell {
     identical(@tuner, old @tuner)
   }
 
-  // Each record has one timer, which goes off no later than any of its deadlines.
+  // **Timers.** Each record has one timer, which goes off no later than any of its deadlines.
   claim every timer: Timer {
     @timers.has(timer) == (timer_of(self, timer.id, timer.record) == timer.at)
   }
@@ -176,7 +173,10 @@ pub type Cell {
   claim @history.events.count(event => event.what is :released(_)) == @moved
   claim @history.events.count(event => event.what is :lost(_) | :silent) == @lost
 
+  // **Settings.** The flags and the neighbors never change, and each neighbor has a threshold.
   claim every method { @policy == old @policy }
+  claim every method { identical(@roster, old @roster) }
+  claim every name: Neighbor { @roster.has(name) == @tuner.knows(name) }
 
 pub fn Cell.new(policy: Policy, neighbors: [Neighbor]) -> Cell {
   // The other claims read their limits from the cell, so those have to be the ones that were set.
@@ -206,7 +206,7 @@ pub fn Cell.set_capacity(edit self, places: Capacity) {
   claim @capacity == if succeeds { places } else { old @capacity }
   claim is_same_but_for_capacity(self, old self)
 
-  if places < @held_places() { fail refusals.Refusal.in_use }
+  if places < @held_places() { fail Refusal.in_use }
   @capacity = places
 }
 
