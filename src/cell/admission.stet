@@ -40,8 +40,10 @@ pub fn Cell.reserve(edit self, source: Neighbor, id: SessionId, now: Time) {
     identical(@history, old @history)
   }
 
-  if not @is_reserved_by(source, id) {
-    if @holds(id) { fail Refusal.duplicate }
+  if @reservations.get(id) is some(held) {
+    if held.source != source { fail Refusal.duplicate }
+  } else {
+    if @sessions.has(id) { fail Refusal.duplicate }
     if @free_places() == 0 { fail Refusal.full }
   }
 
@@ -140,9 +142,5 @@ pub spec fn is_unused(cell: Cell, id: SessionId) -> Bool {
 }
 
 fn Cell.check_reserved_by(self, source: Neighbor, id: SessionId) {
-  if not @is_reserved_by(source, id) { fail Refusal.no_reservation }
-}
-
-fn Cell.is_reserved_by(self, source: Neighbor, id: SessionId) -> Bool {
-  @reservations.get(id)?.source == source
+  if @reservations.get(id)?.source != source { fail Refusal.no_reservation }
 }

@@ -5,8 +5,8 @@ part of cell
 fn Cell.end_session(edit self, id: SessionId, at: Time, ending: What) {
   proved require @sessions.has(id) and ending is :released(_) | :lost(_) | :silent
 
-  @timers.stop(@sessions[id].next_check, id, :session)
-  @sessions.swap_remove(id)
+  session = @sessions.swap_remove(id) else never
+  @timers.stop(session.next_check, id, :session)
   if ending is :released(_) { @moved += 1 } else { @lost += 1 }
   @history.record(at, id, ending)
 }
@@ -14,8 +14,8 @@ fn Cell.end_session(edit self, id: SessionId, at: Time, ending: What) {
 fn Cell.end_reservation(edit self, id: SessionId) {
   proved require @reservations.has(id)
 
-  @timers.stop(@reservations[id].expires, id, :reservation)
-  @reservations.swap_remove(id)
+  reservation = @reservations.swap_remove(id) else never
+  @timers.stop(reservation.expires, id, :reservation)
 }
 
 // Forgets the phone's completed move, so that nothing later is blamed on it. Returns that move, or
