@@ -23,6 +23,11 @@ pub fn Cell.expire(edit self, now: Time) {
     (old @sessions).get(id) is some(was) and session.has_applied_move_timeout(was, now, @roster)
   }
 
+  // A move whose time isn't up stays as it is.
+  claim every id, session in @sessions {
+    if (old @sessions).get(id)?.move is some(move) and now < move.expires { session.move == move }
+  }
+
   claim @lost >= old @lost
     and @reservations.size <= old @reservations.size
     and @departures.size <= old @departures.size
