@@ -12,8 +12,8 @@ from pathlib import Path
 from harness import NAMES, PORT, TOKENS, running_cell, short_cell
 
 README = (Path(__file__).parent.parent / "README.md").read_text()
-SECTION = README.split("### Replaying a drive\n")[1].split("\n#")[0]
-WRITE_SAMPLE, REPLAY, SAMPLE_ENDING = map(textwrap.dedent, re.findall(r"(?:^    .*\n)+", SECTION, re.M))
+SECTION = README.split("## Replaying a drive\n")[1].split("\n#")[0]
+_, WRITE_SAMPLE, REPLAY, SAMPLE_ENDING = map(textwrap.dedent, re.findall(r"(?:^    .*\n)+", SECTION, re.M))
 TOKENS.update(bole="demo-token-for-bole", piassa="demo-token-for-piassa")
 PHONES = [f"+2519000000{i}" for i in range(10, 100)]
 PATIENCE = 45  # Seconds. A replay takes about one, and a stuck one is only cut off after 60.
@@ -104,7 +104,7 @@ def pause_at_memory_limit():
     runs = [thin_out_and_refill(40_000, pause) for pause in [0, 5]]
     assert all("refused out_of_memory" in replies for replies in runs)
     limit = "replay in which a request gets `refused out_of_memory` may not repeat exactly"
-    assert runs[0][-1] == runs[1][-1] or limit in SECTION, [replies[-1] for replies in runs]
+    assert runs[0][-1] == runs[1][-1] or limit in README, [replies[-1] for replies in runs]
 
 
 replay_sample()
